@@ -1,0 +1,45 @@
+fn images_of(pages: [(PageId, u8)]) -> Images {
+  Map.of(pages, ((id, fill)) => (id, [fill; page_size]))
+}
+
+// A journal that starts at change 7, with a record for each list of pages.
+fn journal_of(changes: [List<(PageId, u8)>]) -> List<u8> {
+  var file = header(7, 3)
+  for pages in changes { file += replay(file).record_of(images_of(pages)) }
+  file
+}
+
+test "the latest image of each page wins" {
+  file = journal_of([[(1, 10), (2, 20)], [(2, 21), (5, 50)]])
+  images = images_of([(1, 10), (2, 21), (5, 50)])
+  expect replay(file) == Journal { next_change: 9, filed_pages: 3, size: file.size, images }
+}
+
+test "a record that's cut short anywhere is left out whole" {
+  before = journal_of([[(1, 10)]])
+  after = journal_of([[(1, 10)], [(1, 11), (2, 20)]])
+  for size in before.size..after.size { expect replay(after[..size]) == replay(before) }
+}
+
+test "a changed byte is a torn write in the last record, and damage anywhere else" {
+  before = journal_of([[(1, 10)]])
+  after = journal_of([[(1, 10)], [(2, 20)]])
+  for at in 0..after.size {
+    var file = copy after
+    file[at] ^= 1
+    if at < before.size {
+      expect replay(file) fails Damaged { .. }
+    } else {
+      expect replay(file) == replay(before)
+    }
+  }
+}
+
+test "records that an earlier journal left on the disk aren't replayed" {
+  stale = journal_of([[(1, 10)], [(2, 20)]])[header_size..]
+  expect replay(header(9, 3) + stale) == Journal { next_change: 9, filed_pages: 3 }
+}
+
+test "a file that's too short for a header is damaged" {
+  expect replay(header(1, 0)[..each(0..header_size)]) fails Damaged { .. }
+}
