@@ -1,0 +1,135 @@
+// Keeps numbered pages in a folder, and changes any set of them atomically. The folder has two
+// files. A change is appended to `journal`, and counts once that's synced. A checkpoint later
+// copies the journal's pages into `pages`, and starts a new journal. Until then the journal's image
+// of a page hides the page file's, so recovery writes nothing and a torn checkpoint is never read.
+import io
+import ./journal { Damaged, Image, Images, Journal, PageId, page_size }
+
+// Every command reads the whole journal, so it's kept short.
+const checkpoint_bytes = 1 << 20
+
+// The most that a checkpoint passes to one write.
+const max_write_bytes = 1 << 20
+
+// Any number of readers can have a store open, or one writer. The others wait.
+pub type Access = reading | writing
+
+pub table FolderError | message: LogLine {
+  no_store            | "there's no yard in that folder"
+  has_store           | "there's already a yard in that folder"
+}
+
+// After a call fails, drop the Store and open it again, since the files may be ahead of it.
+pub type Store {
+  folder: Path,
+  pages: io.File,
+  journal: Journal,
+  appender: io.Appender? = none,  // opened by the first change
+  lock: io.Lock,
+}
+
+// Makes a store that holds `images`. It appears whole or not at all.
+pub fn create(folder: Path, images: Images) {
+  io.make_folders(folder)
+  _lock = io.lock("{folder}/")
+  if has_store(folder) { fail FolderError.has_store }
+
+  _ = io.open_to_write("{folder}/pages")
+  header = journal.header(1, 0)
+  io.save("{folder}/journal", header + journal.replay(header).record_of(images))
+}
+
+// An empty page file by itself is only what a killed `create` left.
+fn has_store(folder: Path) -> Bool {
+  io.exists("{folder}/journal") or (io.stat("{folder}/pages") is some(stat) and stat.size > 0)
+}
+
+pub fn open(folder: Path, access: Access) -> Store {
+  if not has_store(folder) { fail FolderError.no_store }
+
+  lock = io.lock("{folder}/", shared: access is :reading)
+  replayed = journal.replay(io.read("{folder}/journal"))
+  pages = io.open("{folder}/pages")
+  if u64(pages.size() / page_size) < replayed.filed_pages {
+    fail Damaged { what: "the page file is cut short" }
+  }
+
+  Store { folder, pages, journal: replayed, lock }
+}
+
+pub fn Store.read(self, id: PageId) -> Image {
+  if @journal.images.get(id) is some(image) { return image }
+
+  var image: Image = [0; page_size]
+  if id >= @journal.filed_pages or @pages.read_at(Int(id) * page_size, edit image) < page_size {
+    fail Damaged { what: "page {id} is missing" }
+  }
+
+  image
+}
+
+// Replaces all of these pages or none. When it returns, the change survives a power cut.
+pub fn Store.commit(edit self, images: Images) {
+  claim if succeeds { io.Appender.add returned _ }
+  claim after io.Appender.add(_, _) returned _ {
+    if succeeds { io.Appender.sync returned _ }
+  }
+
+  record = @journal.record_of(images)
+  var appender = @take_appender()
+  appender.add(record)
+  appender.sync()
+  @appender = appender
+  @journal.apply(record)
+}
+
+// A run that was killed may have left a torn record, or a whole one that it hadn't synced. Both are
+// settled here, before anything builds on them, so that only the last record can ever be torn.
+fn Store.take_appender(edit self) -> io.Appender {
+  if @appender.take() is some(appender) { return appender }
+
+  var appender = io.open_appender("{@folder}/journal")
+  appender.cut_to(Size(@journal.size))
+  appender.sync()
+  appender
+}
+
+pub fn Store.checkpoint_if_due(edit self) {
+  if @journal.size > checkpoint_bytes { @checkpoint() }
+}
+
+// Moves the journal's pages into the page file. What the store holds doesn't change.
+pub fn Store.checkpoint(edit self) {
+  // The old journal is given up only after the page file has been synced.
+  claim before io.save(_, _, _) { io.File.sync returned _ }
+
+  _ = @take_appender()
+  file = io.open_to_write("{@folder}/pages", create: false)
+
+  // Blocks that a failed checkpoint added may never reach the disk, even if they're written again.
+  // So they're cut off first. The journal still has every page that they held.
+  file.resize(Int(@journal.filed_pages) * page_size)
+  write_in_runs(file, @journal.images)
+  file.sync()
+
+  header = journal.header(@journal.next_change, u64(file.size() / page_size))
+  io.save("{@folder}/journal", header)
+  @journal = journal.replay(header)
+}
+
+// Writes neighboring pages with one call.
+fn write_in_runs(file: io.File, images: Images) {
+  var run = List<u8>(), start = 0
+  for id in images.keys().sorted() {
+    at = Int(id) * page_size
+    if at != start + run.size or run.size >= max_write_bytes {
+      file.write_at(start, run)
+      run.clear()
+      start = at
+    }
+
+    run.extend(images[id])
+  }
+
+  file.write_at(start, run)
+}

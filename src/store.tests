@@ -1,0 +1,94 @@
+import system { FakeDisk }
+
+with Fs, Disk, FileInfo, FileControl = FakeDisk.new()
+
+// Pages 0 to count - 1, all filled with one byte.
+fn filled(count: Int, fill: u8) -> Images {
+  Map.of(List.filled_by(count, id => u32(id)), id => (id, [fill; page_size]))
+}
+
+fn holds(images: Images) -> Bool {
+  store = open("yard", :reading)
+  for id, image in images {
+    found = store.read(id) catch Damaged(_) { return false }
+    if found != image { return false }
+  }
+
+  true
+}
+
+fn change(images: Images, checkpoints: Bool) {
+  var store = open("yard", :writing)
+  store.commit(images)
+  if checkpoints { store.checkpoint() }
+}
+
+test "a change is read back, from the journal or from the page file" {
+  create("yard", filled(2, 1))
+  change(filled(3, 2), each(false, true))
+  expect holds(filled(3, 2))
+  expect open("yard", :reading).read(3) fails Damaged { what: "page 3 is missing" }
+}
+
+test "a checkpoint leaves alone the pages between those that changed" {
+  create("yard", filled(5, 1))
+  change(Map(), true)
+  changed: Images = Map.of_pairs([(3, [7; page_size]), (1, [8; page_size])])
+  change(changed, true)
+
+  var expected = filled(5, 1)
+  for id, image in changed { expected[id] = image }
+  expect holds(expected)
+}
+
+test "a store is never made over another, even one that has lost its journal" {
+  expect open("yard", :reading) fails FolderError.no_store
+  create("yard", filled(1, 1))
+  expect create("yard", filled(1, 2)) fails FolderError.has_store
+  change(Map(), true)
+  io.remove("yard/journal")
+  expect create("yard", filled(1, 2)) fails FolderError.has_store
+}
+
+test "a page file that's cut short is damaged" {
+  create("yard", filled(2, 1))
+  change(Map(), true)
+  io.open_to_write("yard/pages").resize(page_size)
+  expect open("yard", :reading) fails Damaged { what: "the page file is cut short" }
+}
+
+test "a power cut at any point leaves the old pages or the new, and the store goes on" {
+  create("yard", filled(10, 1))
+  change(Map(), true)
+
+  var is_committed = false
+  Disk.power_loss_after = each(0..20)
+  {
+    var store = open("yard", :writing)
+    store.commit(filled(20, 2))
+    is_committed = true
+    store.checkpoint()
+  } catch _ {}
+
+  Disk.restart(each(0..10))
+  expect holds(filled(20, 2)) or (not is_committed and holds(filled(10, 1)))
+
+  Disk.power_loss_after = -1
+  change(filled(20, 3), each(false, true))
+  expect holds(filled(20, 3))
+}
+
+test "a checkpoint whose sync failed is made good by the next one" {
+  create("yard", filled(4, 1))
+  change(Map(), true)
+  {
+    var store = open("yard", :writing)
+    store.commit(filled(40, 2))
+    Disk.failing_syncs = 1
+    expect store.checkpoint() fails io.Error { .. }
+  }
+
+  change(Map(), true)
+  Disk.restart(each(0..10))
+  expect holds(filled(40, 2))
+}
