@@ -1,0 +1,53 @@
+import ./names { name }
+
+fn reads_back(id: PageId, page: Page) -> Bool { decode(id, encode(id, page)) == page }
+
+fn branch_of(page: PageId, sizes: (Size, Size, Size), is_reversed: Bool) -> Branch {
+  Branch { page, totals: Totals { cars: sizes.0, weight: sizes.1, length: sizes.2 }, is_reversed }
+}
+
+test "a full leaf reads back" (id: PageId, parent: PageId, cars: [Car; max_fanout]) {
+  expect reads_back(id, :node(Node { parent, height: 0, entries: cars.map(car => Entry.car(car)) }))
+}
+
+test "a full node of branches reads back" (
+  links: [(PageId, (Size, Size, Size), Bool); max_fanout],
+) {
+  entries = links.map(((page, sizes, flag)) => Entry.branch(branch_of(page, sizes, flag)))
+  expect reads_back(5, :node(Node { parent: 4, height: 3, entries }))
+}
+
+test "a full index node reads back" (height: u8, slots: [Slot; max_fanout]) {
+  expect reads_back(5, :index(IndexNode { height, slots: copy slots[..] }))
+}
+
+test "a line reads back" (kind: lines.Kind, limits: Limits, is_reversed: Bool) {
+  line = Line.new(name("T"), kind, limits)
+  expect reads_back(5, :line(line))
+  expect reads_back(5, :line(line.with_root(branch_of(7, (3, 1, 1), is_reversed))))
+}
+
+test "the header and the free list read back" {
+  next: PageId? = each(none, some(u32(3)))
+  expect reads_back(0, :header(Header { page_count: 9, first_free: next, fanout: 16 }))
+  expect reads_back(5, :free(next))
+}
+
+test "a page with any byte changed, a blank one and a misplaced one are damaged" {
+  image = encode(5, :free(3))
+  for at in 0..page_size {
+    var changed = copy image
+    changed[at] ^= 0x10
+    expect decode(5, changed) fails Damaged { .. }
+  }
+
+  expect decode(0, [0; page_size]) fails Damaged { .. }
+  expect decode(6, image) fails Damaged { .. }
+}
+
+// Saved yards depend on these bytes.
+test "the format, worked by hand" {
+  car = Car { name: name("AB"), weight: 258, length: 3, is_reversed: true }
+  image = encode(5, :node(Node { parent: 4, height: 0, entries: [:car(car)] }))
+  expect image[4..40] == concat([[3, 4, 0, 0, 0, 0, 1], "AB", [0; 18], [2, 1, 0, 0, 3, 0, 0, 0, 1]])
+}
