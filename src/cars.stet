@@ -12,6 +12,8 @@ pub data Car { name: Name, weight: Measure, length: Measure, is_reversed: Bool =
 
 pub data Totals { cars: Int = 0, weight: Int = 0, length: Int = 0 }
 
+pub fn Car.turned(self) -> Car { Car { ..self, is_reversed: not @is_reversed } }
+
 pub fn Car.totals(self) -> Totals { Totals { cars: 1, weight: @weight, length: @length } }
 
 pub fn Totals.plus(self, other: Totals) -> Totals {

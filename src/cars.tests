@@ -13,3 +13,29 @@ test "a bad row says what's wrong with it" {
   expect parse_row(each("A 0 1", "A -1 1", "A 1.5 1", "A 10000001 1")) fails :bad_weight
   expect parse_row(each("A 1 0", "A 1 99999999999999999999")) fails :bad_length
 }
+
+// Cars named C<first> and up, which differ in weight, length and facing.
+pub fn numbered(first: Int, count: Int) -> List<Car> {
+  List.filled_by(count, at => {
+    number = first + at
+    Car {
+      name: name("C{number}"),
+      weight: 100 + number % 37,
+      length: 10 + number % 11,
+      is_reversed: number % 3 == 0,
+    }
+  })
+}
+
+// The plain versions of turning a block around, and of adding it up.
+pub fn plain_turn(block: [Car]) -> List<Car> {
+  block.reversed().map(car => Car { ..car, is_reversed: not car.is_reversed })
+}
+
+pub fn plain_totals(block: [Car]) -> Totals {
+  Totals {
+    cars: block.size,
+    weight: block.sum(car => Int(car.weight)),
+    length: block.sum(car => Int(car.length)),
+  }
+}

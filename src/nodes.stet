@@ -35,7 +35,7 @@ pub fn Entry.turned(self) -> Entry {
   claim result.totals() == @totals() and result.is_reversed() != @is_reversed()
 
   match self {
-    :car(car) => :car(Car { ..car, is_reversed: not car.is_reversed })
+    :car(car) => :car(car.turned())
     :branch(branch) => :branch(branch.turned())
   }
 }

@@ -1,0 +1,172 @@
+// A sequence of cars, as a B-tree of pages. A tree is known by the Branch that links to its root,
+// and an empty one is none. These hold of every tree:
+// - All its leaves are at one depth, and a link's totals are those of the cars below it.
+// - Every node but the root has at least `min_entries`, and a root that isn't a leaf has two.
+// - Every node but the root names its parent, and the index of cars names each car's leaf.
+import ./cars { Car, Totals }
+import ./index
+import ./journal { Damaged, PageId }
+import ./names { Name }
+import ./nodes { Branch, Entry, Node }
+import ./pager { Pager, car_index, header_page }
+import ./pages { Fanout }
+
+// A quarter, and not the usual half, so that a seam seldom has to move entries between pages.
+pub fn min_entries(fanout: Fanout) -> Int { max(2, fanout / 4) }
+
+// A node that's being read or reworked, with the flag on its link already applied to its entries.
+data Draft { page: PageId, parent: PageId, height: u8, entries: List<Entry> }
+
+fn open(edit pager: Pager, branch: Branch) -> Draft {
+  node = pager.node(branch.page)
+  entries = nodes.oriented(node.entries, branch.is_reversed)
+  if nodes.total_of(entries) != branch.totals { fail misplaced(branch.page) }
+
+  Draft { page: branch.page, parent: node.parent, height: node.height, entries }
+}
+
+fn open_child(edit pager: Pager, parent: Draft, at: Int) -> Draft {
+  :branch(branch) = parent.entries[at] else panic("only a leaf holds cars")
+  child = open(edit pager, branch)
+  if child.parent != parent.page or Int(child.height) + 1 != parent.height {
+    fail misplaced(child.page)
+  }
+
+  child
+}
+
+fn misplaced(id: PageId) -> Damaged { Damaged { what: "page {id} doesn't match the link to it" } }
+
+// Puts entries in a new page, which has no parent until it's adopted or attached.
+fn add_node(edit pager: Pager, height: u8, entries: [Entry]) -> Branch {
+  page = pager.add(:node(Node { parent: header_page, height, entries: copy entries }))
+  adopt(edit pager, page, entries)
+  Branch { page, totals: nodes.total_of(entries) }
+}
+
+// Points the way up from each of these entries at the page that now holds it.
+fn adopt(edit pager: Pager, page: PageId, entries: [Entry]) {
+  for entry in entries {
+    match entry {
+      :car(car) => index.put(edit pager, car_index, car.name, page)
+      :branch(branch) => attach(edit pager, branch, page)
+    }
+  }
+}
+
+// Makes `parent`, which is a node or a line, the parent of the branch's page.
+pub fn attach(edit pager: Pager, branch: Branch, parent: PageId) {
+  var node = pager.node(branch.page)
+  if node.parent == parent { return }
+
+  node.parent = parent
+  pager.write(branch.page, :node(node))
+}
+
+// Makes a tree of cars that aren't in the yard yet, a level at a time.
+pub fn build(edit pager: Pager, cars: [Car]) -> Branch? {
+  var level = cars.map(car => Entry.car(car)), height: u8 = 0
+  while not level.is_empty() {
+    count = level.size.ceil_div(pager.fanout)
+    branches = List.filled_by(count, at => {
+      add_node(edit pager, height, level[at * level.size / count..(at + 1) * level.size / count])
+    })
+
+    if count == 1 { return branches[0] }
+
+    level = branches.map(branch => Entry.branch(branch))
+    height += 1
+  }
+
+  none
+}
+
+// Returns the cars from `start` up to `end`, counting from 0, as they face in the tree.
+pub fn cars_in(edit pager: Pager, root: Branch?, start: Int, end: Int) -> List<Car> {
+  var found = List<Car>()
+  if root is some(branch) {
+    add_cars(edit pager, open(edit pager, branch), start, end, edit found)
+  }
+
+  found
+}
+
+fn add_cars(edit pager: Pager, node: Draft, start: Int, end: Int, edit found: List<Car>) {
+  var passed = 0
+  for at, entry in node.entries {
+    if passed < end and start < passed + entry.totals().cars {
+      if entry is :car(car) {
+        found.push(car)
+      } else {
+        child = open_child(edit pager, node, at)
+        add_cars(edit pager, child, start - passed, end - passed, edit found)
+      }
+    }
+
+    passed += entry.totals().cars
+  }
+}
+
+// Takes a tree's cars out of the index, and frees its pages.
+pub fn destroy(edit pager: Pager, root: Branch) { destroy_node(edit pager, open(edit pager, root)) }
+
+fn destroy_node(edit pager: Pager, node: Draft) {
+  for at, entry in node.entries {
+    match entry {
+      :car(car) => index.remove(edit pager, car_index, car.name)
+      :branch(_) => destroy_node(edit pager, open_child(edit pager, node, at))
+    }
+  }
+
+  pager.free(node.page)
+}
+
+// A car as it faces in some branch, and the totals of the cars that are ahead of it there.
+pub data Spot { car: Car, ahead: Totals }
+
+// Finds a car by climbing the parent links from its leaf. Returns its line's page too.
+pub fn find(edit pager: Pager, name: Name) -> (PageId, Spot)? {
+  var page = try index.get(edit pager, car_index, name)
+  var node = pager.node(page)
+  var spot = spot_in_leaf(node, name) else fail Damaged { what: "{name} isn't in its leaf" }
+  loop {
+    match pager.read(node.parent) {
+      :node(parent) if parent.height > node.height => {
+        spot = spot_in_parent(parent, page, spot) else fail misplaced(page)
+        (page, node) = (node.parent, parent)
+      }
+      :line(line) if line.root is some(root) and root.page == page => {
+        return (node.parent, spot.seen_through(root))
+      }
+      else => fail misplaced(page)
+    }
+  }
+}
+
+fn spot_in_leaf(leaf: Node, name: Name) -> Spot? {
+  for at, entry in leaf.entries {
+    if entry is :car(car) and car.name == name {
+      return Spot { car, ahead: nodes.total_of(leaf.entries[..at]) }
+    }
+  }
+
+  none
+}
+
+fn spot_in_parent(parent: Node, child: PageId, spot: Spot) -> Spot? {
+  for at, entry in parent.entries {
+    if entry is :branch(branch) and branch.page == child {
+      seen = spot.seen_through(branch)
+      return Spot { ..seen, ahead: nodes.total_of(parent.entries[..at]).plus(seen.ahead) }
+    }
+  }
+
+  none
+}
+
+// In a reversed branch, what's ahead of a car is what its page has behind it.
+fn Spot.seen_through(self, branch: Branch) -> Spot {
+  if not branch.is_reversed { return self }
+
+  Spot { car: @car.turned(), ahead: branch.totals.minus(@ahead).minus(@car.totals()) }
+}
