@@ -3,6 +3,8 @@
 // - All its leaves are at one depth, and a link's totals are those of the cars below it.
 // - Every node but the root has at least `min_entries`, and a root that isn't a leaf has two.
 // - Every node but the root names its parent, and the index of cars names each car's leaf.
+part seams
+
 import ./cars { Car, Totals }
 import ./index
 import ./journal { Damaged, PageId }
@@ -15,21 +17,21 @@ import ./pages { Fanout }
 pub fn min_entries(fanout: Fanout) -> Int { max(2, fanout / 4) }
 
 // A node that's being read or reworked, with the flag on its link already applied to its entries.
-data Draft { page: PageId, parent: PageId, height: u8, entries: List<Entry> }
+data Draft { link: Branch, parent: PageId, height: u8, entries: List<Entry> }
 
 fn open(edit pager: Pager, branch: Branch) -> Draft {
   node = pager.node(branch.page)
   entries = nodes.oriented(node.entries, branch.is_reversed)
   if nodes.total_of(entries) != branch.totals { fail misplaced(branch.page) }
 
-  Draft { page: branch.page, parent: node.parent, height: node.height, entries }
+  Draft { link: branch, parent: node.parent, height: node.height, entries }
 }
 
 fn open_child(edit pager: Pager, parent: Draft, at: Int) -> Draft {
   :branch(branch) = parent.entries[at] else panic("only a leaf holds cars")
   child = open(edit pager, branch)
-  if child.parent != parent.page or Int(child.height) + 1 != parent.height {
-    fail misplaced(child.page)
+  if child.parent != parent.link.page or Int(child.height) + 1 != parent.height {
+    fail misplaced(child.link.page)
   }
 
   child
@@ -118,7 +120,7 @@ fn destroy_node(edit pager: Pager, node: Draft) {
     }
   }
 
-  pager.free(node.page)
+  pager.free(node.link.page)
 }
 
 // A car as it faces in some branch, and the totals of the cars that are ahead of it there.

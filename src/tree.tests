@@ -1,3 +1,4 @@
+import random
 import system { FakeDisk }
 import ./cars { numbered, plain_totals, plain_turn }
 import ./lines { Limits, Line }
@@ -43,4 +44,53 @@ test "the cars of a tree that's destroyed can't be found, and others still can" 
   destroy(edit pager, try build(edit pager, numbered(30, 30)))
   for car in numbered(30, 30) { expect find(edit pager, car.name) is none }
   expect_cars(edit pager, kept, numbered(0, 30))
+}
+
+fn turned_if(is_turned: Bool, root: Branch?) -> Branch? {
+  if is_turned { root.map(branch => branch.turned()) } else { root }
+}
+
+fn plain_turn_if(is_turned: Bool, block: [Car]) -> List<Car> {
+  if is_turned { plain_turn(block) } else { copy block }
+}
+
+test "a tree can be cut at every position, whichever way it faces" {
+  var pager = new_pager(4)
+  is_turned = each(false, true)
+  block = plain_turn_if(is_turned, numbered(0, 40))
+  for at in 0..=40 {
+    (front, back) = split(edit pager, turned_if(is_turned, build(edit pager, numbered(0, 40))), at)
+    expect_cars(edit pager, front, block[..at])
+    expect_cars(edit pager, back, block[at..])
+    pager.abandon()
+  }
+}
+
+test "trees of any two heights can be joined, whichever way each faces" {
+  var pager = new_pager(4)
+  (turns_first, turns_second) = (each(false, true), each(false, true))
+  for first_size in [0, 1, 2, 4, 5, 16, 64] {
+    for second_size in [0, 1, 3, 4, 7, 16, 64] {
+      (first, second) = (numbered(0, first_size), numbered(100, second_size))
+      front = turned_if(turns_first, build(edit pager, first))
+      back = turned_if(turns_second, build(edit pager, second))
+      expected = plain_turn_if(turns_first, first) + plain_turn_if(turns_second, second)
+      joined = join(edit pager, front, back)
+      expect_cars(edit pager, joined, expected)
+      pager.abandon()
+    }
+  }
+}
+
+test "flags at every level survive many cuts and joins" (seed: u16, fanout: Fanout) {
+  var pager = new_pager(fanout), rng = random.new(seed), model = numbered(0, 200)
+  var root = build(edit pager, model)
+  for _ in 0..60 {
+    at = rng.below(model.size + 1)
+    (front, back) = split(edit pager, root, at)
+    root = join(edit pager, turned_if(true, back), front)
+    model = plain_turn(model[at..]) + model[..at]
+  }
+
+  expect_cars(edit pager, root, model)
 }
