@@ -1,0 +1,134 @@
+// The engine: a yard of lines, the changes that can be made to it, and what a clerk can ask of it.
+import ./cars { Car }
+import ./index
+import ./journal { PageId }
+import ./lines { Line }
+import ./names { Name }
+import ./nodes { Branch }
+import ./pager { Pager, car_index, line_index }
+import ./pages { Fanout, max_fanout }
+import ./store { Access }
+import ./tree { Spot }
+
+pub type Change =
+  | add_line(name: Name, kind: lines.Kind, limits: lines.Limits)
+  | remove_line(line: Name)
+  | arrive(line: Name, cars: List<Car>)
+  | depart(train: Name)
+
+// Why a change wasn't made, or a question has no answer. Passing a limit is a `lines.OverLimit`.
+pub type Refusal =
+  | no_line(Name)
+  | no_car(Name)
+  | line_exists(Name)
+  | car_exists(Name)
+  | car_repeated(Name)
+  | not_empty(Name)
+  | not_a_train(Name)
+
+pub type Yard { pager: Pager }
+
+pub fn create(folder: Path, fanout: Fanout = max_fanout) { pager.create(folder, fanout) }
+
+pub fn open(folder: Path, access: Access) -> Yard { Yard { pager: pager.open(folder, access) } }
+
+// Makes a change whole and durable, or not at all. Returns how many pages it wrote.
+pub fn Yard.apply(edit self, change: Change) -> Int {
+  // A change that's refused never reaches the journal, and one that's reported has.
+  claim before Pager.commit(_) { Yard.stage returned _ }
+  claim if succeeds { Pager.commit returned _ }
+  claim Pager.commit.calls.size <= 1
+
+  @stage(change) catch failure {
+    @pager.abandon()
+    fail failure
+  }
+
+  @pager.commit()
+}
+
+// Call this between changes, or the journal grows without end.
+pub fn Yard.checkpoint_if_due(edit self) { @pager.checkpoint_if_due() }
+
+// Writes the change's pages in memory. It can be refused at any point.
+fn Yard.stage(edit self, change: Change) {
+  claim never uses files except [files.read]
+
+  match change {
+    :add_line(name, kind, limits) => @add_line(Line.new(name, kind, limits))
+    :remove_line(line) => @remove_line(line)
+    :arrive(line, cars) => @arrive(line, cars)
+    :depart(train) => @depart(train)
+  }
+}
+
+fn Yard.add_line(edit self, line: Line) {
+  if index.get(edit @pager, line_index, line.name) is not none {
+    fail Refusal.line_exists(line.name)
+  }
+
+  page = @pager.add(:line(line))
+  index.put(edit @pager, line_index, line.name, page)
+}
+
+fn Yard.remove_line(edit self, name: Name) {
+  page = @page_of(name)
+  if @pager.line(page).root is not none { fail Refusal.not_empty(name) }
+
+  index.remove(edit @pager, line_index, name)
+  @pager.free(page)
+}
+
+fn Yard.arrive(edit self, name: Name, cars: [Car]) {
+  page = @page_of(name)
+  var listed = Set<Name>()
+  for car in cars {
+    if not listed.add(car.name) { fail Refusal.car_repeated(car.name) }
+    if index.get(edit @pager, car_index, car.name) is not none { fail Refusal.car_exists(car.name) }
+  }
+
+  standing = @pager.line(page).root
+  arriving = tree.build(edit @pager, cars)
+  @set_cars(page, tree.join(edit @pager, standing, arriving))
+}
+
+fn Yard.depart(edit self, name: Name) {
+  page = @page_of(name)
+  train = @pager.line(page)
+  if train.kind is not :train { fail Refusal.not_a_train(name) }
+
+  if train.root is some(root) { tree.destroy(edit @pager, root) }
+  @set_cars(page, none)
+  @remove_line(name)
+}
+
+// Hangs a tree on the line at `page`, unless that would pass one of its limits.
+fn Yard.set_cars(edit self, page: PageId, root: Branch?) {
+  line = @pager.line(page).with_root(root)
+  @pager.write(page, :line(line))
+  if root is some(branch) { tree.attach(edit @pager, branch, page) }
+}
+
+fn Yard.page_of(edit self, line: Name) -> PageId {
+  index.get(edit @pager, line_index, line) else fail Refusal.no_line(line)
+}
+
+pub fn Yard.line(edit self, name: Name) -> Line {
+  page = @page_of(name)
+  @pager.line(page)
+}
+
+// In the order of their names.
+pub fn Yard.lines(edit self) -> List<Line> {
+  index.slots(edit @pager, line_index).map(slot => @pager.line(slot.page))
+}
+
+pub fn Yard.find(edit self, car: Name) -> (Line, Spot) {
+  (page, spot) = tree.find(edit @pager, car) else fail Refusal.no_car(car)
+  (@pager.line(page), spot)
+}
+
+// Returns a line's cars from `start` up to `end`, counting from 0 at its head.
+pub fn Yard.cars_in(edit self, line: Line, start: Int, end: Int) -> List<Car> {
+  tree.cars_in(edit @pager, line.root, start, end)
+}
