@@ -1,4 +1,5 @@
 // The engine: a yard of lines, the changes that can be made to it, and what a clerk can ask of it.
+import ./audit { Census }
 import ./cars { Car }
 import ./index
 import ./journal { PageId }
@@ -132,3 +133,5 @@ pub fn Yard.find(edit self, car: Name) -> (Line, Spot) {
 pub fn Yard.cars_in(edit self, line: Line, start: Int, end: Int) -> List<Car> {
   tree.cars_in(edit @pager, line.root, start, end)
 }
+
+pub fn Yard.check(edit self) -> Census { audit.check(edit @pager) }
