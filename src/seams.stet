@@ -78,14 +78,22 @@ fn zip(edit pager: Pager, take front: Draft, take back: Draft) -> List<Entry> {
   }
 }
 
-// Returns the node, or its two halves if it overflows.
+// Replaces the node's first or last child. Returns the node, with a new neighbor if it overflows.
 fn replace_child(edit pager: Pager, take node: Draft, at: Int, seam: [Entry]) -> List<Entry> {
   adopt(edit pager, node.link.page, seam)
   node.entries.replace_range(at, at + 1, copy seam)
   if node.entries.size <= pager.fanout { return [:branch(save(edit pager, node))] }
 
-  upper = node.entries.split_off(node.entries.size / 2)
-  [:branch(save(edit pager, node)), :branch(add_node(edit pager, node.height, upper))]
+  // The neighbor gets as few entries as it may, from the end that has just been relinked anyway.
+  least = min_entries(pager.fanout)
+  if at == 0 {
+    neighbor = add_node(edit pager, node.height, node.entries[..least])
+    node.entries.remove_range(0, least)
+    [:branch(neighbor), :branch(save(edit pager, node))]
+  } else {
+    neighbor = add_node(edit pager, node.height, node.entries.split_off(node.entries.size - least))
+    [:branch(save(edit pager, node)), :branch(neighbor)]
+  }
 }
 
 // Makes two neighbors of one height fit to be children: as they are if both are full enough, as one

@@ -1,4 +1,6 @@
 // The engine: a yard of lines, the changes that can be made to it, and what a clerk can ask of it.
+part maneuvers
+
 import ./audit { Census }
 import ./cars { Car }
 import ./index
@@ -16,6 +18,19 @@ pub type Change =
   | remove_line(line: Name)
   | arrive(line: Name, cars: List<Car>)
   | depart(train: Name)
+  | shunt(Block, Destination)
+  | reverse(Block)
+
+// Cars that stand together on one line.
+pub type Block =
+  | whole(line: Name)
+  | to_tail(first: Name)             // that car, and all behind it
+  | between(one: Name, other: Name)  // those two cars, in either order, and all between them
+
+pub type Place = head | tail | behind(car: Name)
+
+// Where a block is coupled, and whether it's turned around on the way.
+pub data Destination { line: Name, place: Place = :tail, turns: Bool = false }
 
 // Why a change wasn't made, or a question has no answer. Passing a limit is a `lines.OverLimit`.
 pub type Refusal =
@@ -26,6 +41,10 @@ pub type Refusal =
   | car_repeated(Name)
   | not_empty(Name)
   | not_a_train(Name)
+  | no_cars(Name)
+  | onto_itself(Name)
+  | not_on_line(car: Name, line: Name)
+  | in_block(Name)
 
 pub type Yard { pager: Pager }
 
@@ -60,6 +79,8 @@ fn Yard.stage(edit self, change: Change) {
     :remove_line(line) => @remove_line(line)
     :arrive(line, cars) => @arrive(line, cars)
     :depart(train) => @depart(train)
+    :shunt(block, destination) => @shunt(block, destination)
+    :reverse(block) => @reverse(block)
   }
 }
 
@@ -114,6 +135,10 @@ fn Yard.page_of(edit self, line: Name) -> PageId {
   index.get(edit @pager, line_index, line) else fail Refusal.no_line(line)
 }
 
+fn Yard.spot_of(edit self, car: Name) -> (PageId, Spot) {
+  tree.find(edit @pager, car) else fail Refusal.no_car(car)
+}
+
 pub fn Yard.line(edit self, name: Name) -> Line {
   page = @page_of(name)
   @pager.line(page)
@@ -125,7 +150,7 @@ pub fn Yard.lines(edit self) -> List<Line> {
 }
 
 pub fn Yard.find(edit self, car: Name) -> (Line, Spot) {
-  (page, spot) = tree.find(edit @pager, car) else fail Refusal.no_car(car)
+  (page, spot) = @spot_of(car)
   (@pager.line(page), spot)
 }
 

@@ -72,3 +72,54 @@ test "a line's cars can't be lost by replacing it, removing it or sending a trac
   expect yard.apply(:remove_line(name("B"))) fails Refusal.no_line(_)
   expect cars_on(edit yard, "A") == numbered(0, 1)
 }
+
+fn between(one: Int, other: Int) -> Block { :between(name("C{one}"), name("C{other}")) }
+
+fn onto(line: Str, place: Place = :tail) -> Destination { Destination { line: name(line), place } }
+
+fn names_on(edit yard: Yard, line: Str) -> Text {
+  cars_on(edit yard, line).map(car => "{car.name}").join(" ")
+}
+
+test "a block moves within its own line, in either direction" {
+  var yard = yard_with(4, 6)
+  _ = yard.apply(:shunt(between(1, 2), onto("A", :behind(name("C4")))))
+  expect names_on(edit yard, "A") == "C0 C3 C4 C1 C2 C5"
+  _ = yard.apply(:shunt(:to_tail(name("C2")), onto("A", :behind(name("C0")))))
+  expect names_on(edit yard, "A") == "C0 C2 C5 C3 C4 C1"
+  expect yard.apply(:shunt(between(2, 3), onto("A", :behind(name("C5"))))) fails Refusal.in_block(_)
+}
+
+test "a coupling may reach a limit, and one that would pass it is refused whole" {
+  var yard = yard_with(4, 40)
+  before = copy Fs.files
+  expect yard.apply(:shunt(between(1, 3), onto("T"))) fails OverLimit { needed: 306, .. }
+  expect Fs.files == before and cars_on(edit yard, "A") == numbered(0, 40)
+
+  _ = yard.apply(:shunt(between(0, 2), onto("T")))
+  expect names_on(edit yard, "T") == "C0 C1 C2"
+
+  // A block that stays in its train isn't counted twice.
+  _ = yard.apply(:shunt(between(1, 2), onto("T", :head)))
+  expect names_on(edit yard, "T") == "C1 C2 C0" and yard.check().cars == 40
+}
+
+test "reversing a whole line writes one page, and coupling it to an empty one writes three" {
+  var yard = yard_with(max_fanout, 1000)
+  expect yard.apply(:reverse(:whole(name("A")))) == 1
+  _ = yard.apply(:add_line(name("B"), :track, Limits {}))
+  expect yard.apply(:shunt(:whole(name("A")), onto("B"))) == 3
+  expect cars_on(edit yard, "B") == cars.plain_turn(numbered(0, 1000))
+}
+
+test "the pages that a cut writes don't depend on how many cars it moves" {
+  var yard = yard_with(max_fanout, 4096)
+  _ = yard.apply(:add_line(name("B"), :track, Limits {}))
+  for first in [1, 9, 100, 777, 2048, 2183, 4000, 4095] {
+    // These cars take over 700 pages, in a tree of three levels.
+    expect yard.apply(:shunt(:to_tail(name("C{first}")), onto("B"))) <= 36
+    expect yard.apply(:shunt(:whole(name("B")), onto("A"))) <= 24
+  }
+
+  expect cars_on(edit yard, "A") == numbered(0, 4096)
+}
