@@ -1,0 +1,98 @@
+// The yard as plain lists of cars, written from the rules and with none of the engine's code.
+import ./cars { Car, plain_totals, plain_turn }
+import ./lines { Kind, Limits }
+import ./names { Name }
+import ./yard { Block, Change, Destination }
+
+pub data PlainLine { kind: Kind, limits: Limits, cars: List<Car> = [] }
+
+pub data Model { lines: Map<Name, PlainLine> = Map() }
+
+// Returns the yard after the change, or none if the change has to be refused.
+pub fn Model.after(self, change: Change) -> Model? {
+  var next = copy self
+  match change {
+    :add_line(name, kind, limits) => {
+      if @lines.has(name) { return none }
+      next.lines[name] = PlainLine { kind, limits }
+    }
+    :remove_line(name) => if not (try next.lines.swap_remove(name)).cars.is_empty() { return none }
+    :depart(name) => if (try next.lines.swap_remove(name)).kind is :track { return none }
+    :arrive(name, cars) => {
+      edit line = next.lines.get(name) else return none
+      line.cars.extend(cars)
+    }
+    :reverse(block) => {
+      (name, start, end) = try @span(block)
+      next.lines[name].cars.replace_range(start, end, plain_turn(@lines[name].cars[start..end]))
+    }
+    :shunt(block, destination) => next = try @after_shunt(block, destination)
+  }
+
+  if next.is_allowed() { next } else { none }
+}
+
+fn Model.after_shunt(self, block: Block, destination: Destination) -> Model? {
+  if block == :whole(destination.line) { return none }
+
+  (source, start, end) = try @span(block)
+  moving = @lines[source].cars[start..end]
+  var next = copy self
+  next.lines[source].cars.remove_range(start, end)
+
+  edit target = next.lines.get(destination.line) else return none
+  at = match destination.place {
+    :head => 0
+    :tail => target.cars.size
+    :behind(name) => 1 + (try target.cars.find_where(car => car.name == name))
+  }
+
+  target.cars.replace_range(
+    at,
+    at,
+    if destination.turns { plain_turn(moving) } else { copy moving },
+  )
+  next
+}
+
+fn Model.span(self, block: Block) -> (Name, Int, Int)? {
+  match block {
+    :whole(line) => {
+      size = (try @lines.get(line)).cars.size
+      if size == 0 { none } else { (line, 0, size) }
+    }
+    :to_tail(first) => {
+      (line, at) = try @position(first)
+      (line, at, @lines[line].cars.size)
+    }
+    :between(one, other) => {
+      (line, at) = try @position(one)
+      (other_line, other_at) = try @position(other)
+      if line == other_line { (line, min(at, other_at), max(at, other_at) + 1) } else { none }
+    }
+  }
+}
+
+pub fn Model.position(self, name: Name) -> (Name, Int)? {
+  for line_name, line in @lines {
+    if line.cars.find_where(car => car.name == name) is some(at) { return (line_name, at) }
+  }
+
+  none
+}
+
+// No car is there twice, and no line is over a limit.
+fn Model.is_allowed(self) -> Bool {
+  var seen = Set<Name>()
+  for _, line in @lines {
+    for car in line.cars {
+      if not seen.add(car.name) { return false }
+    }
+
+    totals = plain_totals(line.cars)
+    if line.limits.weight is some(most) and totals.weight > most { return false }
+    if line.limits.length is some(most) and totals.length > most { return false }
+  }
+
+  true
+}

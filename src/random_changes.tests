@@ -1,0 +1,131 @@
+// Makes random changes, good and bad, to a yard and to its model, and compares the two.
+import random { Rng }
+import system { FakeDisk }
+import ./cars { numbered, plain_totals }
+import ./lines { Limits, OverLimit }
+import ./model { Model }
+import ./names { Name, name }
+import ./pages { Fanout }
+import ./tree { Spot }
+import ./yard { Block, Change, Destination, Place, Refusal, Yard }
+
+with Fs, Disk, FileInfo, FileControl = FakeDisk.new()
+
+const car_count = 240
+
+// T fills up by weight, and U by length.
+fn opening(line: Int) -> Change {
+  match line {
+    0 => :add_line(name("A"), :track, Limits {})
+    1 => :add_line(name("B"), :track, Limits { length: 3000 })
+    2 => :add_line(name("T"), :train, Limits { weight: 7000, length: 9000 })
+    else => :add_line(name("U"), :train, Limits { weight: 90_000, length: 500 })
+  }
+}
+
+fn some_line(edit rng: Rng) -> Name { name(["A", "B", "T", "U"][rng.below(4)]) }
+
+fn some_car(edit rng: Rng) -> Name { name("C{rng.below(car_count)}") }
+
+// Mostly a car of that line, and now and then any car.
+fn car_on(edit rng: Rng, model: Model, line: Name) -> Name {
+  if rng.below(8) > 0 and model.lines.get(line) is some(plain) and not plain.cars.is_empty() {
+    return plain.cars[rng.below(plain.cars.size)].name
+  }
+
+  some_car(edit rng)
+}
+
+fn some_block(edit rng: Rng, model: Model) -> Block {
+  line = some_line(edit rng)
+  match rng.below(6) {
+    0 => :whole(line)
+    1 => :to_tail(car_on(edit rng, model, line))
+    else => :between(car_on(edit rng, model, line), car_on(edit rng, model, line))
+  }
+}
+
+fn some_destination(edit rng: Rng, model: Model) -> Destination {
+  line = some_line(edit rng)
+  place: Place = match rng.below(4) {
+    0 => :head
+    1 => :tail
+    else => :behind(car_on(edit rng, model, line))
+  }
+
+  Destination { line, place, turns: rng.below(2) == 0 }
+}
+
+fn some_change(edit rng: Rng, model: Model) -> Change {
+  match rng.below(40) {
+    0 => :depart(some_line(edit rng))
+    1 => :remove_line(some_line(edit rng))
+    2..=6 => opening(rng.below(4))
+    7..=10 => :arrive(some_line(edit rng), numbered(rng.below(2 * car_count), rng.below(20)))
+    11..=18 => :reverse(some_block(edit rng, model))
+    else => :shunt(some_block(edit rng, model), some_destination(edit rng, model))
+  }
+}
+
+// Returns whether the change was made.
+fn apply_to_both(edit engine: Yard, edit model: Model, change: Change) -> Bool {
+  is_made = (engine.apply(change) > 0) catch failure {
+    match failure {
+      Refusal(_) | OverLimit(_) => false
+      else => fail failure
+    }
+  }
+
+  expected = model.after(change)
+  expect is_made == (expected is not none)
+  if expected is some(next) { model = next }
+  is_made
+}
+
+fn expect_same_lines(edit engine: Yard, model: Model) {
+  found = engine.lines()
+  expect found.map(line => line.name) == model.lines.keys().sorted()
+  for line in found {
+    plain = model.lines[line.name].cars
+    expect line.totals() == plain_totals(plain) and engine.cars_in(line, 0, plain.size) == plain
+  }
+}
+
+fn expect_same_spot(edit engine: Yard, model: Model, car: Name) {
+  (line_name, at) = model.position(car) else {
+    expect engine.find(car) fails Refusal.no_car(_)
+    return
+  }
+
+  plain = model.lines[line_name].cars
+  (line, spot) = engine.find(car)
+  expect line.name == line_name
+    and spot == Spot { car: plain[at], ahead: plain_totals(plain[..at]) }
+}
+
+test "a yard agrees with plain lists of its cars" (seed: u16, fanout: Fanout) {
+  set_time_limit(120s)
+  var model = Model {}, rng = random.new(seed), made = 0
+  yard.create("yard", fanout)
+  {
+    var engine = yard.open("yard", :writing)
+    for line in 0..4 { expect apply_to_both(edit engine, edit model, opening(line)) }
+    expect apply_to_both(edit engine, edit model, :arrive(name("A"), numbered(0, car_count)))
+  }
+
+  for _ in 0..5 {
+    var engine = yard.open("yard", :writing)
+    for _ in 0..20 {
+      if apply_to_both(edit engine, edit model, some_change(edit rng, model)) { made += 1 }
+      engine.checkpoint_if_due()
+      expect_same_lines(edit engine, model)
+      expect_same_spot(edit engine, model, some_car(edit rng))
+    }
+
+    expect engine.check().cars == model.lines.values().sum(line => line.cars.size)
+  }
+
+  var engine = yard.open("yard", :reading)
+  for car in numbered(0, car_count) { expect_same_spot(edit engine, model, car.name) }
+  expect made > 0
+}
