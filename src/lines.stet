@@ -10,10 +10,18 @@ pub type Limit = Int where it >= 1
 
 pub data Limits { weight: Limit? = none, length: Limit? = none }
 
-pub type Quantity = weight | length
+pub table Quantity | unit: Str {
+  weight           | "kg"
+  length           | "cm"
+}
 
 // The line would have had `needed` of something that it may have only `limit` of.
 pub data OverLimit { line: Name, quantity: Quantity, needed: Int, limit: Int }
+
+pub fn OverLimit.message(self) -> Text {
+  unit = @quantity.unit
+  "{@line} would be {@needed} {unit}, over its {@quantity.name} limit of {@limit} {unit}"
+}
 
 pub type Line {
   pub readonly name: Name,

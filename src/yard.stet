@@ -46,6 +46,22 @@ pub type Refusal =
   | not_on_line(car: Name, line: Name)
   | in_block(Name)
 
+pub fn Refusal.message(self) -> Text {
+  match self {
+    :no_line(line) => "there's no train or track {line}"
+    :no_car(car) => "there's no car {car}"
+    :line_exists(line) => "there's already a train or track {line}"
+    :car_exists(car) => "{car} is already in the yard"
+    :car_repeated(car) => "{car} is listed twice"
+    :not_empty(line) => "{line} still has cars"
+    :not_a_train(line) => "{line} is a track, and only a train can depart"
+    :no_cars(line) => "{line} has no cars"
+    :onto_itself(line) => "{line} can't be coupled to itself"
+    :not_on_line(car, line) => "{car} isn't on {line}"
+    :in_block(car) => "{car} is one of the cars that would move"
+  }
+}
+
 pub type Yard { pager: Pager }
 
 pub fn create(folder: Path, fanout: Fanout = max_fanout) { pager.create(folder, fanout) }

@@ -1,0 +1,86 @@
+// The commands that a clerk can give, and the change that each one asks for.
+import cli
+import ./lines { Limit, Limits }
+import ./names { Name }
+import ./yard { Block, Change, Destination, Place }
+
+pub type Command =
+  | init  // make an empty yard in the folder
+  | train(name: Name, TrainLimits)  // add an empty train
+  | track(name: Name, TrackLimits)  // add an empty track
+  | arrive(line: Name)  // couple new cars to a line's tail, from rows on standard input
+  | cut(car: Name, to: Name, Coupling)  // move a car, and all behind it, to a line
+  | couple(line: Name, to: Name, Coupling)  // move all of a line's cars to another
+  | move(first: Name, last: Name, to: Name, Coupling)  // move the block from one car to another
+  | reverse(line: Name)  // turn a whole line around
+  | turn(first: Name, last: Name)  // turn a block around where it stands
+  | depart(train: Name)  // take a train and its cars out of the yard
+  | remove(line: Name)  // remove an empty line
+  | locate(car: Name)  // say where a car is, which way it faces, and the totals around it
+  | ahead(car: Name, Nearest)  // list the cars ahead of a car
+  | list(line: Name, Range)  // list a line's cars, from its head
+  | lines  // list the trains and tracks, with their totals
+  | check  // read every page, and check every link and total
+
+pub Command is cli.Cli { locate as "where" }
+
+pub data TrainLimits {
+  max_weight: Limit,  // the most that its cars may weigh
+  max_length: Limit,  // the longest that it may be
+}
+
+TrainLimits is cli.Cli {
+  max_weight as "--max-weight KG", max_length as "--max-length CM"
+}
+
+pub data TrackLimits {
+  max_length: Limit?,  // the most that fits on it
+}
+
+TrackLimits is cli.Cli { max_length as "--max-length CM" }
+
+pub data Coupling {
+  head: Bool,     // couple at the head, and not the tail
+  behind: Name?,  // couple right behind this car
+  turn: Bool,     // turn the cars around on the way
+} where not (head and behind is not none), "--head and --behind can't both be given"
+
+Coupling is cli.Cli { behind as "--behind CAR" }
+
+pub type Count = Int where it >= 1
+
+pub data Nearest {
+  count: Count?,  // list only the nearest N
+}
+
+Nearest is cli.Cli { count as "-n N" }
+
+pub data Range {
+  start: Count = 1,  // the first position to list
+  count: Count?,     // list at most N
+}
+
+Range is cli.Cli { start as "--from POSITION", count as "-n N" }
+
+// Returns none unless the command's own words describe a change.
+pub fn Command.change(self) -> Change? {
+  match self {
+    :train(name, limits) => {
+      :add_line(name, :train, Limits { weight: limits.max_weight, length: limits.max_length })
+    }
+    :track(name, limits) => :add_line(name, :track, Limits { length: limits.max_length })
+    :cut(car, to, coupling) => coupling.shunt(:to_tail(car), to)
+    :couple(line, to, coupling) => coupling.shunt(:whole(line), to)
+    :move(first, last, to, coupling) => coupling.shunt(:between(first, last), to)
+    :reverse(line) => :reverse(:whole(line))
+    :turn(first, last) => :reverse(:between(first, last))
+    :depart(train) => :depart(train)
+    :remove(line) => :remove_line(line)
+    :init | :arrive(_) | :locate(_) | :ahead(_, _) | :list(_, _) | :lines | :check => none
+  }
+}
+
+fn Coupling.shunt(self, block: Block, line: Name) -> Change {
+  place: Place = if @behind is some(car) { :behind(car) } else if @head { :head } else { :tail }
+  :shunt(block, Destination { line, place, turns: @turn })
+}

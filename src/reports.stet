@@ -1,0 +1,73 @@
+// The answers to a clerk's questions, as text. Positions here count from 1 at a line's head.
+import ./cars { Car, Totals }
+import ./commands { Count, Range }
+import ./lines { Limit, Line }
+import ./names { Name }
+import ./yard { Yard }
+
+pub fn location(edit yard: Yard, name: Name) -> Text {
+  (line, spot) = yard.find(name)
+  behind = line.totals().minus(spot.ahead).minus(spot.car.totals())
+  position = "car {spot.ahead.cars + 1} of {line.totals().cars}"
+  """
+    {name} is {position} on {line.kind.name} {line.name}, facing {facing(spot.car)}
+    ahead: {totals_text(spot.ahead)}
+    behind: {totals_text(behind)}
+
+    """
+}
+
+pub fn cars_ahead(edit yard: Yard, name: Name, nearest: Count?) -> Text {
+  (line, spot) = yard.find(name)
+  end = spot.ahead.cars
+  rows(edit yard, line, if nearest is some(count) { max(end - count, 0) } else { 0 }, end)
+}
+
+pub fn car_list(edit yard: Yard, name: Name, range: Range) -> Text {
+  line = yard.line(name)
+  start = min(range.start - 1, line.totals().cars)
+  left = line.totals().cars - start
+  rows(edit yard, line, start, start + min(range.count else left, left))
+}
+
+// Each is a position, and then the car as a manifest would have it.
+fn rows(edit yard: Yard, line: Line, start: Int, end: Int) -> Text {
+  var text = ""
+  for at, car in yard.cars_in(line, start, end) {
+    text.add("{start + at + 1} {car.name} {car.weight} {car.length} {facing(car)}\n")
+  }
+
+  text
+}
+
+pub fn line_list(edit yard: Yard) -> Text {
+  var text = ""
+  for line in yard.lines() {
+    totals = line.totals()
+    weight = against(totals.weight, line.limits.weight)
+    length = against(totals.length, line.limits.length)
+    text.add("{line.kind.name} {line.name}: {car_count(totals.cars)}, {weight} kg, {length} cm\n")
+  }
+
+  text
+}
+
+pub fn audit(edit yard: Yard) -> Text {
+  census = yard.check()
+  contents = "{census.lines.with_noun("line", "lines")}, {car_count(census.cars)}"
+  "sound: {contents}, {census.pages} pages ({census.free_pages} free)\n"
+}
+
+fn facing(car: Car) -> Str {
+  if car.is_reversed { "backward" } else { "forward" }
+}
+
+fn car_count(count: Int) -> Text { count.with_noun("car", "cars") }
+
+fn totals_text(totals: Totals) -> Text {
+  "{car_count(totals.cars)}, {totals.weight} kg, {totals.length} cm"
+}
+
+fn against(amount: Int, limit: Limit?) -> Text {
+  if limit is some(most) { "{amount} of {most}" } else { "{amount}" }
+}
