@@ -16,6 +16,7 @@ pub type Command =
   | turn(first: Name, last: Name)  // turn a block around where it stands
   | depart(train: Name)  // take a train and its cars out of the yard
   | remove(line: Name)  // remove an empty line
+  | run  // make the changes on standard input, one to a row, until one is refused
   | locate(car: Name)  // say where a car is, which way it faces, and the totals around it
   | ahead(car: Name, Nearest)  // list the cars ahead of a car
   | list(line: Name, Range)  // list a line's cars, from its head
@@ -76,8 +77,21 @@ pub fn Command.change(self) -> Change? {
     :turn(first, last) => :reverse(:between(first, last))
     :depart(train) => :depart(train)
     :remove(line) => :remove_line(line)
-    :init | :arrive(_) | :locate(_) | :ahead(_, _) | :list(_, _) | :lines | :check => none
+    :init | :arrive(_) | :run | :locate(_) | :ahead(_, _) | :list(_, _) | :lines | :check => none
   }
+}
+
+// Why a row of a plan isn't a change.
+pub data BadStep { message: Text }
+
+// Reads one row of a plan, such as "cut UP123456 Q101 --turn".
+pub fn parse_step(row: [u8]) -> Change {
+  text = row.utf8() else fail BadStep { message: "it isn't UTF-8" }
+  command = cli.parse<Command>("yard", text.words().list()) catch e {
+    fail BadStep { message: "{e}" }
+  }
+
+  command.change() else fail BadStep { message: "a plan can't have that command" }
 }
 
 fn Coupling.shunt(self, block: Block, line: Name) -> Change {

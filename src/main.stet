@@ -27,6 +27,8 @@ table Exit    | code: u8 {
 
 data Stop { exit: Exit, message: Text }
 
+data Step { row: Int, change: Change }
+
 fn main() -> u8 {
   options = cli.read<Options>("yard") catch e { return cli.report(e) }
   explained(() => run(options.folder.path(), options.command)) catch stop {
@@ -40,6 +42,7 @@ fn run(folder: Path, command: Command) {
   match command {
     :init => yard.create(folder)
     :arrive(line) => make_change(folder, :arrive(line, read_manifest()))
+    :run => run_plan(folder, read_plan())
     :locate(car) => answer(folder, (edit engine) => reports.location(edit engine, car))
     :ahead(car, nearest) => {
       answer(folder, (edit engine) => reports.cars_ahead(edit engine, car, nearest.count))
@@ -65,8 +68,23 @@ fn answer<E>(folder: Path, question: fn(edit Yard) -> Text fails E) {
 fn make_change(folder: Path, change: Change) {
   var engine = yard.open(folder, :writing)
   apply(edit engine, change)
+  tidy_up(edit engine)
+}
 
-  // The change is safe in the journal, so the command has succeeded even if this fails.
+// Each step is a change of its own, so those before one that fails stay made.
+fn run_plan(folder: Path, plan: [Step]) {
+  var engine = yard.open(folder, :writing)
+  for step in plan {
+    explained(() => apply(edit engine, step.change)) catch stop {
+      fail Stop { ..stop, message: "row {step.row}: {stop.message}" }
+    }
+  }
+
+  tidy_up(edit engine)
+}
+
+// The changes are safe in the journal, so the command has succeeded even if this fails.
+fn tidy_up(edit engine: Yard) {
   explained(() => engine.checkpoint_if_due()) catch stop {
     io.print_error("yard: the journal couldn't be emptied, but nothing is lost: {stop.message}")
   }
@@ -104,6 +122,17 @@ fn read_manifest() -> List<Car> {
   }
 
   manifest
+}
+
+// The whole plan is read before the yard is opened, so a typing mistake changes nothing.
+fn read_plan() -> List<Step> {
+  var plan = List<Step>()
+  each_row((number, row) => {
+    change = commands.parse_step(row) catch bad { fail bad_row(number, bad.message) }
+    plan.push(Step { row: number, change })
+  })
+
+  plan
 }
 
 // Passes on each row of standard input with its number, but for blank ones and comments.

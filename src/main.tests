@@ -120,3 +120,28 @@ test "a mistake in the command or its input exits with 2" with scenarios {
     expect consist("Q") == ""
   })
 }
+
+test "a plan runs until a step is refused" with scenarios {
+  with_yard(() => {
+    plan = "cut E Q\n# Now turn it.\nreverse Q\ncouple IN Q\nreverse IN\n"
+    expect run_command("y run", input: plan) == CommandResult {
+      exit_code: 1,
+      stdout: "done: 6 pages written\ndone: 1 page written\n",
+      stderr: "yard: row 4: Q would be 150 kg, over its weight limit of 120 kg\n",
+    }
+
+    expect consist("IN") == "A B' C D" and consist("Q") == "E'"
+  })
+}
+
+test "a plan with a mistake in any row changes nothing" with scenarios {
+  with_yard(() => {
+    for row in ["cut E", "fly Q", "lines", "arrive Q", "run", "cut --help", "--help"] {
+      result = run_command("y run", input: "cut E Q\n{row}\n")
+      expect result.exit_code == 2 and result.stdout == ""
+      expect result.stderr.starts_with("yard: row 2: ")
+    }
+
+    expect consist("Q") == ""
+  })
+}
