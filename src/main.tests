@@ -1,5 +1,5 @@
 // These tests run the real main on a simulated machine.
-import server/scenarios { CommandResult, run_command }
+import server/scenarios { CommandResult, check_all_or_nothing, check_concurrent, run_command }
 
 const manifest = "# name kg cm\nA 10 1\nB 20 2 backward\n\nC 30 3\nD 40 4\nE 50 5\n"
 
@@ -143,5 +143,69 @@ test "a plan with a mistake in any row changes nothing" with scenarios {
     }
 
     expect consist("Q") == ""
+  })
+}
+
+// Gives IN a tree of several pages, and puts cars in Q.
+fn fill_yard() {
+  make("arrive IN", List.filled_by(40, at => "C{at} 1 1\n").join(""))
+  make("move C3 C22 Q")
+}
+
+const reads: List<Text> = ["y lines", "y list IN", "y list Q", "y where C20", "y check"]
+
+// Each kind of change, with its input.
+table Write | command: Str | input: Str = "" {
+  cut       | "y cut C30 Q --head"
+  couple    | "y couple Q IN --behind B --turn"
+  move      | "y move C5 C20 IN --behind C25"
+  reverse   | "y reverse Q"
+  turn      | "y turn B C33"
+  depart    | "y depart Q"
+  arrive    | "y arrive Q" | "F 1 1\nG 2 2\n"
+  track     | "y track X"
+  plan      | "y run"      | "cut C21 IN\n"
+}
+
+test "through a kill, a power cut or a failing disk, a change is whole or absent" with scenarios {
+  set_time_limit(300s)
+  write = each(Write.all)
+  with_yard(() => {
+    fill_yard()
+    check_all_or_nothing(write.command, input: write.input.bytes, reads: reads)
+  })
+}
+
+test "whatever fails, init makes a whole yard or none" with scenarios {
+  scenarios.run(main, autostart: false, () => check_all_or_nothing("y init", reads: ["y check"]))
+}
+
+test "two clerks at once act as if one went after the other" with scenarios {
+  (first, second) = each(
+    ("y cut C30 Q", "y move C5 C20 IN"),
+    ("y move D E Q", "y move A B Q"),  // Either fits in Q, but not both.
+    ("y couple Q IN", "y list IN"),
+    ("y where C20", "y depart Q"),
+  )
+  with_yard(() => {
+    fill_yard()
+    check_concurrent(first, second, reads: reads)
+  })
+}
+
+test "two inits at once make one yard" with scenarios {
+  scenarios.run(main, autostart: false, () => check_concurrent("y init", "y init", reads: [
+    "y check",
+  ]))
+}
+
+test "damage to the journal is reported, and the journal is left as it was" with scenarios {
+  with_yard(() => {
+    var bytes = scenarios.read_file_bytes("y/journal") else panic("a yard has a journal")
+    bytes[2000] ^= 1
+    scenarios.write_file("y/journal", bytes)
+    expect run_command(each("y lines", "y track X"))
+      == stopped(3, "the yard is damaged: change 2 in the journal can't be read")
+    expect scenarios.read_file_bytes("y/journal") == bytes
   })
 }

@@ -48,6 +48,11 @@ pub fn open(folder: Path, access: Access) -> Store {
   if not has_store(folder) { fail FolderError.no_store }
 
   lock = io.lock("{folder}/", shared: access is :reading)
+
+  // A run that was killed may have left a record, or a new journal's name, that it hadn't synced.
+  // Nobody may be told of a change, or build on it, while a power cut could still undo it.
+  io.sync("{folder}/journal")
+  io.sync(folder)
   replayed = journal.replay(io.read("{folder}/journal"))
   pages = io.open("{folder}/pages")
   if u64(pages.size() / page_size) < replayed.filed_pages {
@@ -83,14 +88,16 @@ pub fn Store.commit(edit self, images: Images) {
   @journal.apply(record)
 }
 
-// A run that was killed may have left a torn record, or a whole one that it hadn't synced. Both are
-// settled here, before anything builds on them, so that only the last record can ever be torn.
+// A torn record is cut off for good first, so that no part of it can come back inside a new one.
 fn Store.take_appender(edit self) -> io.Appender {
   if @appender.take() is some(appender) { return appender }
 
   var appender = io.open_appender("{@folder}/journal")
-  appender.cut_to(Size(@journal.size))
-  appender.sync()
+  if appender.size != @journal.size {
+    appender.cut_to(Size(@journal.size))
+    appender.sync()
+  }
+
   appender
 }
 
@@ -103,7 +110,7 @@ pub fn Store.checkpoint(edit self) {
   // The old journal is given up only after the page file has been synced.
   claim before io.save(_, _, _) { io.File.sync returned _ }
 
-  _ = @take_appender()
+  @appender = none
   file = io.open_to_write("{@folder}/pages", create: false)
 
   // Blocks that a failed checkpoint added may never reach the disk, even if they're written again.
