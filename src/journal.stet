@@ -1,8 +1,11 @@
 // The journal's format. A journal is a header, and then one record for each change. A record holds
 // the new image of every page that its change wrote, so replaying it twice does no harm.
 //
-//     header: magic (8), first change's number (8), pages in the page file (8), CRC (4)
+//     header: magic (8), first change's number (8), the page file's size (8), CRC (4)
 //     record: magic (4), change's number (8), count (4), count * (id (4), image), CRC (4)
+//     stamp:  number of the first change that isn't in the page file (8), CRC (4)
+//
+// The stamp is at the start of the page file, and ties that file to its journal.
 //
 // Numbers are little-endian, and each CRC is the CRC-32C of the bytes before it in its part.
 import crc
@@ -26,20 +29,22 @@ const header_size = 28
 const record_head_size = 16
 const frame_size = 4 + page_size
 const crc_size = 4
+pub const stamp_size = 12
 
 // What a journal says.
 pub data Journal {
-  next_change: u64,  // Numbers go on from one journal to the next, so a stale record never fits.
-  filed_pages: u64,  // how many pages the page file had when this journal began
+  first_change: u64,  // Numbers go on from one journal to the next, so a stale record never fits.
+  next_change: u64,
+  filed_size: u64,          // the page file's size when this journal began
   size: Int = header_size,  // where the last whole record ends
-  images: Images = Map(),  // the latest image of each page that the records hold
+  images: Images = Map(),   // the latest image of each page that the records hold
 }
 
 // Returns the bytes of a journal with no records.
-pub fn header(first_change: u64, filed_pages: u64) -> List<u8> {
+pub fn header(first_change: u64, filed_size: u64) -> List<u8> {
   var out = copy header_magic
   out.put_le64(first_change)
-  out.put_le64(filed_pages)
+  out.put_le64(filed_size)
   sealed_with_crc(out)
 }
 
@@ -68,6 +73,19 @@ pub fn Journal.apply(edit self, record: [u8]) {
   @size += record.size
 }
 
+// Returns the stamp for a page file that has all of this journal's changes.
+pub fn Journal.stamp(self) -> List<u8> { sealed_with_crc(copy @next_change.le_bytes()[..]) }
+
+// Returns whether a page file with this stamp can be read through this journal. A checkpoint that
+// didn't finish may have left a newer stamp or a torn one, but only a journal with records has one.
+pub fn Journal.follows(self, stamp: [u8]?) -> Bool {
+  if stamp is some(bytes) and has_valid_crc(bytes) {
+    @first_change <= bytes.load_le64(0) <= @next_change
+  } else {
+    @first_change < @next_change
+  }
+}
+
 // Reads a journal up to its last whole record. A crash can tear only the record that was being
 // written, so a bad record with a later one after it is damage.
 pub fn replay(file: [u8]) -> Journal {
@@ -77,7 +95,8 @@ pub fn replay(file: [u8]) -> Journal {
     fail Damaged { what: "the journal's header can't be read" }
   }
 
-  var journal = Journal { next_change: file.load_le64(8), filed_pages: file.load_le64(16) }
+  first_change = file.load_le64(8)
+  var journal = Journal { first_change, next_change: first_change, filed_size: file.load_le64(16) }
   while record_at_start(file[journal.size..]) is some(record)
       and number_of(record) == journal.next_change {
     journal.apply(record)

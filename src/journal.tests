@@ -12,7 +12,8 @@ fn journal_of(changes: [List<(PageId, u8)>]) -> List<u8> {
 test "the latest image of each page wins" {
   file = journal_of([[(1, 10), (2, 20)], [(2, 21), (5, 50)]])
   images = images_of([(1, 10), (2, 21), (5, 50)])
-  expect replay(file) == Journal { next_change: 9, filed_pages: 3, size: file.size, images }
+  expect replay(file)
+    == Journal { first_change: 7, next_change: 9, filed_size: 3, size: file.size, images }
 }
 
 test "a record that's cut short anywhere is left out whole" {
@@ -37,7 +38,7 @@ test "a changed byte is a torn write in the last record, and damage anywhere els
 
 test "records that an earlier journal left on the disk aren't replayed" {
   stale = journal_of([[(1, 10)], [(2, 20)]])[header_size..]
-  expect replay(header(9, 3) + stale) == Journal { next_change: 9, filed_pages: 3 }
+  expect replay(header(9, 3) + stale) == Journal { first_change: 9, next_change: 9, filed_size: 3 }
 }
 
 test "a file that's too short for a header is damaged" {

@@ -3,7 +3,7 @@
 // copies the journal's pages into `pages`, and starts a new journal. Until then the journal's image
 // of a page hides the page file's, so recovery writes nothing and a torn checkpoint is never read.
 import io
-import ./journal { Damaged, Image, Images, Journal, PageId, page_size }
+import ./journal { Damaged, Image, Images, Journal, PageId, page_size, stamp_size }
 
 // Every command reads the whole journal, so it's kept short.
 const checkpoint_bytes = 1 << 20
@@ -55,18 +55,23 @@ pub fn open(folder: Path, access: Access) -> Store {
   io.sync(folder)
   replayed = journal.replay(io.read("{folder}/journal"))
   pages = io.open("{folder}/pages")
-  if u64(pages.size() / page_size) < replayed.filed_pages {
-    fail Damaged { what: "the page file is cut short" }
+  if u64(pages.size()) < replayed.filed_size { fail Damaged { what: "the page file is cut short" } }
+  if not replayed.follows(pages.read_exact(0, stamp_size)) {
+    fail Damaged { what: "the page file and the journal don't belong together" }
   }
 
   Store { folder, pages, journal: replayed, lock }
 }
 
+// The stamp has the first place in the page file to itself.
+fn offset_of(id: PageId) -> Int { (Int(id) + 1) * page_size }
+
 pub fn Store.read(self, id: PageId) -> Image {
   if @journal.images.get(id) is some(image) { return image }
 
   var image: Image = [0; page_size]
-  if id >= @journal.filed_pages or @pages.read_at(Int(id) * page_size, edit image) < page_size {
+  if u64(offset_of(id)) >= @journal.filed_size
+      or @pages.read_at(offset_of(id), edit image) < page_size {
     fail Damaged { what: "page {id} is missing" }
   }
 
@@ -115,11 +120,12 @@ pub fn Store.checkpoint(edit self) {
 
   // Blocks that a failed checkpoint added may never reach the disk, even if they're written again.
   // So they're cut off first. The journal still has every page that they held.
-  file.resize(Int(@journal.filed_pages) * page_size)
+  file.resize(Int(@journal.filed_size))
+  file.write_at(0, @journal.stamp())
   write_in_runs(file, @journal.images)
   file.sync()
 
-  header = journal.header(@journal.next_change, u64(file.size() / page_size))
+  header = journal.header(@journal.next_change, u64(file.size()))
   io.save("{@folder}/journal", header)
   @journal = journal.replay(header)
 }
@@ -128,7 +134,7 @@ pub fn Store.checkpoint(edit self) {
 fn write_in_runs(file: io.File, images: Images) {
   var run = List<u8>(), start = 0
   for id in images.keys().sorted() {
-    at = Int(id) * page_size
+    at = offset_of(id)
     if at != start + run.size or run.size >= max_write_bytes {
       file.write_at(start, run)
       run.clear()

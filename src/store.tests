@@ -92,3 +92,17 @@ test "a checkpoint whose sync failed is made good by the next one" {
   Disk.restart(each(0..10))
   expect holds(filled(40, 2))
 }
+
+test "a file that's put back from before a checkpoint is noticed" {
+  create("yard", filled(2, 1))
+  change(Map(), true)
+  name = each("yard/pages", "yard/journal")
+  backup = copy Fs.files[name]
+  change(filled(2, 2), true)
+  if each(false, true) { change(filled(1, 3), false) }
+
+  Fs.files[name] = backup
+  expect open("yard", :reading) fails Damaged {
+    what: "the page file and the journal don't belong together",
+  }
+}
