@@ -102,7 +102,7 @@ fn apply(edit engine: Yard, change: Change) {
     }
   }
 
-  print("done: {pages.with_noun("page", "pages")} written\n", "the change was made, but its report")
+  print("done: {reports.counted(pages, "page")} written\n", "the change was made, but its report")
 }
 
 fn print(text: Str, what: Str) {

@@ -46,7 +46,8 @@ pub fn line_list(edit yard: Yard) -> Text {
     totals = line.totals()
     weight = against(totals.weight, line.limits.weight)
     length = against(totals.length, line.limits.length)
-    text.add("{line.kind.name} {line.name}: {car_count(totals.cars)}, {weight} kg, {length} cm\n")
+    cars = counted(totals.cars, "car")
+    text.add("{line.kind.name} {line.name}: {cars}, {weight} kg, {length} cm\n")
   }
 
   text
@@ -54,7 +55,7 @@ pub fn line_list(edit yard: Yard) -> Text {
 
 pub fn audit(edit yard: Yard) -> Text {
   census = yard.check()
-  contents = "{census.lines.with_noun("line", "lines")}, {car_count(census.cars)}"
+  contents = "{counted(census.lines, "line")}, {counted(census.cars, "car")}"
   "sound: {contents}, {census.pages} pages ({census.free_pages} free)\n"
 }
 
@@ -62,10 +63,15 @@ fn facing(car: Car) -> Str {
   if car.is_reversed { "backward" } else { "forward" }
 }
 
-fn car_count(count: Int) -> Text { count.with_noun("car", "cars") }
+// Without the commas that `with_noun` adds, so that a script can read the number.
+pub fn counted(count: Int, noun: Str) -> Text {
+  if count == 1 { "1 {noun}" } else { "{count} {noun}s" }
+}
+
+expect counted(1, "car") == "1 car" and counted(1000, "car") == "1000 cars"
 
 fn totals_text(totals: Totals) -> Text {
-  "{car_count(totals.cars)}, {totals.weight} kg, {totals.length} cm"
+  "{counted(totals.cars, "car")}, {totals.weight} kg, {totals.length} cm"
 }
 
 fn against(amount: Int, limit: Limit?) -> Text {
