@@ -1,0 +1,34 @@
+#!/usr/bin/env python3
+"""Kills the program in the middle of plans. Each time, the yard has to be as the last step that was
+reported left it, or as the next one did."""
+import random
+import subprocess
+import time
+
+from plain_yard import COMMAND, listing, maneuver, new_yard, yard
+
+rng = random.Random(2)
+tracks = new_yard(rng, 3000)
+for _ in range(40):
+    plan, states = [], [{track: list(cars) for track, cars in tracks.items()}]
+    for _ in range(200):
+        plan.append(maneuver(rng, tracks) + "\n")
+        states.append({track: list(cars) for track, cars in tracks.items()})
+
+    with subprocess.Popen(COMMAND + ["run"], stdin=subprocess.PIPE, stdout=subprocess.PIPE) as run:
+        run.stdin.write("".join(plan).encode())
+        run.stdin.close()
+        reported = sum(1 for _ in range(rng.randrange(100)) if run.stdout.readline())
+        time.sleep(rng.random() / 1000)
+        run.kill()
+        reported += len(run.stdout.readlines())
+
+    found = {track: yard("list", track) for track in tracks}
+    matches = [
+        state
+        for state in states[reported : reported + 2]
+        if found == {track: listing(cars) for track, cars in state.items()}
+    ]
+    assert matches, f"the yard isn't as step {reported} or the next left it"
+    assert yard("check")[0].startswith("sound: 2 lines, 3000 cars")
+    tracks = matches[0]

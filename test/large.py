@@ -1,0 +1,36 @@
+#!/usr/bin/env python3
+"""Shunts blocks in a yard of a million cars, and compares the result with plain lists."""
+import os
+import random
+
+from plain_yard import length, listing, maneuver, name, new_yard, weight, yard
+
+rng = random.Random(1)
+tracks = new_yard(rng, 1_000_000)
+reports = yard("run", rows=[maneuver(rng, tracks) for _ in range(200)])
+
+# A move has three cuts and three joins. Its block averages over 100,000 cars, or 15,000 pages.
+pages = [int(report.split()[1]) for report in reports]
+print(f"pages written: {sum(pages) // len(pages)} on average, and {max(pages)} at most")
+assert len(pages) == 200 and max(pages) <= 150
+assert os.path.getsize("depot/journal") <= 1 << 20
+
+for track, cars in tracks.items():
+    assert yard("list", track) == listing(cars)
+    for at in rng.sample(range(len(cars)), 5):
+        car, ahead = cars[at], cars[:at]
+        facing = "forward" if car > 0 else "backward"
+        assert yard("where", name(car))[:2] == [
+            f"{name(car)} is car {at + 1} of {len(cars)} on track {track}, facing {facing}",
+            f"ahead: {at} cars, {sum(map(weight, ahead))} kg, {sum(map(length, ahead))} cm",
+        ]
+    assert yard("ahead", name(cars[-1])) == listing(cars[:-1])
+
+assert yard("reverse", "A") == ["done: 1 page written"]
+assert yard("check")[0].startswith("sound: 2 lines, 1000000 cars")
+
+yard("train", "Q", "--max-weight", str(10**13), "--max-length", str(10**13))
+for track in tracks:
+    yard("couple", track, "Q")
+yard("depart", "Q")
+assert yard("check")[0].startswith("sound: 2 lines, 0 cars")
