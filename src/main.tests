@@ -209,3 +209,35 @@ test "damage to the journal is reported, and the journal is left as it was" with
     expect scenarios.read_file_bytes("y/journal") == bytes
   })
 }
+
+// Enough cars to fill the journal, so that a checkpoint follows their arrival.
+fn long_manifest() -> Text { List.filled_by(12_000, at => "C{at} 1 1\n").join("") }
+
+test "a change stands if the disk fills up in the checkpoint after it" with scenarios {
+  with_yard(() => {
+    scenarios.main_host().edit_disk(disk => disk.free_bytes = 1_600_000)
+    arrival = run_command("y arrive IN", input: long_manifest().bytes)
+    expect arrival.exit_code == 0 and arrival.stdout.starts_with("done: ")
+    expect arrival.stderr.starts_with("yard: the journal couldn't be emptied, but nothing is lost")
+    expect run_command("y reverse IN").exit_code == 3
+
+    scenarios.main_host().edit_disk(disk => disk.free_bytes = 100_000_000)
+    make("reverse IN")
+    expect output("list IN -n 1") == "1 C11999 1 1 backward\n"
+  })
+}
+
+test "a damaged page is reported by each command that needs it" with scenarios {
+  with_yard(() => {
+    make("arrive IN", long_manifest())
+    var bytes = scenarios.read_file_bytes("y/pages") else panic("a yard has a page file")
+    bytes[6 * 512 + 40] ^= 1  // Page 5 is the leaf that has A to E.
+    scenarios.write_file("y/pages", bytes)
+    for command in ["where B", "list IN", "cut C Q", "check"] {
+      expect run_command("y {command}")
+        == stopped(3, "the yard is damaged: page 5 fails its checksum")
+    }
+
+    expect output("where C9000").starts_with("C9000 is car 9006 of 12005")
+  })
+}

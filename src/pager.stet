@@ -105,6 +105,8 @@ pub fn Pager.free(edit self, id: PageId) {
 
 // Makes all that has been written durable, and returns how many pages that was.
 pub fn Pager.commit(edit self) -> Int {
+  claim if succeeds { Store.commit returned _ }
+
   images = images_of(@written)
   @store.commit(images)
   for id, _ in images { _ = @cached.swap_remove(id) }

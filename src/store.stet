@@ -25,7 +25,7 @@ pub type Store {
   pages: io.File,
   journal: Journal,
   appender: io.Appender? = none,  // opened by the first change
-  lock: io.Lock,
+  lock: io.Lock,                  // held until the Store is dropped
 }
 
 // Makes a store that holds `images`. It appears whole or not at all.
