@@ -21,3 +21,28 @@ SPEC.md is a short brief. These were decided without its owner.
    refused, and changes nothing.
 5. A maneuver changes only the pages along its seams, however long the block is.
 6. A damaged page is reported, and never used for an answer.
+
+## Other rules
+- Positions count from 1 at the head. A car that faces forward faces the head.
+- A line may be exactly at its limit. Limits are fixed when the line is added.
+- Names are ASCII letters, digits, dashes and underscores, and case matters. Trains and tracks share
+  one set of names, and cars have another.
+- A block's two end cars can be given in either order, and can be one car. It keeps the order that it
+  has on its line, unless it's turned.
+- A block can move within its own line. A line that's left empty stays in the yard.
+- Coupling or reversing an empty line is refused, and so is coupling a line to itself.
+- A manifest is one change: all of its cars arrive, or none. An arrival or a departure isn't a
+  maneuver, and writes pages in proportion to its cars.
+- A plan is read whole first, so a mistake in any row changes nothing. Then each row is a change of
+  its own, and the plan stops at the first that fails. It can't have `init`, `arrive`, `run` or a
+  question.
+- Blank rows, and those that start with `#`, are skipped in manifests and plans.
+- A change or a plan has the yard to itself, and other commands wait for it.
+- After a kill or exit code 3, the change that was under way may or may not have been made. Look
+  before repeating it, since a second `reverse` undoes the first.
+- If the journal can't be emptied after a change, the command warns and succeeds. Further changes
+  then fail until it can be.
+- Damage to the journal's last record looks like a write that a crash tore, so that one change is
+  dropped without a report. Damage to an earlier record is reported.
+- `pages` and `journal` belong together, so copy them while no change is running. The page file
+  never shrinks, but its free pages are used again.
