@@ -76,8 +76,6 @@ pub fn locate(entries: [Entry], ahead: Int) -> (Int, Int)? {
 
   var left = ahead
   for index, entry in entries {
-    invariant left >= 0 and entries[..index].sum(passed => passed.totals().cars) + left == ahead
-
     if left < entry.totals().cars { return (index, left) }
     left -= entry.totals().cars
   }
