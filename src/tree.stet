@@ -37,6 +37,11 @@ fn open_child(edit pager: Pager, parent: Draft, at: Int) -> Draft {
   child
 }
 
+// Fails unless the root's page agrees with the line that links to it.
+pub fn check_root(edit pager: Pager, root: Branch, line: PageId) {
+  if open(edit pager, root).parent != line { fail misplaced(root.page) }
+}
+
 fn misplaced(id: PageId) -> Damaged { Damaged { what: "page {id} doesn't match the link to it" } }
 
 // Puts entries in a new page, which has no parent until it's adopted or attached.
@@ -126,18 +131,20 @@ fn destroy_node(edit pager: Pager, node: Draft) {
 // A car as it faces in some branch, and the totals of the cars that are ahead of it there.
 pub data Spot { car: Car, ahead: Totals }
 
-// Finds a car by climbing the parent links from its leaf. Returns its line's page too.
+// Finds a car by climbing the parent links from its leaf. Returns its line's page too. Each page on
+// the way has to agree with the link to it, as it does on the way down.
 pub fn find(edit pager: Pager, name: Name) -> (PageId, Spot)? {
   var page = try index.get(edit pager, car_index, name)
   var node = pager.node(page)
   var spot = spot_in_leaf(node, name) else fail Damaged { what: "{name} isn't in its leaf" }
   loop {
+    totals = nodes.total_of(node.entries)
     match pager.read(node.parent) {
-      :node(parent) if parent.height > node.height => {
-        spot = spot_in_parent(parent, page, spot) else fail misplaced(page)
+      :node(parent) if parent.height == Int(node.height) + 1 => {
+        spot = spot_in_parent(parent, page, totals, spot) else fail misplaced(page)
         (page, node) = (node.parent, parent)
       }
-      :line(line) if line.root is some(root) and root.page == page => {
+      :line(line) if line.root is some(root) and root.page == page and root.totals == totals => {
         return (node.parent, spot.seen_through(root))
       }
       else => fail misplaced(page)
@@ -155,9 +162,9 @@ fn spot_in_leaf(leaf: Node, name: Name) -> Spot? {
   none
 }
 
-fn spot_in_parent(parent: Node, child: PageId, spot: Spot) -> Spot? {
+fn spot_in_parent(parent: Node, child: PageId, totals: Totals, spot: Spot) -> Spot? {
   for at, entry in parent.entries {
-    if entry is :branch(branch) and branch.page == child {
+    if entry is :branch(branch) and branch.page == child and branch.totals == totals {
       seen = spot.seen_through(branch)
       return Spot { ..seen, ahead: nodes.total_of(parent.entries[..at]).plus(seen.ahead) }
     }

@@ -148,7 +148,16 @@ fn Yard.set_cars(edit self, page: PageId, root: Branch?) {
 }
 
 fn Yard.page_of(edit self, line: Name) -> PageId {
-  index.get(edit @pager, line_index, line) else fail Refusal.no_line(line)
+  page = index.get(edit @pager, line_index, line) else fail Refusal.no_line(line)
+  _ = @checked_line(page)
+  page
+}
+
+// A whole line is counted, moved or reversed by its link alone, so that link is checked first.
+fn Yard.checked_line(edit self, page: PageId) -> Line {
+  line = @pager.line(page)
+  if line.root is some(root) { tree.check_root(edit @pager, root, page) }
+  line
 }
 
 fn Yard.spot_of(edit self, car: Name) -> (PageId, Spot) {
@@ -162,7 +171,7 @@ pub fn Yard.line(edit self, name: Name) -> Line {
 
 // In the order of their names.
 pub fn Yard.lines(edit self) -> List<Line> {
-  index.slots(edit @pager, line_index).map(slot => @pager.line(slot.page))
+  index.slots(edit @pager, line_index).map(slot => @checked_line(slot.page))
 }
 
 pub fn Yard.find(edit self, car: Name) -> (Line, Spot) {

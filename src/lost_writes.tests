@@ -1,0 +1,118 @@
+// A write that the disk lost leaves an earlier image of a page, with a good checksum. These tests
+// put such images back in the page file.
+import system { FakeDisk }
+import ./cars { numbered, plain_totals }
+import ./journal { Damaged, page_size }
+import ./lines { Limits }
+import ./model { Model }
+import ./names { name }
+import ./pages { Fanout }
+import ./store
+import ./tree { Spot }
+import ./yard { Block, Change, Destination }
+
+with Fs, Disk, FileInfo, FileControl = FakeDisk.new()
+
+// Makes the changes and then a checkpoint. Returns the page file.
+fn filed_after(changes: [Change]) -> List<u8> {
+  {
+    var engine = yard.open("yard", :writing)
+    for change in changes { _ = engine.apply(change) }
+  }
+
+  var opened = store.open("yard", :writing)
+  opened.checkpoint()
+  copy Fs.files["yard/pages"]
+}
+
+// Track A is page 3 and has C1 and up, starting in page 5. Track B is page 4.
+fn two_tracks(car_count: Int) -> List<Change> {
+  [
+    :add_line(name("A"), :track, Limits {}),
+    :add_line(name("B"), :track, Limits {}),
+    :arrive(name("A"), numbered(1, car_count)),
+  ]
+}
+
+fn shunt(block: Block, line: Str) -> Change { :shunt(block, Destination { line: name(line) }) }
+
+fn between(one: Int, other: Int) -> Block { :between(name("C{one}"), name("C{other}")) }
+
+fn put_back(id: Int, earlier: [u8]) {
+  start = (id + 1) * page_size
+  var file = copy Fs.files["yard/pages"]
+  file[start..start + page_size].copy_from(earlier[start..start + page_size])
+  Fs.files["yard/pages"] = file
+}
+
+fn lose_write(id: Int, change: Change, fanout: Fanout = 16) {
+  yard.create("yard", fanout)
+  earlier = filed_after(two_tracks(10))
+  _ = filed_after([change])
+  put_back(id, earlier)
+}
+
+test "a leaf and a line that disagree give no position and no totals" {
+  lose_write(each(3, 5), shunt(between(2, 3), "B"))
+  var engine = yard.open("yard", :reading)
+  expect engine.find(name("C5")) fails Damaged { what: "page 5 doesn't match the link to it" }
+  expect engine.lines() fails Damaged { what: "page 5 doesn't match the link to it" }
+  expect engine.find(name("C3")).1.ahead.cars == 1
+}
+
+test "a whole line isn't moved or reversed on the word of totals that are out of date" {
+  lose_write(3, shunt(between(2, 3), "B"))
+  var engine = yard.open("yard", :writing)
+  _ = engine.apply(:add_line(name("T"), :train, Limits { weight: 9000, length: 9000 }))
+  expect engine.apply(
+    each(shunt(:whole(name("A")), "T"), Change.reverse(:whole(name("A"))))
+  ) fails Damaged { what: "page 5 doesn't match the link to it" }
+}
+
+test "a line doesn't show cars that have gone to another" {
+  lose_write(3, shunt(:whole(name("A")), "B"))
+  var engine = yard.open("yard", :reading)
+  expect engine.line(name("A")) fails Damaged { what: "page 5 doesn't match the link to it" }
+}
+
+// Asks every question, and returns how many were answered. Each answer has to be the model's.
+fn right_answers(model: Model) -> Int {
+  var engine = yard.open("yard", :reading), count = 0
+  for line_name, plain in model.lines {
+    {
+      line = engine.line(line_name)
+      expect line.totals() == plain_totals(plain.cars)
+      listed = engine.cars_in(line, 0, line.totals().cars)
+      expect listed == plain.cars
+      count += 1
+    } catch Damaged(_) {}
+
+    for at, car in plain.cars {
+      (line, spot) = engine.find(car.name) catch Damaged(_) { continue }
+      expect line.name == line_name and line.totals() == plain_totals(plain.cars)
+      expect spot == Spot { car, ahead: plain_totals(plain.cars[..at]) }
+      count += 1
+    }
+  }
+
+  count
+}
+
+test "whichever page of a move is lost, each answer is right or reports damage" {
+  yard.create("yard", 4)
+  setup = two_tracks(50) + [shunt(between(41, 50), "B")]
+  change = shunt(each(between(2, 3), between(7, 30), between(14, 40)), "B")
+  earlier = filed_after(setup)
+  later = filed_after([change])
+
+  var model = Model {}, noticed = 0
+  for step in setup + [change] { model = try model.after(step) }
+  expect right_answers(model) == 52
+  for id in 0..earlier.size / page_size - 1 {
+    put_back(id, earlier)
+    if right_answers(model) < 52 { noticed += 1 }
+    put_back(id, later)
+  }
+
+  expect noticed >= 5
+}
