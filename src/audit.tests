@@ -1,5 +1,5 @@
 import system { FakeDisk }
-import ./cars { numbered }
+import ./cars { Car, numbered }
 import ./lines { Limits, Line }
 import ./names { name }
 import ./nodes { Node }
@@ -49,6 +49,24 @@ test "a wrong parent link is found" {
 test "a lost car is found" {
   expect after_mistake((edit leaf) => leaf.entries.truncate(3))
     == "page 3 doesn't add up to its totals"
+}
+
+test "a car whose weight or length isn't the one in the totals is found" {
+  car = numbered(0, 1)[0]
+  changed = each(Car { ..car, weight: car.weight + 1 }, Car { ..car, length: car.length + 1 })
+  expect after_mistake((edit leaf) => leaf.entries[0] = :car(changed))
+    == "page 3 doesn't add up to its totals"
+}
+
+test "a leaf at the wrong depth is found" {
+  expect after_mistake((edit leaf) => leaf.height = 1) == "page 3 has the wrong height"
+}
+
+test "a line that's indexed under another name is found" {
+  var pager = sound_yard()
+  id = try index.get(edit pager, line_index, name("A"))
+  pager.write(id, :line(Line.new(name("B"), :track, Limits {}).with_root(pager.line(id).root)))
+  expect finding(edit pager) == "page {id} isn't where the index has B"
 }
 
 test "a page that's nearly empty is found" {

@@ -94,3 +94,46 @@ test "flags at every level survive many cuts and joins" (seed: u16, fanout: Fano
 
   expect_cars(edit pager, root, model)
 }
+
+// Each is a mistake in one leaf, or in the link to it, that leaves everything else in agreement.
+type Mismatch = cars | weight | length | parent | height
+
+fn with_mismatch(edit pager: Pager, id: PageId, mismatch: Mismatch) {
+  var leaf = pager.node(id)
+  [:car(first), :car(second), ..] = copy leaf.entries else panic("a leaf has two cars")
+  match mismatch {
+    :cars => {
+      both = Car {
+        ..first,
+        weight: first.weight + second.weight,
+        length: first.length + second.length,
+      }
+
+      leaf.entries.replace_range(0, 2, [:car(both)])
+    }
+    :weight => leaf.entries[0] = :car(Car { ..first, weight: first.weight + 1 })
+    :length => leaf.entries[0] = :car(Car { ..first, length: first.length + 1 })
+    :parent => leaf.parent = header_page
+    :height => leaf.height = 7
+  }
+
+  pager.write(id, :node(leaf))
+}
+
+test "a page that doesn't match its link isn't listed, climbed, cut, joined or freed" {
+  var pager = new_pager(4)
+  root = try build(edit pager, numbered(0, each(8, 40)))
+  expect_cars(edit pager, root, numbered(0, root.totals.cars))
+  short = build(edit pager, numbered(100, 1))
+  leaf = try index.get(edit pager, car_index, name("C0"))
+  with_mismatch(edit pager, leaf, each(Mismatch.all))
+
+  damage = misplaced(leaf).what
+  match each(0..5) {
+    0 => expect cars_in(edit pager, root, 0, 1) fails Damaged { what: damage }
+    1 => expect find(edit pager, name("C0")) fails Damaged { what: damage }
+    2 => expect split(edit pager, root, 1) fails Damaged { what: damage }
+    3 => expect join(edit pager, short, root) fails Damaged { what: damage }
+    else => expect destroy(edit pager, root) fails Damaged { what: damage }
+  }
+}
