@@ -45,6 +45,10 @@ fn has_store(folder: Path) -> Bool {
 }
 
 pub fn open(folder: Path, access: Access) -> Store {
+  // The journal and its name are synced before the journal is read.
+  claim before io.read(file, _) { io.sync(path: file) returned _ }
+  claim before io.read(_, _) { io.sync(path: folder) returned _ }
+
   if not has_store(folder) { fail FolderError.no_store }
 
   lock = io.lock("{folder}/", shared: access is :reading)
@@ -95,6 +99,10 @@ pub fn Store.commit(edit self, images: Images) {
 
 // A torn record is cut off for good first, so that no part of it can come back inside a new one.
 fn Store.take_appender(edit self) -> io.Appender {
+  claim after io.Appender.cut_to(_, _) returned _ {
+    if succeeds { io.Appender.sync returned _ }
+  }
+
   if @appender.take() is some(appender) { return appender }
 
   var appender = io.open_appender("{@folder}/journal")

@@ -106,3 +106,43 @@ test "a file that's put back from before a checkpoint is noticed" {
     what: "the page file and the journal don't belong together",
   }
 }
+
+test "a journal that a killed run had just named survives a power cut, once it's been read" {
+  create("yard", filled(2, 1))
+  header = journal.header(1, 0)
+  io.save("yard/next", header + journal.replay(header).record_of(filled(2, 2)))
+  io.rename("yard/next", "yard/journal", durable: false)
+
+  expect holds(filled(2, 2))
+  Disk.restart(each(0..10))
+  expect holds(filled(2, 2))
+}
+
+// Leaves these bytes at the end of the journal, unsynced, as a writer does that's killed.
+fn add_and_die(bytes: [u8]) {
+  file = io.open_to_write("yard/journal", durable: false)
+  file.write_at(file.size(), bytes)
+}
+
+fn next_record(images: Images) -> List<u8> {
+  journal.replay(io.read("yard/journal")).record_of(images)
+}
+
+test "a killed writer's change survives a power cut, once it's been read" {
+  create("yard", filled(2, 1))
+  add_and_die(next_record(filled(2, 2)))
+  expect holds(filled(2, 2))
+  Disk.restart(each(0..10))
+  expect holds(filled(2, 2))
+}
+
+test "a torn record is gone for good before anything is added in its place" {
+  create("yard", filled(2, 1))
+  whole = copy Fs.files["yard/journal"]
+  add_and_die(next_record(filled(2, 2))[..600])
+
+  var store = open("yard", :writing)
+  _ = store.take_appender()
+  Disk.restart(each(0..10))
+  expect Fs.files["yard/journal"] == whole
+}
