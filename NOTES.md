@@ -42,7 +42,9 @@ SPEC.md is a short brief. These were decided without its owner.
   before repeating it, since a second `reverse` undoes the first.
 - If the journal can't be emptied after a change, the command warns and succeeds. Further changes
   then fail until it can be.
-- Damage to the journal's last record looks like a write that a crash tore, so that one change is
-  dropped without a report. Damage to an earlier record is reported.
+- A journal that's damaged or cut short is reported, even if only its last change is lost. That
+  rests on a receipt in `pages`, which is written after each change but not synced. So if a crash or
+  a disk error has left the receipt behind, and the journal's end is also damaged before the next
+  change, the changes since the receipt look like a torn write, and are dropped without a report.
 - `pages` and `journal` belong together, so copy them while no change is running. The page file
   never shrinks, but its free pages are used again.

@@ -1,11 +1,13 @@
 // The journal's format. A journal is a header, and then one record for each change. A record holds
 // the new image of every page that its change wrote, so replaying it twice does no harm.
 //
-//     header: magic (8), first change's number (8), the page file's size (8), CRC (4)
-//     record: magic (4), change's number (8), count (4), count * (id (4), image), CRC (4)
-//     stamp:  number of the first change that isn't in the page file (8), CRC (4)
+//     header:  magic (8), first change's number (8), the page file's size (8), CRC (4)
+//     record:  magic (4), change's number (8), count (4), count * (id (4), image), CRC (4)
+//     stamp:   number of the first change that isn't in the page file (8), CRC (4)
+//     receipt: number of the first change that isn't known to be synced (8), CRC (4)
 //
-// The stamp is at the start of the page file, and ties that file to its journal.
+// The page file starts with a stamp, which ties that file to its journal, and then a receipt, which
+// tells a record that was damaged from one that a crash tore.
 //
 // Numbers are little-endian, and each CRC is the CRC-32C of the bytes before it in its part.
 import crc
@@ -30,6 +32,7 @@ const record_head_size = 16
 const frame_size = 4 + page_size
 const crc_size = 4
 pub const stamp_size = 12
+pub const receipt_size = 12
 
 // What a journal says.
 pub data Journal {
@@ -84,6 +87,14 @@ pub fn Journal.follows(self, stamp: [u8]?) -> Bool {
   } else {
     @first_change < @next_change
   }
+}
+
+// Returns the receipt for a journal whose records are all synced.
+pub fn Journal.receipt(self) -> List<u8> { @stamp() }
+
+// Returns the number in a receipt. One that's missing or torn vouches for no change.
+pub fn first_unsynced(receipt: [u8]?) -> u64 {
+  if receipt is some(bytes) and has_valid_crc(bytes) { bytes.load_le64(0) } else { 0 }
 }
 
 // Reads a journal up to its last whole record. A crash can tear only the record that was being

@@ -167,12 +167,20 @@ table Write | command: Str | input: Str = "" {
   plan      | "y run"      | "cut C21 IN\n"
 }
 
+// Until the first checkpoint, the page file has only the receipt, which a fault may leave behind.
+const unsynced: List<Text> = ["y/pages"]
+
 test "through a kill, a power cut or a failing disk, a change is whole or absent" with scenarios {
   set_time_limit(300s)
   write = each(Write.all)
   with_yard(() => {
     fill_yard()
-    check_all_or_nothing(write.command, input: write.input.bytes, reads: reads)
+    check_all_or_nothing(
+      write.command,
+      input: write.input.bytes,
+      reads: reads,
+      ignored_files: unsynced,
+    )
   })
 }
 
@@ -206,6 +214,18 @@ test "damage to the journal is reported, and the journal is left as it was" with
     scenarios.write_file("y/journal", bytes)
     expect run_command(each("y lines", "y track X"))
       == stopped(3, "the yard is damaged: change 2 in the journal can't be read")
+    expect scenarios.read_file_bytes("y/journal") == bytes
+  })
+}
+
+test "changes that were done aren't dropped with the end of the journal" with scenarios {
+  with_yard(() => {
+    for number in 1..=8 { make("track X{number}") }
+    var bytes = scenarios.read_file_bytes("y/journal") else panic("a yard has a journal")
+    bytes[bytes.size - 4096..].fill(0)
+    scenarios.write_file("y/journal", bytes)
+    expect run_command(each("y check", "y lines", "y track X"))
+      == stopped(3, "the yard is damaged: change 10 in the journal can't be read")
     expect scenarios.read_file_bytes("y/journal") == bytes
   })
 }

@@ -3,7 +3,7 @@
 // copies the journal's pages into `pages`, and starts a new journal. Until then the journal's image
 // of a page hides the page file's, so recovery writes nothing and a torn checkpoint is never read.
 import io
-import ./journal { Damaged, Image, Images, Journal, PageId, page_size, stamp_size }
+import ./journal { Damaged, Image, Images, Journal, PageId, page_size, receipt_size, stamp_size }
 
 // Every command reads the whole journal, so it's kept short.
 const checkpoint_bytes = 1 << 20
@@ -34,9 +34,17 @@ pub fn create(folder: Path, images: Images) {
   _lock = io.lock("{folder}/")
   if has_store(folder) { fail FolderError.has_store }
 
-  _ = io.open_to_write("{folder}/pages")
+  pages = io.open_to_write("{folder}/pages")
   header = journal.header(1, 0)
-  io.save("{folder}/journal", header + journal.replay(header).record_of(images))
+  file = header + journal.replay(header).record_of(images)
+  io.save("{folder}/journal", file)
+  write_receipt(pages, journal.replay(file))
+}
+
+// Notes that all of the journal's records are synced. A receipt that's out of date only vouches for
+// fewer changes, so it isn't worth a second sync, or failing a change that has been made.
+fn write_receipt(pages: io.File, synced: Journal) {
+  pages.write_at(stamp_size, synced.receipt()) catch _ {}
 }
 
 // An empty page file by itself is only what a killed `create` left.
@@ -58,16 +66,24 @@ pub fn open(folder: Path, access: Access) -> Store {
   io.sync("{folder}/journal")
   io.sync(folder)
   replayed = journal.replay(io.read("{folder}/journal"))
-  pages = io.open("{folder}/pages")
+  pages = match access {
+    :reading => io.open("{folder}/pages")
+    :writing => io.open_to_write("{folder}/pages", create: false)
+  }
+
   if u64(pages.size()) < replayed.filed_size { fail Damaged { what: "the page file is cut short" } }
   if not replayed.follows(pages.read_exact(0, stamp_size)) {
     fail Damaged { what: "the page file and the journal don't belong together" }
   }
 
+  if replayed.next_change < journal.first_unsynced(pages.read_exact(stamp_size, receipt_size)) {
+    fail Damaged { what: "change {replayed.next_change} in the journal can't be read" }
+  }
+
   Store { folder, pages, journal: replayed, lock }
 }
 
-// The stamp has the first place in the page file to itself.
+// The stamp and the receipt have the first place in the page file to themselves.
 fn offset_of(id: PageId) -> Int { (Int(id) + 1) * page_size }
 
 pub fn Store.read(self, id: PageId) -> Image {
@@ -89,12 +105,15 @@ pub fn Store.commit(edit self, images: Images) {
     if succeeds { io.Appender.sync returned _ }
   }
 
+  claim before write_receipt(_, _) { io.Appender.sync returned _ }
+
   record = @journal.record_of(images)
   var appender = @take_appender()
   appender.add(record)
   appender.sync()
   @appender = appender
   @journal.apply(record)
+  write_receipt(@pages, @journal)
 }
 
 // A torn record is cut off for good first, so that no part of it can come back inside a new one.
@@ -124,16 +143,15 @@ pub fn Store.checkpoint(edit self) {
   claim before io.save(_, _, _) { io.File.sync returned _ }
 
   @appender = none
-  file = io.open_to_write("{@folder}/pages", create: false)
 
   // Blocks that a failed checkpoint added may never reach the disk, even if they're written again.
   // So they're cut off first. The journal still has every page that they held.
-  file.resize(Int(@journal.filed_size))
-  file.write_at(0, @journal.stamp())
-  write_in_runs(file, @journal.images)
-  file.sync()
+  @pages.resize(Int(@journal.filed_size))
+  @pages.write_at(0, @journal.stamp() + @journal.receipt())
+  write_in_runs(@pages, @journal.images)
+  @pages.sync()
 
-  header = journal.header(@journal.next_change, u64(file.size()))
+  header = journal.header(@journal.next_change, u64(@pages.size()))
   io.save("{@folder}/journal", header)
   @journal = journal.replay(header)
 }

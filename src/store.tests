@@ -146,3 +146,27 @@ test "a torn record is gone for good before anything is added in its place" {
   Disk.restart(each(0..10))
   expect Fs.files["yard/journal"] == whole
 }
+
+test "a journal that has lost its end is damaged, wherever the loss begins" {
+  create("yard", filled(1, 1))
+  if each(false, true) { change(Map(), true) }
+  for fill in 2..5 { change(filled(1, u8(fill)), false) }
+
+  whole = copy Fs.files["yard/journal"]
+  is_zeroed = each(false, true)
+  for kept in journal.header(1, 0).size..whole.size {
+    var file = copy whole[..kept]
+    if is_zeroed { file.grow_to(whole.size, 0) }
+    Fs.files["yard/journal"] = file
+    expect open("yard", :reading) fails Damaged { .. }
+  }
+}
+
+test "a yard whose receipt is torn, or that's older than receipts, goes on" {
+  create("yard", filled(1, 1))
+  change(filled(1, 2), each(false, true))
+  io.open_to_write("yard/pages").write_at(stamp_size, [each(u8(0), 0xff); receipt_size])
+  expect holds(filled(1, 2))
+  change(filled(1, 3), false)
+  expect holds(filled(1, 3))
+}
