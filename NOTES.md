@@ -40,6 +40,10 @@ SPEC.md is a short brief. These were decided without its owner.
 - A change or a plan has the yard to itself, and other commands wait for it.
 - After a kill or exit code 3, the change that was under way may or may not have been made. Look
   before repeating it, since a second `reverse` undoes the first.
+- The first change after a crash may copy the journal, and needs room for that. Until then, one case
+  can mislead a question: a writer is killed before its sync, and the next command's sync fails. A
+  question then shows the killed writer's change, which a power cut can still undo. It was never
+  reported as done.
 - If the journal can't be emptied after a change, the command warns and succeeds. Further changes
   then fail until it can be.
 - A journal that's damaged or cut short is reported, even if only its last change is lost. That

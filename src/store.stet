@@ -1,7 +1,7 @@
 // Keeps numbered pages in a folder, and changes any set of them atomically. The folder has two
 // files. A change is appended to `journal`, and counts once that's synced. A checkpoint later
 // copies the journal's pages into `pages`, and starts a new journal. Until then the journal's image
-// of a page hides the page file's, so recovery writes nothing and a torn checkpoint is never read.
+// of a page hides the page file's, so a reader writes nothing and a torn checkpoint is never read.
 import io
 import ./journal { Damaged, Image, Images, Journal, PageId, page_size, receipt_size, stamp_size }
 
@@ -54,7 +54,7 @@ fn has_store(folder: Path) -> Bool {
 
 pub fn open(folder: Path, access: Access) -> Store {
   // The journal and its name are synced before the journal is read.
-  claim before io.read(file, _) { io.sync(path: file) returned _ }
+  claim before io.read(read, _) { io.sync(path: read) returned _ }
   claim before io.read(_, _) { io.sync(path: folder) returned _ }
 
   if not has_store(folder) { fail FolderError.no_store }
@@ -65,7 +65,8 @@ pub fn open(folder: Path, access: Access) -> Store {
   // Nobody may be told of a change, or build on it, while a power cut could still undo it.
   io.sync("{folder}/journal")
   io.sync(folder)
-  replayed = journal.replay(io.read("{folder}/journal"))
+  file = io.read("{folder}/journal")
+  replayed = journal.replay(file)
   pages = match access {
     :reading => io.open("{folder}/pages")
     :writing => io.open_to_write("{folder}/pages", create: false)
@@ -76,8 +77,16 @@ pub fn open(folder: Path, access: Access) -> Store {
     fail Damaged { what: "the page file and the journal don't belong together" }
   }
 
-  if replayed.next_change < journal.first_unsynced(pages.read_exact(stamp_size, receipt_size)) {
+  unsynced = journal.first_unsynced(pages.read_exact(stamp_size, receipt_size))
+  if replayed.next_change < unsynced {
     fail Damaged { what: "change {replayed.next_change} in the journal can't be read" }
+  }
+
+  // If another run's sync of such a record failed, it still reads back, but the sync above hasn't
+  // saved it. Only a new copy is sure to be on the disk, so a writer builds on that.
+  if access is :writing and replayed.next_change > max(unsynced, replayed.first_change) {
+    io.save("{folder}/journal", file[..replayed.size])
+    write_receipt(pages, replayed)
   }
 
   Store { folder, pages, journal: replayed, lock }

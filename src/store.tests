@@ -170,3 +170,33 @@ test "a yard whose receipt is torn, or that's older than receipts, goes on" {
   change(filled(1, 3), false)
   expect holds(filled(1, 3))
 }
+
+test "a change that's done survives a kill and a failed sync before it, and a power cut after" {
+  create("yard", filled(2, 1))
+  if each(false, true) { change(Map(), true) }
+  add_and_die(next_record(filled(20, 2)))
+  Disk.failing_syncs = 1
+  expect open("yard", each(Access.all)) fails io.Error { .. }
+
+  // The killed writer's record still reads back, but no later sync will save it.
+  change(filled(1, 3), false)
+  Disk.restart(each(0..10))
+  var expected = filled(20, 2)
+  expected[0] = [3; page_size]
+  expect holds(expected)
+}
+
+test "a writer copies the journal only if a record has no receipt, and then only once" {
+  create("yard", filled(2, 1))
+  change(filled(2, 2), each(false, true))
+  is_killed = each(false, true)
+  if is_killed { add_and_die(next_record(filled(2, 3))) }
+
+  for copies in [is_killed, false] {
+    before = Disk.changes_tried
+    _ = open("yard", :reading)
+    for_reader = Disk.changes_tried - before
+    _ = open("yard", :writing)
+    expect (Disk.changes_tried - before > 2 * for_reader) == copies
+  }
+}
