@@ -75,6 +75,16 @@ test "a line doesn't show cars that have gone to another" {
   expect engine.line(name("A")) fails Damaged { what: "page 5 doesn't match the link to it" }
 }
 
+test "a header that's out of date doesn't hand out a page that has cars" {
+  lose_write(0, shunt(between(2, 3), "B"))
+  var engine = yard.open("yard", :writing)
+  expect engine.apply(:add_line(name("C"), :track, Limits {})) fails Damaged {
+    what: "page 6 is in use, but isn't counted",
+  }
+
+  expect engine.find(name("C3")).1.ahead.cars == 1
+}
+
 // Asks every question, and returns how many were answered. Each answer has to be the model's.
 fn right_answers(model: Model) -> Int {
   var engine = yard.open("yard", :reading), count = 0

@@ -88,6 +88,11 @@ pub fn Pager.add(edit self, take page: Page) -> PageId {
   id = header.first_free else header.page_count
   if header.first_free is none {
     header.page_count = id.checked_add(1) else fail Full {}
+
+    // If a write of the header was lost, its count is too low.
+    if @written.has(id) or @store.has(id) {
+      fail Damaged { what: "page {id} is in use, but isn't counted" }
+    }
   } else {
     header.first_free = @next_free(id)
   }

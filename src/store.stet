@@ -95,12 +95,15 @@ pub fn open(folder: Path, access: Access) -> Store {
 // The stamp and the receipt have the first place in the page file to themselves.
 fn offset_of(id: PageId) -> Int { (Int(id) + 1) * page_size }
 
+pub fn Store.has(self, id: PageId) -> Bool {
+  @journal.images.has(id) or u64(offset_of(id)) < @journal.filed_size
+}
+
 pub fn Store.read(self, id: PageId) -> Image {
   if @journal.images.get(id) is some(image) { return image }
 
   var image: Image = [0; page_size]
-  if u64(offset_of(id)) >= @journal.filed_size
-      or @pages.read_at(offset_of(id), edit image) < page_size {
+  if not @has(id) or @pages.read_at(offset_of(id), edit image) < page_size {
     fail Damaged { what: "page {id} is missing" }
   }
 
