@@ -8,6 +8,8 @@ import ./pager { Pager }
 import ./pages { IndexNode, Slot }
 
 pub fn get(edit pager: Pager, root: PageId, name: Name) -> PageId? {
+  claim pager.is_as(old pager)
+
   var node = pager.index_node(root)
   while node.height > 0 { node = child_at(edit pager, node, child_for(node, name)) }
   at = try find(node, name)
@@ -16,6 +18,8 @@ pub fn get(edit pager: Pager, root: PageId, name: Name) -> PageId? {
 
 // Adds the name, or changes the page that it stands for. A change writes just one page.
 pub fn put(edit pager: Pager, root: PageId, name: Name, page: PageId) {
+  claim if succeeds { pager.is_as(old pager) }
+
   upper = put_below(edit pager, root, pager.index_node(root), Slot { name, page }) else return
 
   // The root has split. Its lower half moves out too, so that the root can stay where it is.
@@ -26,6 +30,9 @@ pub fn put(edit pager: Pager, root: PageId, name: Name, page: PageId) {
 
 // If the node splits, returns the slot for its upper half.
 fn put_below(edit pager: Pager, id: PageId, take node: IndexNode, slot: Slot) -> Slot? {
+  claim if pager.is_faithful { old pager.is_faithful }
+  claim if succeeds and not (old pager.contents).has(id) { pager.is_as(old pager) }
+
   if node.height > 0 {
     at = child_for(node, slot.name)
     child = child_at(edit pager, node, at)
@@ -48,8 +55,13 @@ fn put_below(edit pager: Pager, id: PageId, take node: IndexNode, slot: Slot) ->
 
 // The name has to be in the index.
 pub fn remove(edit pager: Pager, root: PageId, name: Name) {
+  claim if succeeds { pager.is_as(old pager) }
+
   var node = remove_below(edit pager, pager.index_node(root), name) else return
   while node.height > 0 and node.slots.size == 1 {
+    invariant pager.is_as(old pager)
+    invariant if pager.is_faithful { not pager.contents.has(root) }
+
     only_child = node.slots[0].page
     node = child_at(edit pager, node, 0)
     pager.free(only_child)
@@ -60,6 +72,8 @@ pub fn remove(edit pager: Pager, root: PageId, name: Name) {
 
 // Returns the node if it has lost a slot. The caller then writes it, or frees it if it's empty.
 fn remove_below(edit pager: Pager, take node: IndexNode, name: Name) -> IndexNode? {
+  claim if succeeds { pager.is_as(old pager) }
+
   if node.height == 0 {
     node.slots.remove(find(node, name) else fail Damaged { what: "{name} isn't in its index" })
     return node
@@ -100,6 +114,9 @@ fn child_for(node: IndexNode, name: Name) -> Int {
 
 // Heights are checked on the way down, so that even a loop of links ends.
 pub fn child_at(edit pager: Pager, node: IndexNode, at: Int) -> IndexNode {
+  claim pager.is_as(old pager)
+  claim if succeeds and pager.is_faithful { not pager.contents.has(node.slots[at].page) }
+
   id = node.slots[at].page
   child = pager.index_node(id)
   if Int(child.height) + 1 != node.height or child.slots.is_empty() {

@@ -1,5 +1,6 @@
 // Reads, writes and allocates pages. What's written stays in memory until `commit` makes all of it
 // one journaled change, or `abandon` drops it.
+import ./contents { Content, Contents, content_of, with_content }
 import ./journal { Damaged, Images, PageId }
 import ./lines { Line }
 import ./nodes { Node }
@@ -22,6 +23,32 @@ pub type Pager {
   store: Store,
   cached: Map<PageId, Page> = Map(),   // as they were at the last commit
   written: Map<PageId, Page> = Map(),  // since the last commit
+
+  // A proof can't see into a file. So a claim about pages is proved whatever `stored` is, and says
+  // nothing once the store has given an answer that disagrees with it, which `is_faithful` records.
+  stored: ProofOnly<Contents> = proof_only(SpecMap()),                 // at the last commit
+  pub readonly contents: ProofOnly<Contents> = proof_only(SpecMap()),  // with what's been written
+  pub readonly is_faithful: ProofOnly<Bool> = proof_only(true),
+}
+  claim every id: PageId {
+    @contents.get(id)
+      == if @written.get(id) is some(page) { content_of(page) } else { @stored.get(id) }
+  }
+
+  // The cache is never stale.
+  claim if @is_faithful {
+    every id, page in @cached { content_of(page) == @stored.get(id) }
+  }
+
+// No line or node has changed since `before`.
+pub spec fn Pager.is_as(self, before: Pager) -> Bool {
+  if @is_faithful { before.is_faithful and identical(@contents, before.contents) } else { true }
+}
+
+// The page at `id` now has this content, and no other line or node has changed since `before`.
+pub spec fn Pager.has_set(self, before: Pager, id: PageId, content: Content?) -> Bool {
+  if not @is_faithful { return true }
+  before.is_faithful and identical(@contents, with_content(before.contents, id, content))
 }
 
 pub fn create(folder: Path, fanout: Fanout) {
@@ -44,11 +71,17 @@ pub fn open(folder: Path, access: Access) -> Pager {
 
 // Returns a copy, so that a page can only change by `write`.
 pub fn Pager.read(edit self, id: PageId) -> Page {
+  claim @is_as(old self)
+  claim if succeeds and old @is_faithful {
+    @is_faithful == (@contents.get(id) == content_of(result))
+  }
+
   if @written.get(id) is some(page) { return page }
   if @cached.get(id) is some(page) { return page }
 
   if @cached.size >= max_cached_pages { @cached.clear() }
   page = pages.decode(id, @store.read(id))
+  @is_faithful = proof_only(@is_faithful and content_of(page) == @stored.get(id))
   @cached[id] = page
   page
 }
@@ -80,10 +113,18 @@ pub fn Pager.next_free(edit self, id: PageId) -> PageId? {
 
 fn wrong_kind(id: PageId) -> Damaged { Damaged { what: "page {id} is of the wrong kind" } }
 
-pub fn Pager.write(edit self, id: PageId, take page: Page) { @written[id] = page }
+pub fn Pager.write(edit self, id: PageId, take page: Page) {
+  claim @has_set(old self, id, content_of(page))
+
+  @contents = proof_only(with_content(@contents, id, content_of(page)))
+  @written[id] = page
+}
 
 // Writes a page that wasn't in use, and returns its id.
 pub fn Pager.add(edit self, take page: Page) -> PageId {
+  claim if succeeds { @has_set(old self, result, content_of(page)) }
+  claim if succeeds and @is_faithful { not (old @contents).has(result) }
+
   var header = @header()
   id = header.first_free else header.page_count
   if header.first_free is none {
@@ -93,6 +134,8 @@ pub fn Pager.add(edit self, take page: Page) -> PageId {
     if @written.has(id) or @store.has(id) {
       fail Damaged { what: "page {id} is in use, but isn't counted" }
     }
+
+    @is_faithful = proof_only(@is_faithful and not @stored.has(id))
   } else {
     header.first_free = @next_free(id)
   }
@@ -103,6 +146,8 @@ pub fn Pager.add(edit self, take page: Page) -> PageId {
 }
 
 pub fn Pager.free(edit self, id: PageId) {
+  claim if succeeds { @has_set(old self, id, none) }
+
   header = @header()
   @write(id, :free(header.first_free))
   @write(header_page, :header(Header { ..header, first_free: id }))
@@ -111,19 +156,26 @@ pub fn Pager.free(edit self, id: PageId) {
 // Makes all that has been written durable, and returns how many pages that was.
 pub fn Pager.commit(edit self) -> Int {
   claim if succeeds { Store.commit returned _ }
+  claim @is_as(old self)
 
   images = images_of(@written)
   @store.commit(images)
   for id, _ in images { _ = @cached.swap_remove(id) }
   @written.clear()
+  @stored = @contents
   images.size
 }
 
-pub fn Pager.abandon(edit self) { @written.clear() }
+pub fn Pager.abandon(edit self) {
+  @written.clear()
+  @contents = @stored
+}
 
 pub fn Pager.checkpoint_if_due(edit self) { @store.checkpoint_if_due() }
 
 fn images_of(written: Map<PageId, Page>) -> Images {
+  claim every id: PageId { result.has(id) == written.has(id) }
+
   var images: Images = Map()
   for id, page in written { images[id] = pages.encode(id, page) }
   images
