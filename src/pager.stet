@@ -40,6 +40,8 @@ pub type Pager {
     every id, page in @cached { content_of(page) == @stored.get(id) }
   }
 
+pub spec fn Pager.follows(self, before: Pager) -> Bool { before.is_faithful or not @is_faithful }
+
 // No line or node has changed since `before`.
 pub spec fn Pager.is_as(self, before: Pager) -> Bool {
   if @is_faithful { before.is_faithful and identical(@contents, before.contents) } else { true }

@@ -3,9 +3,11 @@
 // - All its leaves are at one depth, and a link's totals are those of the cars below it.
 // - Every node but the root has at least `min_entries`, and a root that isn't a leaf has two.
 // - Every node but the root names its parent, and the index of cars names each car's leaf.
-part seams
+part seams, proofs/seams
 
 import ./cars { Car, Totals }
+import ./contents { Contents }
+import ./forests { Forest, cars_of_all, fit, forest, level, listed, opened, rework }
 import ./index
 import ./journal { Damaged, PageId }
 import ./names { Name }
@@ -19,15 +21,39 @@ pub fn min_entries(fanout: Fanout) -> Int { max(2, fanout / 4) }
 // A node that's being read or reworked, with the flag on its link already applied to its entries.
 data Draft { link: Branch, parent: PageId, height: u8, entries: List<Entry> }
 
+spec fn Draft.whole(self, pages: Contents) -> Forest { forest(pages, listed(@link)) }
+
+spec fn Draft.parts(self, pages: Contents) -> Forest { opened(pages, @link.page, @entries) }
+
+// The draft stands for just what its link does.
+spec fn Draft.is_open(self, pages: Contents) -> Bool {
+  @parts(pages).regroups(@whole(pages))
+    and fit(pages, @entries, @height)
+    and level(pages, :branch(@link)) == Int(@height) + 1
+}
+
 fn open(edit pager: Pager, branch: Branch) -> Draft {
+  claim pager.is_as(old pager)
+  claim if succeeds { result.link == branch }
+  claim if succeeds and pager.is_faithful and result.whole(pager.contents).is_sound() {
+    result.is_open(pager.contents)
+  }
+
   node = pager.node(branch.page)
   entries = nodes.oriented(node.entries, branch.is_reversed)
   if nodes.total_of(entries) != branch.totals { fail misplaced(branch.page) }
 
+  proof forests.opening(pager.contents, branch, entries)
   Draft { link: branch, parent: node.parent, height: node.height, entries }
 }
 
 fn open_child(edit pager: Pager, parent: Draft, at: Int) -> Draft {
+  claim pager.is_as(old pager)
+  claim if succeeds { parent.entries[at] == :branch(result.link) }
+  claim if succeeds and pager.is_faithful and result.whole(pager.contents).is_sound() {
+    result.is_open(pager.contents)
+  }
+
   :branch(branch) = parent.entries[at] else panic("only a leaf holds cars")
   child = open(edit pager, branch)
   if child.parent != parent.link.page or Int(child.height) + 1 != parent.height {
@@ -46,13 +72,24 @@ fn misplaced(id: PageId) -> Damaged { Damaged { what: "page {id} doesn't match t
 
 // Puts entries in a new page, which has no parent until it's adopted or attached.
 fn add_node(edit pager: Pager, height: u8, entries: [Entry]) -> Branch {
+  spec given = forest(old pager.contents, entries)
+  claim if succeeds { pager.follows(old pager) }
+  claim if succeeds and pager.is_faithful and given.can_fill(height) {
+    forest(pager.contents, listed(result)).regroups(given)
+      and fit(pager.contents, listed(result), Int(height) + 1)
+  }
+
   page = pager.add(:node(Node { parent: header_page, height, entries: copy entries }))
   adopt(edit pager, page, entries)
-  Branch { page, totals: nodes.total_of(entries) }
+  link = Branch { page, totals: nodes.total_of(entries) }
+  proof forests.closing(given, pager.contents, link, height)
+  link
 }
 
 // Points the way up from each of these entries at the page that now holds it.
 fn adopt(edit pager: Pager, page: PageId, entries: [Entry]) {
+  claim if succeeds { pager.is_as(old pager) }
+
   for entry in entries {
     match entry {
       :car(car) => index.put(edit pager, car_index, car.name, page)
@@ -63,6 +100,8 @@ fn adopt(edit pager: Pager, page: PageId, entries: [Entry]) {
 
 // Makes `parent`, which is a node or a line, the parent of the branch's page.
 pub fn attach(edit pager: Pager, branch: Branch, parent: PageId) {
+  claim pager.is_as(old pager)
+
   var node = pager.node(branch.page)
   if node.parent == parent { return }
 
