@@ -111,6 +111,13 @@ pub spec fn listed(root: Branch?) -> [Entry] {
   if root is some(link) { [:branch(link)] } else { [] }
 }
 
+// The tree of the line in page `id`, unless it has no cars or that page isn't a line.
+pub spec fn tree_on(pages: Contents, id: PageId) -> [Entry] {
+  if pages.get(id) is some(:line(line)) { listed(line.root) } else { [] }
+}
+
+pub spec fn cars_on(pages: Contents, id: PageId) -> [Car] { cars_of_all(pages, tree_on(pages, id)) }
+
 // Some trees, in order. `open` has the pages of the nodes that have been taken apart to get them.
 pub spec data Forest { pages: Contents, trees: List<Entry>, open: List<PageId> }
 

@@ -3,11 +3,14 @@
 // - All its leaves are at one depth, and a link's totals are those of the cars below it.
 // - Every node but the root has at least `min_entries`, and a root that isn't a leaf has two.
 // - Every node but the root names its parent, and the index of cars names each car's leaf.
-part seams, proofs/seams
+part seams, proofs/seams, proofs/tree
 
 import ./cars { Car, Totals }
 import ./contents { Contents }
-import ./forests { Forest, cars_of_all, fit, forest, level, listed, opened, rework }
+import ./forests {
+  Forest, are_totals_of, are_trees, cars_of, cars_of_all, cars_on, faced, is_tree, tree_on, fit,
+  forest, level, listed, opened, rework,
+}
 import ./index
 import ./journal { Damaged, PageId }
 import ./names { Name }
@@ -129,6 +132,15 @@ pub fn build(edit pager: Pager, cars: [Car]) -> Branch? {
 
 // Returns the cars from `start` up to `end`, counting from 0, as they face in the tree.
 pub fn cars_in(edit pager: Pager, root: Branch?, start: Int, end: Int) -> List<Car> {
+  spec given = forest(old pager.contents, listed(root))
+  claim if succeeds { pager.is_as(old pager) }
+  claim if succeeds
+      and pager.is_faithful
+      and given.is_sound()
+      and 0 <= start <= end <= given.cars().size {
+    result == given.cars()[start..end]
+  }
+
   var found = List<Car>()
   if root is some(branch) {
     add_cars(edit pager, open(edit pager, branch), start, end, edit found)
@@ -138,8 +150,22 @@ pub fn cars_in(edit pager: Pager, root: Branch?, start: Int, end: Int) -> List<C
 }
 
 fn add_cars(edit pager: Pager, node: Draft, start: Int, end: Int, edit found: List<Car>) {
+  spec given = node.parts(old pager.contents)
+  claim if succeeds { pager.is_as(old pager) }
+  claim if succeeds and pager.is_faithful and given.is_sound() {
+    found == old found + part_of(given.cars(), start, end)
+  }
+
   var passed = 0
   for at, entry in node.entries {
+    spec done = cars_of_all(given.pages, node.entries[..at])
+
+    invariant pager.is_as(old pager)
+    invariant if pager.is_faithful and given.is_sound() {
+      passed == done.size and found == old found + part_of(done, start, end)
+    }
+
+    proof listing(given, at, start, end)
     if passed < end and start < passed + entry.totals().cars {
       if entry is :car(car) {
         found.push(car)
@@ -170,42 +196,86 @@ fn destroy_node(edit pager: Pager, node: Draft) {
 // A car as it faces in some branch, and the totals of the cars that are ahead of it there.
 pub data Spot { car: Car, ahead: Totals }
 
+// It's what this plain list gives.
+pub spec fn Spot.is_in(self, cars: [Car]) -> Bool {
+  at = @ahead.cars
+  0 <= at < cars.size and cars[at] == @car and are_totals_of(@ahead, cars[..at])
+}
+
 // Finds a car by climbing the parent links from its leaf. Returns its line's page too. Each page on
 // the way has to agree with the link to it, as it does on the way down.
 pub fn find(edit pager: Pager, name: Name) -> (PageId, Spot)? {
+  spec pages = old pager.contents
+  claim pager.is_as(old pager)
+  claim if succeeds and pager.is_faithful and result is some((line, found)) {
+    found.car.name == name
+      and pages.get(line) is some(:line(_))
+      and (found.is_in(cars_on(pages, line)) or not are_trees(pages, tree_on(pages, line)))
+  }
+
   var page = try index.get(edit pager, car_index, name)
   var node = pager.node(page)
-  var spot = spot_in_leaf(node, name) else fail Damaged { what: "{name} isn't in its leaf" }
+  var spot = spot_in_leaf(node, name, pager.contents)
+    else fail Damaged { what: "{name} isn't in its leaf" }
   loop {
+    invariant pager.is_as(old pager) and spot.car.name == name
+    invariant if pager.is_faithful { is_in_page(spot, pages, page) }
+
     totals = nodes.total_of(node.entries)
     match pager.read(node.parent) {
       :node(parent) if parent.height == Int(node.height) + 1 => {
-        spot = spot_in_parent(parent, page, totals, spot) else fail misplaced(page)
+        spot = spot_in_parent(parent, page, totals, spot, pager.contents) else fail misplaced(page)
         (page, node) = (node.parent, parent)
       }
       :line(line) if line.root is some(root) and root.page == page and root.totals == totals => {
-        return (node.parent, spot.seen_through(root))
+        seen = spot.seen_through(root)
+        proof seeing_through(pages, root, spot, seen)
+        return (node.parent, seen)
       }
       else => fail misplaced(page)
     }
   }
 }
 
-fn spot_in_leaf(leaf: Node, name: Name) -> Spot? {
+fn spot_in_leaf(leaf: Node, name: Name, pages: ProofOnly<Contents>) -> Spot? {
+  claim if result is some(spot) { spot.car.name == name }
+  claim if result is some(spot) and are_trees(pages, leaf.entries) {
+    spot.is_in(cars_of_all(pages, leaf.entries))
+  }
+
   for at, entry in leaf.entries {
     if entry is :car(car) and car.name == name {
-      return Spot { car, ahead: nodes.total_of(leaf.entries[..at]) }
+      spot = Spot { car, ahead: nodes.total_of(leaf.entries[..at]) }
+      proof forests.one_entry(pages, entry)
+      proof passing(pages, leaf.entries, at, Spot { car, ahead: Totals {} }, spot)
+      return spot
     }
   }
 
   none
 }
 
-fn spot_in_parent(parent: Node, child: PageId, totals: Totals, spot: Spot) -> Spot? {
+fn spot_in_parent(
+  parent: Node,
+  child: PageId,
+  totals: Totals,
+  spot: Spot,
+  pages: ProofOnly<Contents>,
+) -> Spot? {
+  claim if result is some(found) { found.car.name == spot.car.name }
+  claim if result is some(found)
+      and are_trees(pages, parent.entries)
+      and is_in_page(spot, pages, child) {
+    found.is_in(cars_of_all(pages, parent.entries))
+  }
+
   for at, entry in parent.entries {
     if entry is :branch(branch) and branch.page == child and branch.totals == totals {
       seen = spot.seen_through(branch)
-      return Spot { ..seen, ahead: nodes.total_of(parent.entries[..at]).plus(seen.ahead) }
+      found = Spot { ..seen, ahead: nodes.total_of(parent.entries[..at]).plus(seen.ahead) }
+      proof seeing_through(pages, branch, spot, seen)
+      proof passing(pages, parent.entries, at, seen, found)
+      return found
     }
   }
 
