@@ -114,20 +114,71 @@ pub fn attach(edit pager: Pager, branch: Branch, parent: PageId) {
 
 // Makes a tree of cars that aren't in the yard yet, a level at a time.
 pub fn build(edit pager: Pager, cars: [Car]) -> Branch? {
-  var level = cars.map(car => Entry.car(car)), height: u8 = 0
-  while not level.is_empty() {
-    count = level.size.ceil_div(pager.fanout)
-    branches = List.filled_by(count, at => {
-      add_node(edit pager, height, level[at * level.size / count..(at + 1) * level.size / count])
-    })
+  spec nothing = forest(old pager.contents, [])
+  claim if succeeds { pager.follows(old pager) }
+  claim if succeeds and pager.is_faithful {
+    forest(pager.contents, listed(result)).replaces(nothing)
+      and cars_of_all(pager.contents, listed(result)) == cars
+  }
 
-    if count == 1 { return branches[0] }
+  var entries = cars.map(car => Entry.car(car)), height: u8 = 0
+  proof forests.loose_cars(pager.contents, cars, entries)
+  while not entries.is_empty() {
+    spec made = forest(pager.contents, entries)
 
-    level = branches.map(branch => Entry.branch(branch))
+    invariant pager.follows(old pager)
+    invariant if pager.is_faithful {
+      made.replaces(nothing) and made.cars() == cars and made.can_fill(height)
+    }
+
+    entries = add_level(edit pager, height, entries)
+    if only_branch(entries) is some(root) { return root }
+
     height += 1
   }
 
   none
+}
+
+// Shares the entries evenly among as few new nodes as will hold them, and returns their links.
+fn add_level(edit pager: Pager, height: u8, entries: [Entry]) -> List<Entry> {
+  spec given = forest(old pager.contents, entries)
+  claim if succeeds { pager.follows(old pager) }
+  claim if succeeds and pager.is_faithful and given.can_fill(height) {
+    forest(pager.contents, result).regroups(given) and fit(pager.contents, result, Int(height) + 1)
+  }
+
+  count = entries.size.ceil_div(pager.fanout)
+  var links = List<Entry>(), start = 0
+  proof forests.unchanged(given)
+  for at in 0..count {
+    invariant pager.follows(old pager)
+      and 0 <= start <= entries.size
+      and (at < count or start == entries.size)
+    invariant if pager.is_faithful and given.can_fill(height) {
+      forest(pager.contents, links + entries[start..]).regroups(given)
+        and fit(pager.contents, links, Int(height) + 1)
+        and fit(pager.contents, entries[start..], height)
+    }
+
+    end = (at + 1) * entries.size / count
+    spec pages = pager.contents
+    link = add_node(edit pager, height, entries[start..end])
+    proof leveling(
+      links,
+      entries[start..],
+      end - start,
+      height,
+      pages,
+      forest(pager.contents, listed(link)),
+    )
+    prove entries[start..][..end - start] == entries[start..end]
+      and entries[start..][end - start..] == entries[end..]
+    links.push(:branch(link))
+    start = end
+  }
+
+  links
 }
 
 // Returns the cars from `start` up to `end`, counting from 0, as they face in the tree.
@@ -180,17 +231,44 @@ fn add_cars(edit pager: Pager, node: Draft, start: Int, end: Int, edit found: Li
 }
 
 // Takes a tree's cars out of the index, and frees its pages.
-pub fn destroy(edit pager: Pager, root: Branch) { destroy_node(edit pager, open(edit pager, root)) }
+pub fn destroy(edit pager: Pager, root: Branch) {
+  spec given = forest(old pager.contents, listed(root))
+  claim if succeeds { pager.follows(old pager) }
+  claim if succeeds and pager.is_faithful and given.is_sound() {
+    forest(pager.contents, []).replaces(given)
+  }
+
+  destroy_node(edit pager, open(edit pager, root))
+}
 
 fn destroy_node(edit pager: Pager, node: Draft) {
+  spec given = node.parts(old pager.contents)
+  claim if succeeds { pager.follows(old pager) }
+  claim if succeeds and pager.is_faithful and given.is_sound() {
+    forest(pager.contents, []).replaces(given)
+  }
+
+  proof forests.unchanged(given)
   for at, entry in node.entries {
+    invariant pager.follows(old pager)
+    invariant if pager.is_faithful and given.is_sound() {
+      opened(pager.contents, node.link.page, node.entries[at..]).replaces(given)
+    }
+
+    spec first = forest(pager.contents, [entry])
     match entry {
       :car(car) => index.remove(edit pager, car_index, car.name)
       :branch(_) => destroy_node(edit pager, open_child(edit pager, node, at))
     }
+
+    proof if entry is :car(car) { forests.loose_cars(first.pages, [car], [entry]) }
+    prove [entry] + node.entries[at + 1..] == node.entries[at..]
+    proof rework([], first, node.entries[at + 1..], [node.link.page], forest(pager.contents, []))
   }
 
+  spec emptied = opened(pager.contents, node.link.page, [])
   pager.free(node.link.page)
+  proof forests.freeing(emptied, pager.contents, node.link.page)
 }
 
 // A car as it faces in some branch, and the totals of the cars that are ahead of it there.

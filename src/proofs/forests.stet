@@ -358,3 +358,21 @@ pub proof fn freeing(before: Forest, after: Contents, page: PageId) {
     prove forest(after, before.trees).is_sound()
   }
 }
+
+// Cars by themselves take up no pages.
+pub proof fn loose_cars(pages: Contents, cars: [Car], entries: [Entry]) {
+  require entries.size == cars.size and every at in 0..cars.size { entries[at] == :car(cars[at]) }
+
+  spec loose = forest(pages, entries)
+  claim loose.cars() == cars and loose.can_fill(0)
+  claim loose.replaces(forest(pages, [])) and forest(pages, []).replaces(loose)
+
+  if cars.size > 0 {
+    loose_cars(pages, cars[..cars.size - 1], entries[..cars.size - 1])
+    one_entry(pages, entries[cars.size - 1])
+  }
+
+  prove every id: PageId { loose.uses(id) == 0 }
+  prove every entry in entries { is_tree(pages, entry) } by { one_entry(pages, entry) }
+  prove loose.is_sound() and forest(pages, []).is_sound()
+}

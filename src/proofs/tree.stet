@@ -89,3 +89,33 @@ proof fn passing(pages: Contents, entries: [Entry], at: Int, inner: Spot, outer:
     prove cars_of_all(pages, entries)[..outer.ahead.cars] == ahead + inside[..inner.ahead.cars]
   }
 }
+
+// `add_level` makes a node of the first `count` entries that are left.
+proof fn leveling(
+  links: [Entry],
+  left: [Entry],
+  count: Int,
+  height: Int,
+  pages: Contents,
+  made: Forest,
+) {
+  require 0 <= count <= left.size and made.open.is_empty()
+
+  spec whole = forest(pages, links + left)
+  spec taken = forest(pages, left[..count])
+  spec is_ready = whole.is_sound() and fit(pages, links, height + 1) and fit(pages, left, height)
+  spec is_made = made.regroups(taken) and made.can_fill(height + 1)
+  claim if is_ready { taken.can_fill(height) }
+  claim if is_ready and is_made {
+    forest(made.pages, links + made.trees + left[count..]).regroups(whole)
+      and fit(made.pages, links + made.trees, height + 1)
+      and fit(made.pages, left[count..], height)
+  }
+
+  prove links + taken.trees + left[count..] == links + left
+  rework(links, taken, left[count..], [], made)
+  if is_ready and is_made {
+    prove fit(pages, left[count..], height)
+    prove fit(made.pages, links, height + 1) and fit(made.pages, left[count..], height)
+  }
+}
