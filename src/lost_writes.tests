@@ -75,6 +75,16 @@ test "a line doesn't show cars that have gone to another" {
   expect engine.line(name("A")) fails Damaged { what: "page 5 doesn't match the link to it" }
 }
 
+test "an index that's out of date doesn't answer for one line with another" {
+  yard.create("yard")
+  earlier = filed_after(two_tracks(10))
+  _ = filed_after([:remove_line(name("B")), :add_line(name("C"), :track, Limits {})])
+  put_back(1, earlier)
+  var engine = yard.open("yard", :writing)
+  expect engine.line(name("B")) fails Damaged { what: "page 4 isn't B" }
+  expect engine.apply(shunt(between(2, 3), "B")) fails Damaged { what: "page 4 isn't B" }
+}
+
 test "a header that's out of date doesn't hand out a page that has cars" {
   lose_write(0, shunt(between(2, 3), "B"))
   var engine = yard.open("yard", :writing)

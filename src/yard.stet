@@ -1,10 +1,15 @@
 // The engine: a yard of lines, the changes that can be made to it, and what a clerk can ask of it.
-part maneuvers
+part maneuvers, outcomes
 
 import ./audit { Census }
 import ./cars { Car }
+import ./contents { Contents }
+import ./forests { cars_of_all, cars_on, faced, forest, listed, rework, tree_on }
 import ./index
-import ./journal { PageId }
+import ./layouts {
+  has_only_set, is_named, is_same_but_for_cars, is_same_line, is_sound, is_sound_with, line_at,
+}
+import ./journal { Damaged, PageId }
 import ./lines { Line }
 import ./names { Name }
 import ./nodes { Branch }
@@ -142,14 +147,25 @@ fn Yard.depart(edit self, name: Name) {
 
 // Hangs a tree on the line at `page`, unless that would pass one of its limits.
 fn Yard.set_cars(edit self, page: PageId, root: Branch?) {
+  spec before = old @pager.contents
+  claim if succeeds { @pager.follows(old @pager) }
+  claim if succeeds and @pager.is_faithful {
+    layouts.differs_in_line(before, @pager.contents, page)
+      and is_same_but_for_cars(before, @pager.contents, page)
+      and tree_on(@pager.contents, page) == listed(root)
+  }
+
   line = @pager.line(page).with_root(root)
   @pager.write(page, :line(line))
   if root is some(branch) { tree.attach(edit @pager, branch, page) }
 }
 
 fn Yard.page_of(edit self, line: Name) -> PageId {
+  claim @pager.is_as(old @pager)
+  claim if succeeds and @pager.is_faithful { is_named(@pager.contents, result, line) }
+
   page = index.get(edit @pager, line_index, line) else fail Refusal.no_line(line)
-  _ = @checked_line(page)
+  if @checked_line(page).name != line { fail Damaged { what: "page {page} isn't {line}" } }
   page
 }
 
@@ -161,7 +177,17 @@ fn Yard.checked_line(edit self, page: PageId) -> Line {
 }
 
 fn Yard.spot_of(edit self, car: Name) -> (PageId, Spot) {
-  tree.find(edit @pager, car) else fail Refusal.no_car(car)
+  spec pages = old @pager.contents
+  claim @pager.is_as(old @pager)
+  claim if succeeds and @pager.is_faithful and is_sound(pages) {
+    line_at(pages, result.0) is not none
+      and result.1.car.name == car
+      and result.1.is_in(cars_on(pages, result.0))
+  }
+
+  found = tree.find(edit @pager, car) else fail Refusal.no_car(car)
+  proof layouts.totals_are_true(pages, found.0)
+  found
 }
 
 pub fn Yard.line(edit self, name: Name) -> Line {

@@ -15,7 +15,7 @@ pub fn yard_with(fanout: Fanout, car_count: Int) -> Yard {
   yard
 }
 
-fn cars_on(edit yard: Yard, line_name: Str) -> List<Car> {
+fn consist(edit yard: Yard, line_name: Str) -> List<Car> {
   line = yard.line(name(line_name))
   yard.cars_in(line, 0, line.totals().cars)
 }
@@ -27,7 +27,7 @@ test "cars arrive at the tail, and are there at the next open" {
   }
 
   var reopened = open("yard", :reading)
-  expect cars_on(edit reopened, "A") == numbered(0, 35)
+  expect consist(edit reopened, "A") == numbered(0, 35)
   (line, spot) = reopened.find(name("C20"))
   expect line.name == name("A") and spot.ahead == plain_totals(numbered(0, 20))
 }
@@ -48,7 +48,7 @@ test "an arrival that's too heavy leaves no trace, even in the next change" {
   expect Fs.files == before
 
   _ = yard.apply(:arrive(name("T"), numbered(0, 3)))
-  expect cars_on(edit yard, "T") == numbered(0, 3)
+  expect consist(edit yard, "T") == numbered(0, 3)
   expect yard.find(name("C3")) fails Refusal.no_car(_)
 }
 
@@ -61,7 +61,7 @@ test "a train departs with its cars, and both can come back" {
 
   _ = yard.apply(:add_line(name("T"), :track, Limits {}))
   _ = yard.apply(:arrive(name("T"), numbered(0, 3)))
-  expect cars_on(edit yard, "T") == numbered(0, 3)
+  expect consist(edit yard, "T") == numbered(0, 3)
 }
 
 test "a line's cars can't be lost by replacing it, removing it or sending a track away" {
@@ -70,7 +70,7 @@ test "a line's cars can't be lost by replacing it, removing it or sending a trac
   expect yard.apply(:remove_line(name("A"))) fails Refusal.not_empty(_)
   expect yard.apply(:depart(name("A"))) fails Refusal.not_a_train(_)
   expect yard.apply(:remove_line(name("B"))) fails Refusal.no_line(_)
-  expect cars_on(edit yard, "A") == numbered(0, 1)
+  expect consist(edit yard, "A") == numbered(0, 1)
 }
 
 fn between(one: Int, other: Int) -> Block { :between(name("C{one}"), name("C{other}")) }
@@ -78,7 +78,7 @@ fn between(one: Int, other: Int) -> Block { :between(name("C{one}"), name("C{oth
 fn onto(line: Str, place: Place = :tail) -> Destination { Destination { line: name(line), place } }
 
 fn names_on(edit yard: Yard, line: Str) -> Text {
-  cars_on(edit yard, line).map(car => "{car.name}").join(" ")
+  consist(edit yard, line).map(car => "{car.name}").join(" ")
 }
 
 test "a block moves within its own line, in either direction" {
@@ -94,7 +94,7 @@ test "a coupling may reach a limit, and one that would pass it is refused whole"
   var yard = yard_with(4, 40)
   before = copy Fs.files
   expect yard.apply(:shunt(between(1, 3), onto("T"))) fails OverLimit { needed: 306, .. }
-  expect Fs.files == before and cars_on(edit yard, "A") == numbered(0, 40)
+  expect Fs.files == before and consist(edit yard, "A") == numbered(0, 40)
 
   _ = yard.apply(:shunt(between(0, 2), onto("T")))
   expect names_on(edit yard, "T") == "C0 C1 C2"
@@ -109,7 +109,7 @@ test "reversing a whole line writes one page, and coupling it to an empty one wr
   expect yard.apply(:reverse(:whole(name("A")))) == 1
   _ = yard.apply(:add_line(name("B"), :track, Limits {}))
   expect yard.apply(:shunt(:whole(name("A")), onto("B"))) == 3
-  expect cars_on(edit yard, "B") == cars.plain_turn(numbered(0, 1000))
+  expect consist(edit yard, "B") == cars.plain_turn(numbered(0, 1000))
 }
 
 test "the pages that a cut writes don't depend on how many cars it moves" {
@@ -121,5 +121,5 @@ test "the pages that a cut writes don't depend on how many cars it moves" {
     expect yard.apply(:shunt(:whole(name("B")), onto("A"))) <= 24
   }
 
-  expect cars_on(edit yard, "A") == numbered(0, 4096)
+  expect consist(edit yard, "A") == numbered(0, 4096)
 }

@@ -376,3 +376,15 @@ pub proof fn loose_cars(pages: Contents, cars: [Car], entries: [Entry]) {
   prove every entry in entries { is_tree(pages, entry) } by { one_entry(pages, entry) }
   prove loose.is_sound() and forest(pages, []).is_sound()
 }
+
+// Setting or clearing the flag on a tree's link turns its cars, and leaves it sound.
+pub proof fn turning(pages: Contents, link: Branch) {
+  spec before = forest(pages, listed(link))
+  spec after = forest(pages, listed(link.turned()))
+  claim after.cars() == faced(before.cars(), true)
+  claim if before.is_sound() { after.replaces(before) }
+
+  turned_entry(pages, :branch(link))
+  prove every id: PageId { after.uses(id) == before.uses(id) }
+  if before.is_sound() { prove after.is_sound() }
+}

@@ -1,0 +1,81 @@
+// What each change has to do to the lines, as plain lists of cars. Claims use these terms, and none
+// of this runs.
+part of yard
+
+spec fn Span.is_in(self, pages: Contents) -> Bool {
+  line_at(pages, @line) is not none and 0 <= @start <= @end <= cars_on(pages, @line).size
+}
+
+// The span is the block that was asked for.
+spec fn Span.is_block(self, pages: Contents, block: Block) -> Bool {
+  if not @is_in(pages) { return false }
+
+  cars = cars_on(pages, @line)
+  ends = (cars.get(@start)?.name, cars.get(@end - 1)?.name)
+  match block {
+    :whole(line) => is_named(pages, @line, line) and @start == 0 and @end == cars.size
+    :to_tail(car) => ends.0 == car and @end == cars.size
+    :between(one, other) =>
+      @start < @end and (ends == (some(one), some(other)) or ends == (some(other), some(one)))
+  }
+}
+
+spec fn Span.cars(self, pages: Contents) -> [Car] {
+  if @is_in(pages) { cars_on(pages, @line)[@start..@end] } else { [] }
+}
+
+// The cars that a line has once the span's have been replaced by `block`.
+spec fn Span.replaced(self, pages: Contents, line: PageId, block: [Car]) -> [Car] {
+  cars = cars_on(pages, line)
+  if line == @line and @is_in(pages) { cars[..@start] + block + cars[@end..] } else { cars }
+}
+
+spec fn has_reversed(before: Contents, after: Contents, span: Span) -> Bool {
+  turned = faced(span.cars(before), true)
+  has_only_set(before, after, span.line, span.replaced(before, span.line, turned))
+}
+
+// The place has `at` of these cars ahead of it.
+spec fn Place.is_at(self, cars: [Car], at: Int) -> Bool {
+  match self {
+    :head => at == 0
+    :tail => at == cars.size
+    :behind(car) => 1 <= at <= cars.size and cars[at - 1].name == car
+  }
+}
+
+spec fn has_shunted(
+  before: Contents,
+  after: Contents,
+  span: Span,
+  destination: Destination,
+  target: PageId,
+  at: Int,
+) -> Bool {
+  standing = span.replaced(before, target, [])
+  moving = faced(span.cars(before), destination.turns)
+  is_named(before, target, destination.line)
+    and destination.place.is_at(standing, at)
+    and cars_on(after, target) == standing[..at] + moving + standing[at..]
+    and (target == span.line or cars_on(after, span.line) == span.replaced(before, span.line, []))
+    and is_same_but_for_cars(before, after, target)
+    and is_same_but_for_cars(before, after, span.line)
+    and every id: PageId {
+      id == target or id == span.line or is_same_line(before, after, id)
+    }
+}
+
+spec fn is_shunted(
+  before: Contents,
+  after: Contents,
+  block: Block,
+  destination: Destination,
+) -> Bool {
+  any span: Span {
+    any target: PageId {
+      any at: Int {
+        span.is_block(before, block) and has_shunted(before, after, span, destination, target, at)
+      }
+    }
+  }
+}
