@@ -8,9 +8,7 @@ fn Yard.reverse(edit self, block: Block) {
   spec before = old @pager.contents
   claim if succeeds { @pager.follows(old @pager) }
   claim if succeeds and @pager.is_faithful and is_sound(before) {
-    is_sound(@pager.contents) and any span: Span {
-      span.is_block(before, block) and has_reversed(before, @pager.contents, span)
-    }
+    is_sound(@pager.contents) and is_reversed(before, @pager.contents, block)
   }
 
   span = @span_of(block)
@@ -104,7 +102,7 @@ fn Yard.uncouple(edit self, span: Span) -> Branch {
 }
 
 // Puts cars that are on no line behind the first `at` of this one's.
-fn Yard.couple(edit self, block: Branch, line: PageId, at: Int) {
+fn Yard.couple(edit self, block: Branch?, line: PageId, at: Int) {
   spec before = old @pager.contents
   spec loose = forest(before, listed(block))
   spec cars = cars_on(before, line)
@@ -235,7 +233,7 @@ fn Yard.cut_out(edit self, span: Span) -> (Branch?, Branch, Branch?) {
 }
 
 // Joins the three trees, and makes them the line's cars.
-fn Yard.set_three(edit self, line: PageId, front: Branch?, middle: Branch, back: Branch?) {
+fn Yard.set_three(edit self, line: PageId, front: Branch?, middle: Branch?, back: Branch?) {
   spec pieces = forest(old @pager.contents, listed(front) + listed(middle) + listed(back))
   claim if succeeds { @pager.follows(old @pager) }
   claim if succeeds and @pager.is_faithful and is_sound_with(pieces, line) {

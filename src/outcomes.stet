@@ -79,3 +79,47 @@ spec fn is_shunted(
     }
   }
 }
+
+spec fn is_reversed(before: Contents, after: Contents, block: Block) -> Bool {
+  any span: Span {
+    span.is_block(before, block) and has_reversed(before, after, span)
+  }
+}
+
+spec fn has_added(before: Contents, after: Contents, line: Line, id: PageId) -> Bool {
+  line_at(before, id) is none and line_at(after, id) == line and are_others_same(before, after, id)
+}
+
+spec fn has_removed(before: Contents, after: Contents, name: Name, id: PageId) -> Bool {
+  is_named(before, id, name) and line_at(after, id) is none and are_others_same(before, after, id)
+}
+
+spec fn has_arrived(
+  before: Contents,
+  after: Contents,
+  name: Name,
+  cars: [Car],
+  id: PageId,
+) -> Bool {
+  is_named(before, id, name) and has_only_set(before, after, id, cars_on(before, id) + cars)
+}
+
+spec fn are_others_same(before: Contents, after: Contents, line: PageId) -> Bool {
+  every id: PageId { id == line or is_same_line(before, after, id) }
+}
+
+// The lines are as the change has to leave them.
+spec fn is_made(before: Contents, after: Contents, change: Change) -> Bool {
+  match change {
+    :add_line(name, kind, limits) => any id: PageId {
+      has_added(before, after, Line.new(name, kind, limits), id)
+    }
+    :remove_line(name) => any id: PageId {
+      has_removed(before, after, name, id) and cars_on(before, id).is_empty()
+    }
+    :arrive(name, cars) => any id: PageId { has_arrived(before, after, name, cars, id) }
+    :depart(name) => any id: PageId { has_removed(before, after, name, id) }
+    :shunt(block, destination) => is_shunted(before, after, block, destination)
+    :reverse(block) => is_reversed(before, after, block)
+  }
+}

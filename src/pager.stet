@@ -26,7 +26,7 @@ pub type Pager {
 
   // A proof can't see into a file. So a claim about pages is proved whatever `stored` is, and says
   // nothing once the store has given an answer that disagrees with it, which `is_faithful` records.
-  stored: ProofOnly<Contents> = proof_only(SpecMap()),                 // at the last commit
+  pub readonly stored: ProofOnly<Contents> = proof_only(SpecMap()),    // at the last commit
   pub readonly contents: ProofOnly<Contents> = proof_only(SpecMap()),  // with what's been written
   pub readonly is_faithful: ProofOnly<Bool> = proof_only(true),
 }
@@ -159,6 +159,7 @@ pub fn Pager.free(edit self, id: PageId) {
 pub fn Pager.commit(edit self) -> Int {
   claim if succeeds { Store.commit returned _ }
   claim @is_as(old self)
+  claim if succeeds { identical(@stored, @contents) }
 
   images = images_of(@written)
   @store.commit(images)

@@ -80,6 +80,17 @@ pub fn Yard.apply(edit self, change: Change) -> Int {
   claim if succeeds { Pager.commit returned _ }
   claim Pager.commit.calls.size <= 1
 
+  // A change does what it would to plain lists, and leaves a sound yard sound.
+  claim if succeeds and @pager.is_faithful and is_sound(old @pager.contents) {
+    is_sound(@pager.contents) and is_made(old @pager.contents, @pager.contents, change)
+  }
+
+  // A refusal leaves every line as it was at the last commit.
+  claim if succeeds { identical(@pager.stored, @pager.contents) }
+  claim if fails Refusal(_) or fails lines.OverLimit(_) {
+    identical(@pager.contents, old @pager.stored) and identical(@pager.stored, old @pager.stored)
+  }
+
   @stage(change) catch failure {
     @pager.abandon()
     fail failure
@@ -94,6 +105,10 @@ pub fn Yard.checkpoint_if_due(edit self) { @pager.checkpoint_if_due() }
 // Writes the change's pages in memory. It can be refused at any point.
 fn Yard.stage(edit self, change: Change) {
   claim never uses files except [files.read]
+  claim identical(@pager.stored, old @pager.stored)
+  claim if succeeds and @pager.is_faithful and is_sound(old @pager.contents) {
+    is_sound(@pager.contents) and is_made(old @pager.contents, @pager.contents, change)
+  }
 
   match change {
     :add_line(name, kind, limits) => @add_line(Line.new(name, kind, limits))
@@ -106,43 +121,110 @@ fn Yard.stage(edit self, change: Change) {
 }
 
 fn Yard.add_line(edit self, line: Line) {
+  spec before = old @pager.contents
+  claim if succeeds and @pager.is_faithful and is_sound(before) and line.root is none {
+    is_sound(@pager.contents) and any id: PageId { has_added(before, @pager.contents, line, id) }
+  }
+
   if index.get(edit @pager, line_index, line.name) is not none {
     fail Refusal.line_exists(line.name)
   }
 
   page = @pager.add(:line(line))
   index.put(edit @pager, line_index, line.name, page)
+  proof layouts.lifting(before, page, [])
+  proof layouts.setting(before, @pager.contents, page, [])
+  prove if @pager.is_faithful and is_sound(before) and line.root is none {
+    has_added(before, @pager.contents, line, page)
+  }
 }
 
 fn Yard.remove_line(edit self, name: Name) {
+  spec before = old @pager.contents
+  claim if succeeds and @pager.is_faithful and is_sound(before) {
+    is_sound(@pager.contents) and is_made(before, @pager.contents, :remove_line(name))
+  }
+
   page = @page_of(name)
   if @pager.line(page).root is not none { fail Refusal.not_empty(name) }
 
+  proof layouts.lifting(before, page, [])
+  @free_line(name, page)
+  prove if @pager.is_faithful and is_sound(before) {
+    has_removed(before, @pager.contents, name, page) and cars_on(before, page).is_empty()
+  }
+}
+
+// The line's tree has to be gone already.
+fn Yard.free_line(edit self, name: Name, page: PageId) {
+  spec before = old @pager.contents
+  claim if succeeds { @pager.follows(old @pager) }
+  claim if succeeds
+      and @pager.is_faithful
+      and is_sound_with(forest(before, []), page)
+      and is_named(before, page, name) {
+    is_sound(@pager.contents) and has_removed(before, @pager.contents, name, page)
+  }
+
   index.remove(edit @pager, line_index, name)
   @pager.free(page)
+  proof layouts.setting(before, @pager.contents, page, [])
 }
 
 fn Yard.arrive(edit self, name: Name, cars: [Car]) {
-  page = @page_of(name)
-  var listed = Set<Name>()
-  for car in cars {
-    if not listed.add(car.name) { fail Refusal.car_repeated(car.name) }
-    if index.get(edit @pager, car_index, car.name) is not none { fail Refusal.car_exists(car.name) }
+  spec before = old @pager.contents
+  claim if succeeds and @pager.is_faithful and is_sound(before) {
+    is_sound(@pager.contents)
+      and any id: PageId { has_arrived(before, @pager.contents, name, cars, id) }
   }
 
-  standing = @pager.line(page).root
+  page = @page_of(name)
+  @refuse_twins(cars)
+  standing = @pager.line(page).totals().cars
   arriving = tree.build(edit @pager, cars)
-  @set_cars(page, tree.join(edit @pager, standing, arriving))
+  spec built = @pager.contents
+  proof layouts.totals_are_true(before, page)
+  proof layouts.reworking(forest(before, []), forest(built, listed(arriving)), none)
+  @couple(arriving, page, standing)
+  prove if @pager.is_faithful and is_sound(before) {
+    has_arrived(before, @pager.contents, name, cars, page)
+  }
+}
+
+fn Yard.refuse_twins(edit self, cars: [Car]) {
+  claim if succeeds { @pager.is_as(old @pager) }
+
+  var seen = Set<Name>()
+  for car in cars {
+    if not seen.add(car.name) { fail Refusal.car_repeated(car.name) }
+    if index.get(edit @pager, car_index, car.name) is not none { fail Refusal.car_exists(car.name) }
+  }
 }
 
 fn Yard.depart(edit self, name: Name) {
+  spec before = old @pager.contents
+  claim if succeeds and @pager.is_faithful and is_sound(before) {
+    is_sound(@pager.contents) and is_made(before, @pager.contents, :depart(name))
+  }
+
   page = @page_of(name)
   train = @pager.line(page)
   if train.kind is not :train { fail Refusal.not_a_train(name) }
 
+  spec lifted = forest(before, listed(train.root))
+  proof layouts.lifting(before, page, [])
+  proof forests.unchanged(lifted)
   if train.root is some(root) { tree.destroy(edit @pager, root) }
-  @set_cars(page, none)
-  @remove_line(name)
+  proof layouts.reworking(lifted, forest(@pager.contents, []), page)
+  prove if @pager.is_faithful and is_sound(before) {
+    is_sound_with(forest(@pager.contents, []), page)
+      and layouts.are_lines_kept(before, @pager.contents, page)
+  }
+
+  @free_line(name, page)
+  prove if @pager.is_faithful and is_sound(before) {
+    has_removed(before, @pager.contents, name, page)
+  }
 }
 
 // Hangs a tree on the line at `page`, unless that would pass one of its limits.
@@ -191,8 +273,15 @@ fn Yard.spot_of(edit self, car: Name) -> (PageId, Spot) {
 }
 
 pub fn Yard.line(edit self, name: Name) -> Line {
+  claim if succeeds { @pager.is_as(old @pager) }
+  claim if succeeds and @pager.is_faithful {
+    result.name == name and any id: PageId { line_at(@pager.contents, id) == result }
+  }
+
   page = @page_of(name)
-  @pager.line(page)
+  line = @pager.line(page)
+  prove if @pager.is_faithful { line_at(@pager.contents, page) == line }
+  line
 }
 
 // In the order of their names.
@@ -201,12 +290,41 @@ pub fn Yard.lines(edit self) -> List<Line> {
 }
 
 pub fn Yard.find(edit self, car: Name) -> (Line, Spot) {
+  spec pages = old @pager.contents
+  claim if succeeds { @pager.is_as(old @pager) }
+
+  // The car is on that line, where a plain list of its cars has it, and faces as it does there.
+  claim if succeeds and @pager.is_faithful and is_sound(pages) {
+    result.1.car.name == car and any id: PageId {
+      line_at(pages, id) == result.0 and result.1.is_in(cars_on(pages, id))
+    }
+  }
+
   (page, spot) = @spot_of(car)
   (@pager.line(page), spot)
 }
 
 // Returns a line's cars from `start` up to `end`, counting from 0 at its head.
 pub fn Yard.cars_in(edit self, line: Line, start: Int, end: Int) -> List<Car> {
+  spec pages = old @pager.contents
+  claim every id: PageId {
+    if succeeds
+        and @pager.is_faithful
+        and is_sound(pages)
+        and line_at(pages, id) == line
+        and 0 <= start <= end <= line.totals().cars {
+      result == cars_on(pages, id)[start..end]
+    }
+  }
+
+  prove every id: PageId {
+    if is_sound(pages) and line_at(pages, id) == line {
+      forest(pages, listed(line.root)).is_sound() and line.totals().cars == cars_on(pages, id).size
+    }
+  } by {
+    layouts.totals_are_true(pages, id)
+  }
+
   tree.cars_in(edit @pager, line.root, start, end)
 }
 
