@@ -123,3 +123,59 @@ spec fn is_made(before: Contents, after: Contents, change: Change) -> Bool {
     :reverse(block) => is_reversed(before, after, block)
   }
 }
+
+spec fn copies_of(name: Name, cars: [Car]) -> Int { cars.count(car => car.name == name) }
+
+// The car is on this line once, and on no other.
+spec fn is_only_on(pages: Contents, name: Name, line: PageId) -> Bool {
+  every id: PageId {
+    copies_of(name, cars_on(pages, id)) == if id == line { 1 } else { 0 }
+  }
+}
+
+spec fn is_absent(pages: Contents, name: Name) -> Bool {
+  every id: PageId { copies_of(name, cars_on(pages, id)) == 0 }
+}
+
+// No maneuver loses a car, repeats one or makes one up.
+pub proof fn maneuvers_keep_each_car(
+  before: Contents,
+  after: Contents,
+  change: Change,
+  name: Name,
+  line: PageId,
+) {
+  require change is :shunt(_, _) | :reverse(_) and is_made(before, after, change)
+  claim if is_only_on(before, name, line) {
+    any id: PageId { is_only_on(after, name, id) }
+  }
+
+  claim if is_absent(before, name) { is_absent(after, name) }
+
+  if change is :reverse(block) {
+    prove every span: Span {
+      if span.is_block(before, block) and has_reversed(before, after, span) {
+        is_car_kept(before, after, name, line)
+      }
+    } by {
+      reversal_keeps(before, after, span, name, line)
+    }
+  }
+
+  if change is :shunt(block, destination) {
+    prove every span: Span {
+      every target: PageId {
+        every at: Int {
+          if span.is_block(before, block)
+              and has_shunted(before, after, span, destination, target, at) {
+            is_car_kept(before, after, name, line)
+          }
+        }
+      }
+    } by {
+      shunt_keeps(before, after, span, destination, target, at, name, line)
+    }
+  }
+
+  prove is_car_kept(before, after, name, line)
+}

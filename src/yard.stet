@@ -1,5 +1,5 @@
 // The engine: a yard of lines, the changes that can be made to it, and what a clerk can ask of it.
-part maneuvers, outcomes
+part maneuvers, outcomes, proofs/outcomes
 
 import ./audit { Census }
 import ./cars { Car }
