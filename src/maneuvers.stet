@@ -4,6 +4,26 @@ part of yard
 // A block, as its line's page and the positions from `start` up to `end`, counting from 0.
 data Span { line: PageId, start: Int, end: Int }
 
+// For claims: three trees that are on no line, each as a list that's empty if it has no cars.
+spec data Pieces { pages: Contents, front: List<Entry>, middle: List<Entry>, back: List<Entry> }
+
+spec fn pieces_of(pages: Contents, front: Branch?, middle: Branch?, back: Branch?) -> Pieces {
+  Pieces { pages, front: listed(front), middle: listed(middle), back: listed(back) }
+}
+
+spec fn Pieces.all(self) -> Forest { forest(@pages, @front + @middle + @back) }
+
+// They have the cars that were ahead of the span, in it and behind it.
+spec fn Pieces.are_cut_from(self, before: Contents, span: Span) -> Bool {
+  cars = cars_on(before, span.line)
+  span.is_in(before)
+    and is_sound_with(@all(), span.line)
+    and layouts.are_lines_kept(before, @pages, span.line)
+    and cars_of_all(@pages, @front) == cars[..span.start]
+    and cars_of_all(@pages, @middle) == cars[span.start..span.end]
+    and cars_of_all(@pages, @back) == cars[span.end..]
+}
+
 fn Yard.reverse(edit self, block: Block) {
   spec before = old @pager.contents
   claim if succeeds { @pager.follows(old @pager) }
@@ -13,26 +33,9 @@ fn Yard.reverse(edit self, block: Block) {
 
   span = @span_of(block)
   (front, middle, back) = @cut_out(span)
-  proof forests.turning(@pager.contents, middle)
-  spec turned = forest(@pager.contents, listed(middle.turned()))
-  proof rework(listed(front), forest(turned.pages, listed(middle)), listed(back), [], turned)
-  proof layouts.reworking(
-    forest(turned.pages, listed(front) + listed(middle) + listed(back)),
-    forest(turned.pages, listed(front) + turned.trees + listed(back)),
-    span.line,
-  )
+  spec pieces = pieces_of(@pager.contents, front, middle, back)
   @set_three(span.line, front, middle.turned(), back)
-  spec pieces = forest(turned.pages, listed(front) + turned.trees + listed(back))
-  spec cars = span.replaced(before, span.line, faced(span.cars(before), true))
-  spec ok = @pager.is_faithful and is_sound(before)
-  prove if ok { span.is_block(before, block) and span.is_in(before) }
-  prove if ok { is_sound_with(pieces, span.line) }
-  prove if ok { pieces.cars() == cars }
-  prove if ok { layouts.are_lines_kept(before, pieces.pages, span.line) }
-  proof layouts.in_all(before, pieces.pages, @pager.contents, span.line, cars)
-  prove if @pager.is_faithful and is_sound(before) {
-    span.is_block(before, block) and has_reversed(before, @pager.contents, span)
-  }
+  proof reversing(before, span, pieces, middle, @pager.contents)
 }
 
 fn Yard.shunt(edit self, block: Block, destination: Destination) {
@@ -74,30 +77,11 @@ fn Yard.uncouple(edit self, span: Span) -> Branch {
   }
 
   (front, middle, back) = @cut_out(span)
-  spec pieces = forest(@pager.contents, listed(front) + listed(middle) + listed(back))
-  spec ends = forest(pieces.pages, listed(front) + listed(back))
+  spec pieces = pieces_of(@pager.contents, front, middle, back)
   rest = tree.join(edit @pager, front, back)
   spec joined = forest(@pager.contents, listed(rest))
-  proof forests.reorder(pieces, ends.trees + listed(middle))
-  proof rework([], ends, listed(middle), [], joined)
-  proof layouts.reworking(pieces, forest(joined.pages, joined.trees + listed(middle)), span.line)
   @set_cars(span.line, rest)
-  proof layouts.setting(joined.pages, @pager.contents, span.line, listed(middle))
-  spec ok = @pager.is_faithful and is_sound(before) and span.is_in(before)
-  spec cars = span.replaced(before, span.line, [])
-  prove if ok { is_sound_with(pieces, span.line) and ends.cars() == cars }
-  prove if ok {
-    forest(pieces.pages, ends.trees + listed(middle)).replaces(pieces)
-  }
-
-  prove if ok { joined.regroups(ends) }
-  prove if ok {
-    forest(joined.pages, joined.trees + listed(middle)).replaces(pieces)
-  }
-
-  prove if ok { layouts.are_lines_kept(before, joined.pages, span.line) }
-  prove if ok { has_only_set(joined.pages, @pager.contents, span.line, cars) }
-  proof layouts.in_all(before, joined.pages, @pager.contents, span.line, cars)
+  proof uncoupling(before, span, pieces, joined, @pager.contents)
   middle
 }
 
@@ -113,31 +97,10 @@ fn Yard.couple(edit self, block: Branch?, line: PageId, at: Int) {
   }
 
   standing = @pager.line(line).root
-  proof layouts.lifting(before, line, loose.trees)
   (ahead, behind) = tree.split(edit @pager, standing, at)
-  spec halves = forest(@pager.contents, listed(ahead) + listed(behind))
-  spec pieces = forest(halves.pages, listed(ahead) + loose.trees + listed(behind))
-  proof rework([], forest(before, listed(standing)), loose.trees, [], halves)
-  proof forests.reorder(forest(halves.pages, halves.trees + loose.trees), pieces.trees)
-  spec lifted = forest(before, listed(standing) + loose.trees)
-  prove if @pager.is_faithful and is_sound_with(loose, none) {
-    is_sound_with(lifted, line) and pieces.replaces(lifted)
-  } by {
-    prove lifted.is_sound() and halves.regroups(forest(before, listed(standing)))
-    prove forest(halves.pages, halves.trees + loose.trees).replaces(lifted)
-  }
-
-  proof layouts.reworking(lifted, pieces, line)
-  prove if @pager.is_faithful and is_sound_with(loose, none) and 0 <= at <= cars.size {
-    is_sound_with(pieces, line) and pieces.cars() == cars[..at] + loose.cars() + cars[at..]
-  }
-
+  spec pieces = pieces_of(@pager.contents, ahead, block, behind)
   @set_three(line, ahead, block, behind)
-  prove if @pager.is_faithful and is_sound_with(loose, none) {
-    layouts.are_lines_kept(before, pieces.pages, line)
-  }
-
-  proof layouts.in_all(before, pieces.pages, @pager.contents, line, pieces.cars())
+  proof coupling(before, line, at, pieces, @pager.contents)
 }
 
 fn Yard.span_of(edit self, block: Block) -> Span {
@@ -195,59 +158,30 @@ fn Yard.position_on(edit self, line: PageId, car: Name) -> Int {
 // Returns the trees ahead of the span, in it and behind it. Its line then needs `set_cars`.
 fn Yard.cut_out(edit self, span: Span) -> (Branch?, Branch, Branch?) {
   spec before = old @pager.contents
-  spec cars = cars_on(before, span.line)
   claim if succeeds { @pager.follows(old @pager) }
   claim if succeeds and @pager.is_faithful and is_sound(before) and span.is_in(before) {
-    pages = @pager.contents
-    is_sound_with(forest(pages, listed(result.0) + listed(result.1) + listed(result.2)), span.line)
-      and layouts.are_lines_kept(before, pages, span.line)
-      and cars_of_all(pages, listed(result.0)) == cars[..span.start]
-      and cars_of_all(pages, listed(result.1)) == cars[span.start..span.end]
-      and cars_of_all(pages, listed(result.2)) == cars[span.end..]
+    pieces_of(@pager.contents, result.0, result.1, result.2).are_cut_from(before, span)
   }
 
   root = @pager.line(span.line).root
-  proof layouts.lifting(before, span.line, [])
   (rest, back) = tree.split(edit @pager, root, span.end)
-  spec part = forest(@pager.contents, listed(rest))
-  prove if @pager.is_faithful and is_sound(before) and span.is_in(before) {
-    part.cars() == cars[..span.end] and cars_of_all(part.pages, listed(back)) == cars[span.end..]
-  } by {
-    prove part.cars() + cars_of_all(part.pages, listed(back)) == cars
-  }
-
+  spec shorter = forest(@pager.contents, listed(rest))
   (front, middle) = tree.split(edit @pager, rest, span.start)
-  spec halves = forest(@pager.contents, listed(front) + listed(middle))
-  proof rework([], part, listed(back), [], halves)
-  proof layouts.reworking(
-    forest(before, listed(root)),
-    forest(halves.pages, halves.trees + listed(back)),
-    span.line,
-  )
-  prove if @pager.is_faithful and is_sound(before) and span.is_in(before) {
-    cars_of_all(halves.pages, listed(front)) + cars_of_all(halves.pages, listed(middle))
-      == cars[..span.end]
-  }
-
+  proof cutting_out(before, span, shorter, pieces_of(@pager.contents, front, middle, back))
   (front, middle else panic("a span has at least one car"), back)
 }
 
 // Joins the three trees, and makes them the line's cars.
 fn Yard.set_three(edit self, line: PageId, front: Branch?, middle: Branch?, back: Branch?) {
-  spec pieces = forest(old @pager.contents, listed(front) + listed(middle) + listed(back))
+  spec pieces = pieces_of(old @pager.contents, front, middle, back).all()
   claim if succeeds { @pager.follows(old @pager) }
   claim if succeeds and @pager.is_faithful and is_sound_with(pieces, line) {
     is_sound(@pager.contents) and has_only_set(pieces.pages, @pager.contents, line, pieces.cars())
   }
 
+  spec pair = forest(pieces.pages, listed(front) + listed(middle))
   joined = tree.join(edit @pager, front, middle)
-  proof rework(
-    [],
-    forest(pieces.pages, listed(front) + listed(middle)),
-    listed(back),
-    [],
-    forest(@pager.contents, listed(joined)),
-  )
+  proof rework([], pair, listed(back), [], forest(@pager.contents, listed(joined)))
   root = tree.join(edit @pager, joined, back)
   spec whole = forest(@pager.contents, listed(root))
   proof layouts.reworking(pieces, whole, line)

@@ -1,10 +1,10 @@
 // The engine: a yard of lines, the changes that can be made to it, and what a clerk can ask of it.
-part maneuvers, outcomes, proofs/outcomes
+part maneuvers, outcomes, proofs/maneuvers, proofs/outcomes
 
 import ./audit { Census }
 import ./cars { Car }
 import ./contents { Contents }
-import ./forests { cars_of_all, cars_on, faced, forest, listed, rework, tree_on }
+import ./forests { Forest, cars_of_all, cars_on, faced, forest, listed, rework, tree_on }
 import ./index
 import ./layouts {
   has_only_set, is_named, is_same_but_for_cars, is_same_line, is_sound, is_sound_with, line_at,
@@ -12,7 +12,7 @@ import ./layouts {
 import ./journal { Damaged, PageId }
 import ./lines { Line }
 import ./names { Name }
-import ./nodes { Branch }
+import ./nodes { Branch, Entry }
 import ./pager { Pager, car_index, line_index }
 import ./pages { Fanout, max_fanout }
 import ./store { Access }
@@ -229,17 +229,20 @@ fn Yard.depart(edit self, name: Name) {
 
 // Hangs a tree on the line at `page`, unless that would pass one of its limits.
 fn Yard.set_cars(edit self, page: PageId, root: Branch?) {
-  spec before = old @pager.contents
+  spec loose = forest(old @pager.contents, listed(root))
   claim if succeeds { @pager.follows(old @pager) }
-  claim if succeeds and @pager.is_faithful {
-    layouts.differs_in_line(before, @pager.contents, page)
-      and is_same_but_for_cars(before, @pager.contents, page)
-      and tree_on(@pager.contents, page) == listed(root)
-  }
+  claim if succeeds and @pager.is_faithful { is_hung(loose, page, @pager.contents) }
 
   line = @pager.line(page).with_root(root)
   @pager.write(page, :line(line))
   if root is some(branch) { tree.attach(edit @pager, branch, page) }
+}
+
+// The line now has this tree, and no other page has changed.
+spec fn is_hung(loose: Forest, line: PageId, after: Contents) -> Bool {
+  layouts.differs_in_line(loose.pages, after, line)
+    and is_same_but_for_cars(loose.pages, after, line)
+    and tree_on(after, line) == loose.trees
 }
 
 fn Yard.page_of(edit self, line: Name) -> PageId {
