@@ -4,6 +4,7 @@ import ./lines { Limits, Line }
 import ./names { name }
 import ./nodes { Node }
 import ./pager { new_pager }
+import ./pages { Header }
 
 with Fs, Disk, FileInfo, FileControl = FakeDisk.new()
 
@@ -98,4 +99,12 @@ test "a page that's freed twice is found" {
   pager.free(id)
   pager.free(id)
   expect finding(edit pager) == "page 10 is linked twice"
+}
+
+test "a page beyond the header's count is found, even if a leak makes up for it" {
+  var pager = sound_yard()
+  _ = pager.add(:free(none))
+  pager.free(pager.add(:free(none)))
+  pager.write(header_page, :header(Header { ..pager.header(), page_count: 11 }))
+  expect finding(edit pager) == "11 pages are linked, but there are 11"
 }

@@ -46,3 +46,14 @@ test "changing what a name stands for writes one page" {
   put(edit pager, car_index, name("N50"), 8)
   expect pager.commit() == 1
 }
+
+test "an index page at the wrong depth, or an empty one, is damage and not a missing name" {
+  var pager = new_pager(4)
+  for number in 0..5 { put(edit pager, car_index, name("N{number}"), 7) }
+  id = pager.index_node(car_index).slots[0].page
+  slots: List<Slot> = [Slot { name: name("N0"), page: car_index }]
+  pager.write(id, :index(each(IndexNode {}, IndexNode { height: 1, slots })))
+  expect get(edit pager, car_index, name("N0")) fails Damaged {
+    what: "page {id} doesn't belong where its index has it",
+  }
+}

@@ -39,6 +39,12 @@ test "a link to the wrong kind of page is damage" {
   expect pager.line(car_index) fails Damaged { what: "page 2 is of the wrong kind" }
 }
 
+test "a free list that leads to a page in use is damage" {
+  var pager = new_pager(4)
+  pager.write(header_page, :header(Header { ..pager.header(), first_free: car_index }))
+  expect pager.add(page_of(0)) fails Damaged { what: "page 2 is of the wrong kind" }
+}
+
 test "a store with no page id left is full" {
   var pager = new_pager(4)
   pager.write(header_page, :header(Header { ..pager.header(), page_count: u32.max_value() }))

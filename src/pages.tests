@@ -45,6 +45,24 @@ test "a page with any byte changed, a blank one and a misplaced one are damaged"
   expect decode(6, image) fails Damaged { .. }
 }
 
+test "a page with a good checksum is still damaged if it holds what's never written" {
+  car = Car { name: name("A"), weight: 1, length: 1 }
+  leaf = Page.node(Node { parent: 4, height: 0, entries: [:car(car)] })
+  train =
+    Line.new(name("T"), :train, Limits { weight: 9 }).with_root(branch_of(7, (1, 9, 1), false))
+  (page, at, byte) = each(
+    (leaf, 4, u8(5)),               // an unknown kind
+    (leaf, 31, u8(0)),              // a car with no weight
+    (leaf, 35, u8(0)),              // a car with no length
+    (Page.line(train), 26, u8(8)),  // a limit that's below the train's weight
+  )
+
+  var image = encode(5, page)
+  image[at] = byte
+  image.store_le32(0, crc.crc32c(5, image[crc_size..]))
+  expect decode(5, image) fails Damaged { what: "page 5 can't be read" }
+}
+
 // Saved yards depend on these bytes.
 test "the format, worked by hand" {
   car = Car { name: name("AB"), weight: 258, length: 3, is_reversed: true }

@@ -200,3 +200,26 @@ test "a writer copies the journal only if a record has no receipt, and then only
     expect (Disk.changes_tried - before > 2 * for_reader) == copies
   }
 }
+
+test "a page file whose stamp is unreadable is damaged, unless a checkpoint may have torn it" {
+  create("yard", filled(2, 1))
+  change(Map(), true)
+  has_records = each(false, true)
+  if has_records { change(filled(1, 1), false) }
+
+  io.open_to_write("yard/pages").write_at(0, [0; stamp_size])
+  if has_records {
+    expect holds(filled(2, 1))
+  } else {
+    expect open("yard", :reading) fails Damaged { .. }
+  }
+}
+
+test "a first checkpoint that fails leaves the receipt" {
+  create("yard", filled(2, 1))
+  receipt = copy Fs.files["yard/pages"][stamp_size..]
+  var store = open("yard", :writing)
+  Disk.failing_syncs = 1
+  expect store.checkpoint() fails io.Error { .. }
+  expect Fs.files["yard/pages"][stamp_size..].starts_with(receipt)
+}
