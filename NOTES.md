@@ -12,6 +12,12 @@ SPEC.md is a short brief. These were decided without its owner.
   their train departs.
 - **What are the units and ranges?** Whole kilograms and centimeters, from 1 to 10,000,000 for one
   car. Pages have a fixed size, so a name has at most 20 characters.
+- **Does rule 6 cover a write that the disk confirmed and then lost?** The page that's left is an
+  earlier one, with a good checksum. It's reported when a command finds that it disagrees with a
+  link, a parent or a name. Otherwise it's believed: for example a leaf from before a `turn` inside
+  it, a line from before a `reverse` or from when it was empty, or an index page from before an
+  arrival. `check` finds the last two, but not the first two. To notice them all, the store would
+  need a record of each page's latest checksum, which is a new file format.
 
 ## Rules that must always hold
 1. Every car is in exactly one train or track, even after a kill or a power cut.

@@ -65,6 +65,8 @@ damage, and 4 if the output was lost.
 | index | The B+ trees from a line's name to its page, and from a car's name to its leaf |
 | yard, maneuvers, audit | The engine's changes and questions |
 | commands, reports, main | The command line |
+| contents, forests, layouts, outcomes | The terms that claims use: the plain lists that pages stand for, and what each change does to them |
+| proofs/ | Lemmas. `stet doc FILE --code` prints any other file without its proofs |
 
 Pages written, on average, with cars chosen at random:
 
@@ -78,21 +80,48 @@ The arrival of all of them at once takes two seconds and 450 MB, since a change 
 
 ## What's proved, and what's tested
 
-Proved:
-- No line's recorded totals are ever over its limits, and the limits refuse only totals that pass
-  one. That the recorded totals are those of its cars is tested, and checked for each page that a
-  cut, a join or a listing opens.
+The proofs about cars have one condition: each line and node that's read from the files is as it
+was last committed, and no other exists. They start from a *sound* yard, in which every link has the
+totals of the cars below it and no page is used twice. A yard with no lines is sound.
+
+Proved, on that condition:
+- A cut or a join keeps each car once, in order and facing the same way, through any number of pages
+  and reversed branches. It changes no other tree, and leaves no node unused or used twice.
+- A change that's made does to the lines just what it would to plain lists, and leaves the yard
+  sound. That covers which cars are in the block, where they go, and which way they then face.
+- After a maneuver, a car that was on exactly one line still is, and no new car has appeared.
+- No line's cars are ever over its limits, and its recorded totals are theirs.
+- When the engine finds a car, its line, position and facing, and the totals ahead of it, are those
+  of the plain list. So is any range of cars that it lists.
+- A refusal leaves every line as it was, and the cache never has an old version of a line or a node.
+
+Proved without it:
+- The limits refuse only totals that pass one.
 - Working out a change writes to no file, and a change that's refused is never committed.
-- A change is committed at most once, and is reported as done only after a record has been added to
-  the journal and synced. What that record holds is only tested.
-- Within one page: a reversed flag reverses the order and turns every entry, the totals are the
-  entries' sums, and a position is found in the entry that holds it.
+- A change is committed at most once. It's reported as done, and gets its receipt, only after a
+  record has been added to the journal and synced.
+- The journal and its folder are synced before the journal is read, a torn record's removal is
+  synced before another is added, and the page file is synced before the old journal is replaced.
 - Decoding a page never panics, and accepts none whose checksum is wrong.
 
+Checked at run time:
+- Each page's checksum and kind, and the journal against the page file's stamp and receipt.
+- That each node that a cut, a join, a listing or `where` opens has the totals, parent and height
+  that the link to it implies. A line's root and name are checked when it's looked up.
+- That a new page isn't already in use. The proofs rely on this check.
+
 Only tested:
-- That positions, facings, totals and refusals match plain lists of the cars, over random changes,
-  and for maneuvers in a yard of a million cars.
+- The condition above: that pages read back as they were written, through their bytes, the journal
+  and checkpoints. So is the fact that `init` makes a yard with no lines.
 - That every car is on exactly one line, and a change is whole or absent, after a simulated kill,
   power cut or disk error at each file operation, and after real kills.
+- That a change is refused only when it should be, and never panics or reports damage in a sound
+  yard. The proofs speak of the changes that are made, and of the cars that are found.
+- The indexes and the parent links: that every car and line can be found, and that a car or a line
+  can't be added under a name that's in use. This is compared with plain lists over random changes,
+  and maneuvers are also compared in a yard of a million cars.
+- Reading a command, and wording its answer, which includes the totals behind a car and the range
+  that `ahead` or `list` asks for.
+- That damage is reported. NOTES.md says which kinds can go unnoticed.
 - That commands that run at once act as if one went first.
-- How many pages a maneuver writes.
+- That trees stay shallow, and how many pages a maneuver writes.
