@@ -101,7 +101,8 @@ Proved without it:
 - A change is committed at most once. It's reported as done, and gets its receipt, only after a
   record has been added to the journal and synced.
 - The journal and its folder are synced before the journal is read, a torn record's removal is
-  synced before another is added, and the page file is synced before the old journal is replaced.
+  synced before another is added, and a checkpoint syncs the page file before it replaces the
+  journal.
 - Decoding a page never panics, and accepts none whose checksum is wrong.
 
 Checked at run time:

@@ -59,7 +59,6 @@ pub fn remove(edit pager: Pager, root: PageId, name: Name) {
 
   var node = remove_below(edit pager, pager.index_node(root), name) else return
   while node.height > 0 and node.slots.size == 1 {
-    invariant pager.is_as(old pager)
     invariant if pager.is_faithful { not pager.contents.has(root) }
 
     only_child = node.slots[0].page

@@ -94,17 +94,10 @@ pub proof fn totals_are_true(pages: Contents, id: PageId) {
   claim if is_sound(pages) and line_at(pages, id) is some(line) {
     forests.are_totals_of(line.totals(), cars_on(pages, id))
   }
-
-  unfold is_sound_with(forest(pages, []), none)
-  if line_at(pages, id) is some(line) and line.root is some(root) {
-    forests.one_entry(pages, :branch(root))
-  }
 }
 
 // A new yard has no lines.
 pub proof fn an_empty_yard_is_sound(pages: Contents) {
   require every id: PageId { line_at(pages, id) is none }
   claim is_sound(pages)
-
-  forests.loose_cars(pages, [], [])
 }

@@ -176,6 +176,4 @@ pub proof fn maneuvers_keep_each_car(
       shunt_keeps(before, after, span, destination, target, at, name, line)
     }
   }
-
-  prove is_car_kept(before, after, name, line)
 }

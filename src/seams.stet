@@ -14,7 +14,6 @@ pub fn split(edit pager: Pager, root: Branch?, at: Int) -> (Branch?, Branch?) {
       and cars_of_all(pager.contents, listed(result.0)).size == at
   }
 
-  proof forests.unchanged(given)
   proof forests.totals_add_up(pager.contents, listed(root))
   branch = root else return (none, none)
   if at == 0 { return (none, branch) }
@@ -33,7 +32,6 @@ fn split_node(edit pager: Pager, node: Draft, at: Int) -> (Branch?, Branch?) {
 
   (entry, inside) = nodes.locate(node.entries, at) else panic("a cut is inside its node")
   proof forests.totals_add_up(pager.contents, node.entries[..entry])
-  prove node.entries[..entry] + node.entries[entry..] == node.entries
   if inside == 0 { return divide(edit pager, node, entry, entry) }
 
   (child_front, child_back) = split_node(edit pager, open_child(edit pager, node, entry), inside)
@@ -133,7 +131,6 @@ fn new_tree(edit pager: Pager, height: u8, entries: [Entry]) -> Branch? {
     forest(pager.contents, listed(result)).regroups(given)
   }
 
-  proof forests.unchanged(given)
   if needs_page(entries) { add_node(edit pager, height, entries) } else { only_branch(entries) }
 }
 
@@ -154,7 +151,6 @@ pub fn join(edit pager: Pager, front: Branch?, back: Branch?) -> Branch? {
     forest(pager.contents, listed(result)).regroups(given)
   }
 
-  proof forests.unchanged(given)
   (some(front_root), some(back_root)) = (front, back) else return front else back
   proof forests.halves_are_sound(pager.contents, listed(front), listed(back))
   first = open(edit pager, front_root)
@@ -246,7 +242,6 @@ fn even_out(edit pager: Pager, take front: Draft, take back: Draft) -> List<Entr
       and fit(pager.contents, result, Int(first.height) + 1)
   }
 
-  proof forests.unchanged(given)
   least = min_entries(pager.fanout)
   if min(front.entries.size, back.entries.size) >= least {
     return [:branch(front.link), :branch(back.link)]
@@ -300,7 +295,6 @@ fn save_or_free(edit pager: Pager, node: Draft) -> List<Entry> {
   if not node.entries.is_empty() { return [:branch(save(edit pager, node))] }
 
   pager.free(node.link.page)
-  proof forests.freeing(given, pager.contents, node.link.page)
   []
 }
 

@@ -126,7 +126,6 @@ pub fn build(edit pager: Pager, cars: [Car]) -> Branch? {
   while not entries.is_empty() {
     spec made = forest(pager.contents, entries)
 
-    invariant pager.follows(old pager)
     invariant if pager.is_faithful {
       made.replaces(nothing) and made.cars() == cars and made.can_fill(height)
     }
@@ -150,7 +149,6 @@ fn add_level(edit pager: Pager, height: u8, entries: [Entry]) -> List<Entry> {
 
   count = entries.size.ceil_div(pager.fanout)
   var links = List<Entry>(), start = 0
-  proof forests.unchanged(given)
   for at in 0..count {
     invariant pager.follows(old pager)
       and 0 <= start <= entries.size
@@ -172,8 +170,6 @@ fn add_level(edit pager: Pager, height: u8, entries: [Entry]) -> List<Entry> {
       pages,
       forest(pager.contents, listed(link)),
     )
-    prove entries[start..][..end - start] == entries[start..end]
-      and entries[start..][end - start..] == entries[end..]
     links.push(:branch(link))
     start = end
   }
@@ -211,7 +207,6 @@ fn add_cars(edit pager: Pager, node: Draft, start: Int, end: Int, edit found: Li
   for at, entry in node.entries {
     spec done = cars_of_all(given.pages, node.entries[..at])
 
-    invariant pager.is_as(old pager)
     invariant if pager.is_faithful and given.is_sound() {
       passed == done.size and found == old found + part_of(done, start, end)
     }
@@ -248,9 +243,7 @@ fn destroy_node(edit pager: Pager, node: Draft) {
     forest(pager.contents, []).replaces(given)
   }
 
-  proof forests.unchanged(given)
   for at, entry in node.entries {
-    invariant pager.follows(old pager)
     invariant if pager.is_faithful and given.is_sound() {
       opened(pager.contents, node.link.page, node.entries[at..]).replaces(given)
     }
@@ -324,7 +317,6 @@ fn spot_in_leaf(leaf: Node, name: Name, pages: ProofOnly<Contents>) -> Spot? {
   for at, entry in leaf.entries {
     if entry is :car(car) and car.name == name {
       spot = Spot { car, ahead: nodes.total_of(leaf.entries[..at]) }
-      proof forests.one_entry(pages, entry)
       proof passing(pages, leaf.entries, at, Spot { car, ahead: Totals {} }, spot)
       return spot
     }

@@ -132,11 +132,7 @@ fn Yard.add_line(edit self, line: Line) {
 
   page = @pager.add(:line(line))
   index.put(edit @pager, line_index, line.name, page)
-  proof layouts.lifting(before, page, [])
   proof layouts.setting(before, @pager.contents, page, [])
-  prove if @pager.is_faithful and is_sound(before) and line.root is none {
-    has_added(before, @pager.contents, line, page)
-  }
 }
 
 fn Yard.remove_line(edit self, name: Name) {
@@ -148,11 +144,7 @@ fn Yard.remove_line(edit self, name: Name) {
   page = @page_of(name)
   if @pager.line(page).root is not none { fail Refusal.not_empty(name) }
 
-  proof layouts.lifting(before, page, [])
   @free_line(name, page)
-  prove if @pager.is_faithful and is_sound(before) {
-    has_removed(before, @pager.contents, name, page) and cars_on(before, page).is_empty()
-  }
 }
 
 // The line's tree has to be gone already.
@@ -186,9 +178,6 @@ fn Yard.arrive(edit self, name: Name, cars: [Car]) {
   proof layouts.totals_are_true(before, page)
   proof layouts.reworking(forest(before, []), forest(built, listed(arriving)), none)
   @couple(arriving, page, standing)
-  prove if @pager.is_faithful and is_sound(before) {
-    has_arrived(before, @pager.contents, name, cars, page)
-  }
 }
 
 fn Yard.refuse_twins(edit self, cars: [Car]) {
@@ -212,8 +201,6 @@ fn Yard.depart(edit self, name: Name) {
   if train.kind is not :train { fail Refusal.not_a_train(name) }
 
   spec lifted = forest(before, listed(train.root))
-  proof layouts.lifting(before, page, [])
-  proof forests.unchanged(lifted)
   if train.root is some(root) { tree.destroy(edit @pager, root) }
   proof layouts.reworking(lifted, forest(@pager.contents, []), page)
   prove if @pager.is_faithful and is_sound(before) {
@@ -271,7 +258,6 @@ fn Yard.spot_of(edit self, car: Name) -> (PageId, Spot) {
   }
 
   found = tree.find(edit @pager, car) else fail Refusal.no_car(car)
-  proof layouts.totals_are_true(pages, found.0)
   found
 }
 
@@ -283,7 +269,6 @@ pub fn Yard.line(edit self, name: Name) -> Line {
 
   page = @page_of(name)
   line = @pager.line(page)
-  prove if @pager.is_faithful { line_at(@pager.contents, page) == line }
   line
 }
 

@@ -39,9 +39,6 @@ pub proof fn rework(ahead: [Entry], part: Forest, behind: [Entry], open: [PageId
   in_parts(ahead, part, behind, open)
   in_parts(ahead, done, behind, open)
   if whole.is_sound() and done.replaces(part) {
-    unfold whole.is_sound()
-    unfold done.is_sound()
-    unfold done.replaces(part)
     prove are_untouched(part.pages, done.pages, ahead)
       and are_untouched(part.pages, done.pages, behind)
     untouched(part.pages, done.pages, ahead)
@@ -55,9 +52,9 @@ pub proof fn reorder(before: Forest, trees: [Entry]) {
   spec after = Forest { ..before, trees }
   claim if before.is_sound() and is_permutation(trees, before.trees) { after.replaces(before) }
 
-  if before.is_sound() and is_permutation(trees, before.trees) {
-    prove every id: PageId { after.uses(id) == before.uses(id) }
-    prove after.is_sound()
+  // The links to a page are a sum over the trees, so their order doesn't matter.
+  prove if is_permutation(trees, before.trees) {
+    every id: PageId { after.uses(id) == before.uses(id) }
   }
 }
 
@@ -91,7 +88,6 @@ pub proof fn rework_around(
       and done.regroups(part)
       and cars_of_all(after, front) == cars_of_all(whole.pages, earlier) {
     prove cars_of_all(after, back) == cars_of_all(whole.pages, later)
-    prove forest(after, left + done.trees + right).replaces(whole)
     prove forest(after, front + left + (right + back)).replaces(whole)
   }
 }
@@ -100,9 +96,6 @@ pub proof fn halves_are_sound(pages: Contents, front: [Entry], back: [Entry]) {
   claim if forest(pages, front + back).is_sound() {
     forest(pages, front).is_sound() and forest(pages, back).is_sound()
   }
-
-  rework([], forest(pages, front), back, [], forest(pages, front))
-  rework(front, forest(pages, back), [], [], forest(pages, back))
 }
 
 proof fn in_parts(ahead: [Entry], part: Forest, behind: [Entry], open: [PageId]) {
@@ -138,8 +131,6 @@ pub proof fn opening(pages: Contents, link: Branch, entries: [Entry]) {
     prove every id: PageId {
       opened(pages, link.page, entries).uses(id) == forest(pages, listed(link)).uses(id)
     }
-
-    prove opened(pages, link.page, entries).is_sound()
   }
 }
 
@@ -258,14 +249,8 @@ pub proof fn untouched(before: Contents, after: Contents, entries: [Entry]) {
 
   if are_trees(before, entries) and are_untouched(before, after, entries) {
     prove every entry in entries { is_same_tree(before, after, entry) } by {
-      prove every id: PageId {
-        links_to(before, entry, id) <= all_links_to(before, entries, id)
-      }
-
       untouched_tree(before, after, entry)
     }
-
-    same_trees(before, after, entries)
   }
 }
 
@@ -352,10 +337,7 @@ pub proof fn freeing(before: Forest, after: Contents, page: PageId) {
   }
 
   if is_freed and before.open == [page] and before.is_sound() {
-    unfold before.is_sound()
-    prove before.uses(page) <= 1 and all_links_to(before.pages, before.trees, page) == 0
     untouched(before.pages, after, before.trees)
-    prove forest(after, before.trees).is_sound()
   }
 }
 

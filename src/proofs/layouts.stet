@@ -8,18 +8,12 @@ pub proof fn lifting(pages: Contents, line: PageId, rest: [Entry]) {
 
   if is_sound_with(forest(pages, rest), none) {
     unfold is_sound_with(forest(pages, rest), none)
-    unfold forest(pages, rest).is_sound()
-    unfold forest(pages, tree_on(pages, line)).is_sound()
     prove every id: PageId {
       all_links_to(pages, loose.trees, id)
         == all_links_to(pages, tree_on(pages, line), id) + all_links_to(pages, rest, id)
     }
 
     prove are_apart(pages, tree_on(pages, line), rest)
-    prove loose.is_sound()
-    prove every other: PageId {
-      other == line or are_apart(pages, tree_on(pages, other), loose.trees)
-    }
   }
 }
 
@@ -76,18 +70,12 @@ proof fn bystander(before: Forest, after: Forest, trees: [Entry]) {
   }
 
   if is_ready {
-    unfold after.replaces(before)
-    unfold forest(before.pages, trees).is_sound()
     prove every id: PageId {
       all_links_to(before.pages, trees, id) == 0
         or (after.pages.get(id) == before.pages.get(id) and after.uses(id) == 0)
-    } by {
-      prove forest(before.pages, trees).uses(id) <= if before.pages.has(id) { 1 } else { 0 }
-      prove after.beside(id) == before.beside(id)
     }
 
     forests.untouched(before.pages, after.pages, trees)
-    prove forest(after.pages, trees).is_sound()
   }
 }
 
@@ -97,10 +85,8 @@ proof fn past_a_line(before: Contents, after: Contents, line: PageId, trees: [En
   claim if forest(before, trees).is_sound() { is_left_alone(before, after, trees) }
 
   if forest(before, trees).is_sound() {
-    unfold forest(before, trees).is_sound()
     only_nodes(before, trees, line)
     forests.untouched(before, after, trees)
-    prove forest(after, trees).is_sound()
   }
 }
 
@@ -122,8 +108,6 @@ pub proof fn setting(before: Contents, after: Contents, line: PageId, rest: [Ent
   }
 
   if is_ready {
-    unfold is_sound_with(forest(before, taken + rest), line)
-    unfold forest(before, taken + rest).is_sound()
     forests.halves_are_sound(before, taken, rest)
     past_a_line(before, after, line, taken)
     past_a_line(before, after, line, rest)
@@ -140,6 +124,7 @@ pub proof fn setting(before: Contents, after: Contents, line: PageId, rest: [Ent
     prove every other: PageId {
       other == line or is_left_alone(before, after, tree_on(before, other))
     } by {
+      // No other line's tree links to the page that has changed.
       past_a_line(before, after, line, tree_on(before, other))
     }
 

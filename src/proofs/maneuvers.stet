@@ -19,12 +19,6 @@ proof fn cutting_out(before: Contents, span: Span, rest: Forest, pieces: Pieces)
   layouts.lifting(before, span.line, [])
   rework([], rest, pieces.back, [], halves)
   if is_ready and is_cut and is_cut_again {
-    cars = cars_on(before, span.line)
-    prove rest.cars() + cars_of_all(rest.pages, pieces.back) == cars
-    prove rest.cars() == cars[..span.end]
-      and cars_of_all(rest.pages, pieces.back) == cars[span.end..]
-    prove cars_of_all(pieces.pages, pieces.front) + cars_of_all(pieces.pages, pieces.middle)
-      == cars[..span.end]
     prove pieces.all().replaces(whole)
     layouts.reworking(whole, pieces.all(), span.line)
   }
@@ -52,7 +46,6 @@ proof fn reversing(before: Contents, span: Span, pieces: Pieces, middle: Branch,
       forest(pages, listed(middle.turned())),
     )
     layouts.reworking(pieces.all(), turned, span.line)
-    prove turned.cars() == span.replaced(before, span.line, faced(span.cars(before), true))
     layouts.in_all(before, pages, after, span.line, turned.cars())
   }
 }
@@ -81,12 +74,9 @@ proof fn uncoupling(before: Contents, span: Span, pieces: Pieces, joined: Forest
 
   if is_ready and is_put_back {
     both = forest(joined.pages, joined.trees + pieces.middle)
-    prove ends.cars() == left
     prove both.replaces(pieces.all())
     layouts.reworking(pieces.all(), both, span.line)
     layouts.setting(joined.pages, after, span.line, pieces.middle)
-    prove has_only_set(joined.pages, after, span.line, left)
-    prove layouts.are_lines_kept(before, joined.pages, span.line)
     layouts.in_all(before, joined.pages, after, span.line, left)
   }
 }

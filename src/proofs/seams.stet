@@ -66,7 +66,6 @@ proof fn evening_out(
   if is_ready {
     rework(listed(first.link), second.whole(pages), [], [], second.parts(pages))
     rework([], first.whole(pages), second.entries, [second.link.page], first.parts(pages))
-    prove fit(pages, front.entries + back.entries, height)
     prove fit(pages, front.entries, height) and fit(pages, back.entries, height)
     prove opened(pages, second.link.page, listed(first.link) + second.entries).regroups(given)
     prove Forest {
@@ -120,8 +119,6 @@ proof fn cutting(
     if is_cut {
       cut = opened(left.pages, node.link.page, earlier + halves.trees + later)
       prove cut.regroups(given)
-      prove fit(pages, earlier, node.height) and fit(pages, later, node.height)
-      prove fit(left.pages, earlier, node.height) and fit(left.pages, later, node.height)
       forests.rework_around(cut, earlier, left.trees, right, later, front.pages, front.trees, back)
     }
   }

@@ -7,11 +7,6 @@ spec fn part_of(cars: [Car], start: Int, end: Int) -> [Car] {
   cars[from..min(max(end, from), cars.size)]
 }
 
-proof fn part_of_both(front: [Car], back: [Car], start: Int, end: Int) {
-  claim part_of(front + back, start, end)
-    == part_of(front, start, end) + part_of(back, start - front.size, end - front.size)
-}
-
 // `add_cars` goes on to the entry that's at `at`.
 proof fn listing(node: Forest, at: Int, start: Int, end: Int) {
   require 0 <= at < node.trees.size
@@ -27,10 +22,8 @@ proof fn listing(node: Forest, at: Int, start: Int, end: Int) {
   claim part_of(done + next.cars(), start, end)
     == part_of(done, start, end) + part_of(next.cars(), start - done.size, end - done.size)
 
-  prove node.trees[..at] + next.trees + node.trees[at + 1..] == node.trees
   rework(node.trees[..at], next, node.trees[at + 1..], node.open, next)
   forests.one_entry(node.pages, node.trees[at])
-  part_of_both(done, next.cars(), start, end)
 }
 
 // The spot is right for the node in that page, provided that its entries are trees.
@@ -57,7 +50,6 @@ proof fn seeing_through(pages: Contents, link: Branch, spot: Spot, seen: Spot) {
     forests.one_level(pages, link)
     forests.one_entry(pages, :branch(link))
     cars = cars_of_all(pages, forests.children(pages, link))
-    prove spot.is_in(cars)
     if link.is_reversed {
       at = spot.ahead.cars
       forests.turning_keeps_totals(cars, true)
@@ -84,7 +76,6 @@ proof fn passing(pages: Contents, entries: [Entry], at: Int, inner: Spot, outer:
     forests.totals_add_up(pages, earlier)
     ahead = cars_of_all(pages, earlier)
     inside = cars_of(pages, entries[at])
-    prove entries == earlier + [entries[at]] + entries[at + 1..]
     prove cars_of_all(pages, entries) == ahead + inside + cars_of_all(pages, entries[at + 1..])
     prove cars_of_all(pages, entries)[..outer.ahead.cars] == ahead + inside[..inner.ahead.cars]
   }
@@ -112,10 +103,5 @@ proof fn leveling(
       and fit(made.pages, left[count..], height)
   }
 
-  prove links + taken.trees + left[count..] == links + left
   rework(links, taken, left[count..], [], made)
-  if is_ready and is_made {
-    prove fit(pages, left[count..], height)
-    prove fit(made.pages, links, height + 1) and fit(made.pages, left[count..], height)
-  }
 }
