@@ -6,10 +6,6 @@ pub proof fn replacing_twice(first: Forest, second: Forest, third: Forest) {
   claim if second.replaces(first) and third.replaces(second) { third.replaces(first) }
 }
 
-pub proof fn unchanged(trees: Forest) {
-  claim if trees.is_sound() { trees.replaces(trees) }
-}
-
 // The entries are trees of the same cars and heights as before.
 pub spec fn are_kept(before: Contents, after: Contents, entries: [Entry]) -> Bool {
   cars_of_all(after, entries) == cars_of_all(before, entries) and every entry in entries {
@@ -162,8 +158,6 @@ pub proof fn turning_keeps_totals(cars: [Car], is_reversed: Bool) {
 pub proof fn turning_swaps_parts(front: [Car], back: [Car]) {
   claim faced(front + back, true) == faced(back, true) + faced(front, true)
 }
-
-pub proof fn turning_back(cars: [Car]) { claim faced(faced(cars, true), true) == cars }
 
 proof fn whole_node(pages: Contents, entries: [Entry], height: Int) {
   require every entry in entries { level(pages, entry) == height }
