@@ -186,6 +186,30 @@ test "a change that's done survives a kill and a failed sync before it, and a po
   expect holds(expected)
 }
 
+test "a change that's been read survives a kill and a failed sync before, and a power cut after" {
+  create("yard", filled(2, 1))
+  add_and_die(next_record(filled(20, 2)))
+  Disk.failing_syncs = 1
+  expect open("yard", :reading) fails io.Error { .. }
+
+  expect holds(filled(20, 2))
+  Disk.restart(each(0..10))
+  expect holds(filled(20, 2))
+}
+
+test "a change that couldn't be synced or taken back survives a power cut, once it's been read" {
+  create("yard", filled(2, 1))
+  {
+    var store = open("yard", :writing)
+    Disk.failing_changes = [1, 0]  // The record is added. Its sync fails, and so does the cut.
+    expect store.commit(filled(20, 2)) fails io.Error { .. }
+  }
+
+  expect holds(filled(20, 2))
+  Disk.restart(each(0..10))
+  expect holds(filled(20, 2))
+}
+
 test "a writer copies the journal only if a record has no receipt, and then only once" {
   create("yard", filled(2, 1))
   change(filled(2, 2), each(false, true))
