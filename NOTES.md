@@ -18,10 +18,16 @@ SPEC.md is a short brief. These were decided without its owner.
   it, a line from before a `reverse` or from when it was empty, or an index page from before an
   arrival. `check` finds the last two, but not the first two. To notice them all, the store would
   need a record of each page's latest checksum, which is a new file format.
+- **Should a question fail if it can't make sure of the last change?** After a crash or a disk error,
+  only a copy of the journal is sure to be on the disk. A question that has no room or no permission
+  to make one is still answered, so that a full disk or a read-only backup can be read. If a sync has
+  failed too, it can then show a change, never reported as done, that a power cut undoes. The
+  alternative is exit code 3 until someone can write.
 
 ## Rules that must always hold
 1. Every car is in exactly one train or track, even after a kill or a power cut.
-2. A maneuver happens whole or not at all, and one that was reported as done stays done.
+2. A maneuver happens whole or not at all, and one that was reported as done, or that a question has
+   shown, stays done.
 3. Positions, facings and totals are what a plain list of the cars would give.
 4. No train or track is ever over its length or weight limit. A coupling that would put it over is
    refused, and changes nothing.
@@ -46,15 +52,13 @@ SPEC.md is a short brief. These were decided without its owner.
 - A change or a plan has the yard to itself, and other commands wait for it.
 - After a kill or exit code 3, the change that was under way may or may not have been made. Look
   before repeating it, since a second `reverse` undoes the first.
-- The first change after a crash may copy the journal, and needs room for that. Until then, one case
-  can mislead a question: a writer is killed before its sync, and the next command's sync fails. A
-  question then shows the killed writer's change, which a power cut can still undo. It was never
-  reported as done.
+- The first command after a crash or a disk error may copy the journal, even if it's a question. A
+  change needs room for that, and a question is answered without it.
 - If the journal can't be emptied after a change, the command warns and succeeds. Further changes
   then fail until it can be.
 - A journal that's damaged or cut short is reported, even if only its last change is lost. That
   rests on a receipt in `pages`, which is written after each change but not synced. So if a crash or
   a disk error has left the receipt behind, and the journal's end is also damaged before the next
-  change, the changes since the receipt look like a torn write, and are dropped without a report.
+  command, the changes since the receipt look like a torn write, and are dropped without a report.
 - `pages` and `journal` belong together, so copy them while no change is running. The page file
   never shrinks, but its free pages are used again.

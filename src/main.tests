@@ -201,6 +201,15 @@ test "two clerks at once act as if one went after the other" with scenarios {
   })
 }
 
+test "so do two who find that a power cut has lost the receipt" with scenarios {
+  second = each("y where C20", "y cut C30 Q")
+  with_yard(() => {
+    fill_yard()
+    scenarios.write_file("y/pages", "")
+    check_concurrent("y list IN", second, reads: reads)
+  })
+}
+
 test "two inits at once make one yard" with scenarios {
   scenarios.run(main, autostart: false, () => check_concurrent("y init", "y init", reads: [
     "y check",

@@ -1,7 +1,7 @@
 // Keeps numbered pages in a folder, and changes any set of them atomically. The folder has two
 // files. A change is appended to `journal`, and counts once that's synced. A checkpoint later
 // copies the journal's pages into `pages`, and starts a new journal. Until then the journal's image
-// of a page hides the page file's, so a reader writes nothing and a torn checkpoint is never read.
+// of a page hides the page file's, so a torn checkpoint is never read.
 import io
 import ./journal { Damaged, Image, Images, Journal, PageId, page_size, receipt_size, stamp_size }
 
@@ -24,6 +24,7 @@ pub type Store {
   folder: Path,
   pages: io.File,
   journal: Journal,
+  is_in_doubt: Bool,              // the journal has a record with no receipt
   appender: io.Appender? = none,  // opened by the first change
   lock: io.Lock,                  // held until the Store is dropped
 }
@@ -52,7 +53,22 @@ fn has_store(folder: Path) -> Bool {
   io.exists("{folder}/journal") or (io.stat("{folder}/pages") is some(stat) and stat.size > 0)
 }
 
+// Nobody may be told of a change, or build on it, while a power cut could still undo it.
 pub fn open(folder: Path, access: Access) -> Store {
+  if access is :writing { return load(folder, :writing) }
+
+  {
+    store = load(folder, :reading)
+    if not store.is_in_doubt { return store }
+  }
+
+  // Only a writer can settle that. A reader that can't be one still gets an answer.
+  load(folder, :writing) catch io.Error { reason: :denied | :read_only | :full, .. } {
+    load(folder, :reading)
+  }
+}
+
+fn load(folder: Path, access: Access) -> Store {
   // The journal and its name are synced before the journal is read.
   claim before io.read(read, _) { io.sync(path: read) returned _ }
   claim before io.read(_, _) { io.sync(path: folder) returned _ }
@@ -62,7 +78,6 @@ pub fn open(folder: Path, access: Access) -> Store {
   lock = io.lock("{folder}/", shared: access is :reading)
 
   // A run that was killed may have left a record, or a new journal's name, that it hadn't synced.
-  // Nobody may be told of a change, or build on it, while a power cut could still undo it.
   io.sync("{folder}/journal")
   io.sync(folder)
   file = io.read("{folder}/journal")
@@ -83,13 +98,15 @@ pub fn open(folder: Path, access: Access) -> Store {
   }
 
   // If another run's sync of such a record failed, it still reads back, but the sync above hasn't
-  // saved it. Only a new copy is sure to be on the disk, so a writer builds on that.
-  if access is :writing and replayed.next_change > max(unsynced, replayed.first_change) {
+  // saved it. Only a new copy is sure to be on the disk.
+  var is_in_doubt = replayed.next_change > max(unsynced, replayed.first_change)
+  if is_in_doubt and access is :writing {
     io.save("{folder}/journal", file[..replayed.size])
     write_receipt(pages, replayed)
+    is_in_doubt = false
   }
 
-  Store { folder, pages, journal: replayed, lock }
+  Store { folder, pages, journal: replayed, is_in_doubt, lock }
 }
 
 // The stamp and the receipt have the first place in the page file to themselves.

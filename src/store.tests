@@ -1,3 +1,4 @@
+import file_details
 import system { FakeDisk }
 
 with Fs, Disk, FileInfo, FileControl = FakeDisk.new()
@@ -210,19 +211,33 @@ test "a change that couldn't be synced or taken back survives a power cut, once 
   expect holds(filled(20, 2))
 }
 
-test "a writer copies the journal only if a record has no receipt, and then only once" {
+test "the journal is copied only if a record has no receipt, and then only once" {
   create("yard", filled(2, 1))
   change(filled(2, 2), each(false, true))
+  before = Disk.changes_tried
+  _ = open("yard", :reading)
+  without_copy = Disk.changes_tried - before
+
   is_killed = each(false, true)
   if is_killed { add_and_die(next_record(filled(2, 3))) }
 
   for copies in [is_killed, false] {
-    before = Disk.changes_tried
-    _ = open("yard", :reading)
-    for_reader = Disk.changes_tried - before
-    _ = open("yard", :writing)
-    expect (Disk.changes_tried - before > 2 * for_reader) == copies
+    earlier = Disk.changes_tried
+    _ = open("yard", each(Access.all))
+    expect (Disk.changes_tried - earlier > without_copy) == copies
   }
+}
+
+test "a reader that has no room or no permission to copy the journal still gets an answer" {
+  create("yard", filled(2, 1))
+  add_and_die(next_record(filled(2, 2)))
+  match each("full", "yard", "yard/journal", "yard/pages") {
+    "full" => Fs.free_bytes = 0
+    name => file_details.chmod(system.any_path(name), 0o555)
+  }
+
+  expect open("yard", :writing) fails io.Error { .. }
+  expect holds(filled(2, 2))
 }
 
 test "a page file whose stamp is unreadable is damaged, unless a checkpoint may have torn it" {
