@@ -216,6 +216,17 @@ test "two inits at once make one yard" with scenarios {
   ]))
 }
 
+// In its page, this train's limits and the zeros after them are the bytes of a journal record.
+test "a crash doesn't stop the yard because of a train's limits" with scenarios {
+  with_yard(() => {
+    check_all_or_nothing(
+      "y train T --max-weight 2270665487570698176 --max-length 32",
+      reads: ["y lines", "y check"],
+      ignored_files: unsynced,
+    )
+  })
+}
+
 test "damage to the journal is reported, and the journal is left as it was" with scenarios {
   with_yard(() => {
     var bytes = scenarios.read_file_bytes("y/journal") else panic("a yard has a journal")
