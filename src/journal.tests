@@ -44,3 +44,42 @@ test "records that an earlier journal left on the disk aren't replayed" {
 test "a file that's too short for a header is damaged" {
   expect replay(header(1, 0)[..each(0..header_size)]) fails Damaged { .. }
 }
+
+fn record_numbered(change: u64) -> List<u8> { replay(header(change, 3)).record_of(Map()) }
+
+// A line's limits, from byte 26 of its page, are the only bytes that a clerk can choose freely.
+type PlaceInLimits = Int where 26 <= it <= 38
+
+test "a torn record is left out, whatever record a line's limits spell" (
+  number: u64,
+  place: PlaceInLimits,
+) {
+  before = journal_of([[(1, 10)]])
+  spelled = record_numbered(number)
+  var images = images_of([(0, 0), (1, 0), (2, 0)])
+  images[each(u32(0), 1)][place..place + spelled.size].copy_from(spelled)
+  record = replay(before).record_of(images)
+
+  for kept in 0..record.size by 100 {
+    var rest = copy record
+    rest[..kept + 1].fill(0)
+    expect replay(before + record[..kept]) == replay(before)
+    expect replay(before + rest) == replay(before)
+  }
+}
+
+type PageCount = Int where 0 <= it <= 5
+
+test "any stretch of records that's lost is damage, if a whole one follows it" (
+  counts: [PageCount; 5],
+) {
+  changes = counts.map(count => List.filled_by(count, id => (u32(id), u8(10))))
+  whole = journal_of(changes)
+  for end in 1..changes.size {
+    for start in 0..end {
+      var file = copy whole[..journal_of(changes[..end + 1]).size]
+      file[journal_of(changes[..start]).size..journal_of(changes[..end]).size].fill(0)
+      expect replay(file) fails Damaged { .. }
+    }
+  }
+}
