@@ -120,14 +120,27 @@ pub fn replay(file: [u8]) -> Journal {
   journal
 }
 
+// A page can hold the bytes of a record, as in a line's limits. So one counts only if it's where
+// the records from `change` up to it could have ended.
 fn has_record_after(bytes: [u8], change: u64) -> Bool {
   var rest = bytes
   while rest.find_bytes(record_magic) is some(at) {
-    if record_at_start(rest[at..]) is some(record) and number_of(record) > change { return true }
+    if record_at_start(rest[at..]) is some(record)
+        and number_of(record) > change
+        and could_be_records(bytes.size - rest.size + at, number_of(record) - change) {
+      return true
+    }
+
     rest = rest[at + 1..]
   }
 
   false
+}
+
+// Returns whether `count` records could take just `size` bytes.
+fn could_be_records(size: Size, count: u64) -> Bool {
+  overhead = record_head_size + crc_size
+  count <= u64(size / overhead) and (size - Int(count) * overhead) % frame_size == 0
 }
 
 fn record_at_start(bytes: [u8]) -> [u8]? {
