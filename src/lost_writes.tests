@@ -85,6 +85,15 @@ test "an index that's out of date doesn't answer for one line with another" {
   expect engine.apply(shunt(between(2, 3), "B")) fails Damaged { what: "page 4 isn't B" }
 }
 
+test "the list of lines doesn't show one that was removed, in place of one that was added" {
+  yard.create("yard")
+  earlier = filed_after(two_tracks(10))
+  _ = filed_after([:remove_line(name("B")), :add_line(name("C"), :track, Limits {})])
+  put_back(4, earlier)
+  var engine = yard.open("yard", :reading)
+  expect engine.lines() fails Damaged { what: "page 4 isn't C" }
+}
+
 test "a header that's out of date doesn't hand out a page that has cars" {
   lose_write(0, shunt(between(2, 3), "B"))
   var engine = yard.open("yard", :writing)
