@@ -94,6 +94,16 @@ test "the list of lines doesn't show one that was removed, in place of one that 
   expect engine.lines() fails Damaged { what: "page 4 isn't C" }
 }
 
+test "the list of lines doesn't show one twice" {
+  yard.create("yard", 4)
+  var present = Set<Track>()
+  earlier = filed_after(toggle(edit present, [0, 1, 2, 3, 4, 5]))
+  _ = filed_after(toggle(edit present, [6]))  // This splits the index's second leaf.
+  put_back(8, earlier)
+  var engine = yard.open("yard", :reading)
+  expect engine.lines() fails Damaged { what: "L4 is out of order in its index" }
+}
+
 test "a header that's out of date doesn't hand out a page that has cars" {
   lose_write(0, shunt(between(2, 3), "B"))
   var engine = yard.open("yard", :writing)
@@ -144,4 +154,39 @@ test "whichever page of a move is lost, each answer is right or reports damage" 
   }
 
   expect noticed >= 5
+}
+
+// Removes each of these tracks if it's there, and otherwise adds it.
+fn toggle(edit present: Set<Track>, tracks: [Track]) -> List<Change> {
+  var changes = List<Change>()
+  for track in tracks {
+    if present.add(track) {
+      changes.push(:add_line(name("L{track}"), :track, Limits {}))
+    } else {
+      _ = present.swap_remove(track)
+      changes.push(:remove_line(name("L{track}")))
+    }
+  }
+
+  changes
+}
+
+type Track = Int where 0 <= it <= 9
+
+test "whichever page is lost as lines come and go, each is listed once and can be looked up" (
+  first: [Track; 12],
+  then: [Track; 6],
+) {
+  yard.create("yard", 4)
+  var present = Set<Track>()
+  earlier = filed_after(toggle(edit present, first))
+  later = filed_after(toggle(edit present, then))
+  for id in 0..earlier.size / page_size - 1 {
+    put_back(id, earlier)
+    var engine = yard.open("yard", :reading)
+    listed = engine.lines() catch Damaged(_) { [] }
+    expect listed.map(line => line.name) == Set.of(listed.map(line => line.name)).keys().sorted()
+    for line in listed { expect engine.line(line.name) == line }
+    put_back(id, later)
+  }
 }
