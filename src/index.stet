@@ -89,10 +89,17 @@ fn remove_below(edit pager: Pager, take node: IndexNode, name: Name) -> IndexNod
   node
 }
 
-// Returns every name with its page, in order.
+// Returns every name with its page, in order. Each has to be there once, and where `get` looks.
 pub fn slots(edit pager: Pager, root: PageId) -> List<Slot> {
   var found = List<Slot>()
   add_slots(edit pager, pager.index_node(root), edit found)
+  for at, slot in found {
+    if (at > 0 and slot.name <= found[at - 1].name)
+        or get(edit pager, root, slot.name) != slot.page {
+      fail Damaged { what: "{slot.name} is out of order in its index" }
+    }
+  }
+
   found
 }
 

@@ -57,3 +57,12 @@ test "an index page at the wrong depth, or an empty one, is damage and not a mis
     what: "page {id} doesn't belong where its index has it",
   }
 }
+
+test "a name that a lookup would miss isn't listed" {
+  var pager = new_pager(4)
+  for number in 0..5 { put(edit pager, car_index, name("N{number}"), 7) }
+  var root = pager.index_node(car_index)
+  root.slots[1].name = name("N1")
+  pager.write(car_index, :index(root))
+  expect slots(edit pager, car_index) fails Damaged { what: "N1 is out of order in its index" }
+}

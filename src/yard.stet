@@ -14,7 +14,7 @@ import ./lines { Line }
 import ./names { Name }
 import ./nodes { Branch, Entry }
 import ./pager { Pager, car_index, line_index }
-import ./pages { Fanout, max_fanout }
+import ./pages { Fanout, Slot, max_fanout }
 import ./store { Access }
 import ./tree { Spot }
 
@@ -237,14 +237,16 @@ fn Yard.page_of(edit self, line: Name) -> PageId {
   claim if succeeds and @pager.is_faithful { is_named(@pager.contents, result, line) }
 
   page = index.get(edit @pager, line_index, line) else fail Refusal.no_line(line)
-  if @checked_line(page).name != line { fail Damaged { what: "page {page} isn't {line}" } }
+  _ = @checked_line(Slot { name: line, page })
   page
 }
 
-// A whole line is counted, moved or reversed by its link alone, so that link is checked first.
-fn Yard.checked_line(edit self, page: PageId) -> Line {
-  line = @pager.line(page)
-  if line.root is some(root) { tree.check_root(edit @pager, root, page) }
+// Returns the line that the index names. A whole line is counted, moved or reversed by its link
+// alone, so that link is checked too.
+fn Yard.checked_line(edit self, slot: Slot) -> Line {
+  line = @pager.line(slot.page)
+  if line.name != slot.name { fail Damaged { what: "page {slot.page} isn't {slot.name}" } }
+  if line.root is some(root) { tree.check_root(edit @pager, root, slot.page) }
   line
 }
 
@@ -274,7 +276,7 @@ pub fn Yard.line(edit self, name: Name) -> Line {
 
 // In the order of their names.
 pub fn Yard.lines(edit self) -> List<Line> {
-  index.slots(edit @pager, line_index).map(slot => @checked_line(slot.page))
+  index.slots(edit @pager, line_index).map(slot => @checked_line(slot))
 }
 
 pub fn Yard.find(edit self, car: Name) -> (Line, Spot) {
