@@ -1,0 +1,30 @@
+// How long a command waits for the store while others keep using it.
+import system { FakeDisk }
+import tasks
+import ./store
+
+with Fs, Disk, FileInfo, FileControl = FakeDisk.new()
+
+// Opens the store again and again for a minute, and keeps it open for `hold` each time.
+fn keep_asking(start: Duration, hold: Duration) {
+  end = Clock.monotonic() + 1m
+  _ = tasks.sleep(start)
+  while Clock.monotonic() < end {
+    _opened = store.open("yard", :reading)
+    _ = tasks.sleep(hold)
+  }
+}
+
+fn wait_for_change(start: Duration) -> Duration {
+  _ = tasks.sleep(start)
+  asked = Clock.monotonic()
+  _opened = store.open("yard", :writing)
+  Clock.monotonic() - asked
+}
+
+test "a change gets its turn while two clerks' questions keep overlapping" {
+  store.create("yard", Map())
+  (waited, _, _) =
+    tasks.all(() => wait_for_change(3s), () => keep_asking(0s, 2s), () => keep_asking(1s, 2s))
+  expect waited < 3s
+}
