@@ -49,7 +49,8 @@ SPEC.md is a short brief. These were decided without its owner.
   its own, and the plan stops at the first that fails. It can't have `init`, `arrive`, `run` or a
   question.
 - Blank rows, and those that start with `#`, are skipped in manifests and plans.
-- A change or a plan has the yard to itself, and other commands wait for it.
+- A change or a plan has the yard to itself, and other commands wait for it. While it waits for
+  questions to end, new ones wait behind it. A plan keeps the yard while its reports wait to be read.
 - After a kill or exit code 3, the change that was under way may or may not have been made. Look
   before repeating it, since a second `reverse` undoes the first.
 - The first command after a crash or a disk error may copy the journal, even if it's a question. A

@@ -75,17 +75,22 @@ fn load(folder: Path, access: Access) -> Store {
 
   if not has_store(folder) { fail FolderError.no_store }
 
+  pages = match access {
+    :reading => io.open("{folder}/pages")
+    :writing => io.open_to_write("{folder}/pages", create: false)
+  }
+
+  // The folder's lock lets new readers pass a writer that's waiting, without end. So each run holds
+  // the page file's lock while it waits, and those that come later wait for that.
+  pages.lock(shared: access is :reading)
   lock = io.lock("{folder}/", shared: access is :reading)
+  pages.unlock()
 
   // A run that was killed may have left a record, or a new journal's name, that it hadn't synced.
   io.sync("{folder}/journal")
   io.sync(folder)
   file = io.read("{folder}/journal")
   replayed = journal.replay(file)
-  pages = match access {
-    :reading => io.open("{folder}/pages")
-    :writing => io.open_to_write("{folder}/pages", create: false)
-  }
 
   if u64(pages.size()) < replayed.filed_size { fail Damaged { what: "the page file is cut short" } }
   if not replayed.follows(pages.read_exact(0, stamp_size)) {
