@@ -94,6 +94,9 @@ fn apply(edit engine: Yard, change: Change) {
   // Nothing is reported as done until the engine has made it durable.
   claim before print(_, _) { Yard.apply returned _ }
 
+  // A change that failed may have been made, and a second `reverse` would undo it.
+  claim Yard.apply.calls.size <= 1
+
   engine.checkpoint_if_due()
   pages = engine.apply(change) catch io.Error(e) {
     fail Stop {

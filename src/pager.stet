@@ -158,6 +158,7 @@ pub fn Pager.free(edit self, id: PageId) {
 // Makes all that has been written durable, and returns how many pages that was.
 pub fn Pager.commit(edit self) -> Int {
   claim if succeeds { Store.commit returned _ }
+  claim Store.commit.calls.size <= 1
   claim @is_as(old self)
   claim if succeeds { identical(@stored, @contents) }
 

@@ -31,6 +31,8 @@ pub type Store {
 
 // Makes a store that holds `images`. It appears whole or not at all.
 pub fn create(folder: Path, images: Images) {
+  claim before write_receipt(_, _) { io.save returned _ }
+
   io.make_folders(folder)
   _lock = io.lock("{folder}/")
   if has_store(folder) { fail FolderError.has_store }
@@ -72,6 +74,9 @@ fn load(folder: Path, access: Access) -> Store {
   // The journal and its name are synced before the journal is read.
   claim before io.read(read, _) { io.sync(path: read) returned _ }
   claim before io.read(_, _) { io.sync(path: folder) returned _ }
+
+  // A record that was found here is vouched for only once it has been copied.
+  claim before write_receipt(_, _) { io.save returned _ }
 
   if not has_store(folder) { fail FolderError.no_store }
 
@@ -135,11 +140,15 @@ pub fn Store.read(self, id: PageId) -> Image {
 // Replaces all of these pages or none. When it returns, the change survives a power cut.
 pub fn Store.commit(edit self, images: Images) {
   claim if succeeds { io.Appender.add returned _ }
+  claim io.Appender.add.calls.size <= 1
   claim after io.Appender.add(_, _) returned _ {
     if succeeds { io.Appender.sync returned _ }
   }
 
-  claim before write_receipt(_, _) { io.Appender.sync returned _ }
+  claim before write_receipt(_, _) {
+    io.Appender.add returned _
+      and after io.Appender.add(_, _) returned _ { io.Appender.sync returned _ }
+  }
 
   record = @journal.record_of(images)
   var appender = @take_appender()
@@ -173,8 +182,11 @@ pub fn Store.checkpoint_if_due(edit self) {
 
 // Moves the journal's pages into the page file. What the store holds doesn't change.
 pub fn Store.checkpoint(edit self) {
-  // The old journal is given up only after the page file has been synced.
-  claim before io.save(_, _, _) { io.File.sync returned _ }
+  // The old journal is given up only after the pages have been written, and then synced.
+  claim before io.save(_, _, _) { write_in_runs returned _ and io.File.sync returned _ }
+  claim before io.save(_, _, _) {
+    after io.File.write_at(_, _, _) returned _ { io.File.sync returned _ }
+  }
 
   @appender = none
 
