@@ -33,7 +33,12 @@ pub type Line {
   claim if @root is some(root) and @limits.weight is some(most) { root.totals.weight <= most }
   claim if @root is some(root) and @limits.length is some(most) { root.totals.length <= most }
 
-pub fn Line.new(name: Name, kind: Kind, limits: Limits) -> Line { Line { name, kind, limits } }
+pub fn Line.new(name: Name, kind: Kind, limits: Limits) -> Line {
+  claim result.name == name and result.kind == kind and result.limits == limits
+  claim result.root is none
+
+  Line { name, kind, limits }
+}
 
 pub fn Line.totals(self) -> Totals { @root?.totals else Totals {} }
 

@@ -118,7 +118,9 @@ spec fn is_made(before: Contents, after: Contents, change: Change) -> Bool {
       has_removed(before, after, name, id) and cars_on(before, id).is_empty()
     }
     :arrive(name, cars) => any id: PageId { has_arrived(before, after, name, cars, id) }
-    :depart(name) => any id: PageId { has_removed(before, after, name, id) }
+    :depart(name) => any id: PageId {
+      has_removed(before, after, name, id) and line_at(before, id)?.kind == some(:train)
+    }
     :shunt(block, destination) => is_shunted(before, after, block, destination)
     :reverse(block) => is_reversed(before, after, block)
   }
