@@ -16,13 +16,22 @@ SPEC.md is a short brief. These were decided without its owner.
   earlier one, with a good checksum. It's reported when a command finds that it disagrees with a
   link, a parent or a name. Otherwise it's believed: for example a leaf from before a `turn` inside
   it, a line from before a `reverse` or from when it was empty, or an index page from before an
-  arrival. `check` finds the last two, but not the first two. To notice them all, the store would
-  need a record of each page's latest checksum, which is a new file format.
-- **Should a question fail if it can't make sure of the last change?** After a crash or a disk error,
-  only a copy of the journal is sure to be on the disk. A question that has no room or no permission
-  to make one is still answered, so that a full disk or a read-only backup can be read. If a sync has
-  failed too, it can then show a change, never reported as done, that a power cut undoes. The
-  alternative is exit code 3 until someone can write.
+  arrival. `check` finds the last two, but not the first two. Changes believe such a page too, and
+  can then break rule 1: a car can arrive a second time, or a line be removed with its cars. To
+  notice them all, the store would need a record of each page's latest checksum, which is a new file
+  format.
+- **Is a second sync for each change worth closing one more gap?** A journal that has lost its end
+  is known by a receipt in `pages`, which is written after each change but not synced. If a crash or
+  a disk error has left the receipt behind, and the journal's end is also damaged before the next
+  command, the changes since the receipt look like a torn write. They're dropped without a report.
+- **Should there be a way to repair a yard?** There's none. Damage to the journal stops every
+  command, and the only way on is a backup. A command could instead give up the changes from the
+  damaged one on.
+- **Should a question fail if it can't make sure of the last change?** After a crash or a disk
+  error, only a copy of the journal is sure to be on the disk. A question that has no room or no
+  permission to make one is still answered, so that a full disk or a read-only backup can be read.
+  If a sync has failed too, it can then show a change, never reported as done, that a power cut
+  undoes. The alternative is exit code 3 until someone can write.
 
 ## Rules that must always hold
 1. Every car is in exactly one train or track, even after a kill or a power cut.
@@ -39,8 +48,8 @@ SPEC.md is a short brief. These were decided without its owner.
 - A line may be exactly at its limit. Limits are fixed when the line is added.
 - Names are ASCII letters, digits, dashes and underscores, and case matters. Trains and tracks share
   one set of names, and cars have another.
-- A block's two end cars can be given in either order, and can be one car. It keeps the order that it
-  has on its line, unless it's turned.
+- A block's two end cars can be given in either order, and can be one car. It keeps the order that
+  it has on its line, unless it's turned.
 - A block can move within its own line. A line that's left empty stays in the yard.
 - Coupling or reversing an empty line is refused, and so is coupling a line to itself.
 - A manifest is one change: all of its cars arrive, or none. An arrival or a departure isn't a
@@ -50,16 +59,15 @@ SPEC.md is a short brief. These were decided without its owner.
   question.
 - Blank rows, and those that start with `#`, are skipped in manifests and plans.
 - A change or a plan has the yard to itself, and other commands wait for it. While it waits for
-  questions to end, new ones wait behind it. A plan keeps the yard while its reports wait to be read.
+  questions to end, new ones wait behind it. A plan keeps the yard while its reports wait to be
+  read.
 - After a kill or exit code 3, the change that was under way may or may not have been made. Look
   before repeating it, since a second `reverse` undoes the first.
 - The first command after a crash or a disk error may copy the journal, even if it's a question. A
   change needs room for that, and a question is answered without it.
 - If the journal can't be emptied after a change, the command warns and succeeds. Further changes
   then fail until it can be.
-- A journal that's damaged or cut short is reported, even if only its last change is lost. That
-  rests on a receipt in `pages`, which is written after each change but not synced. So if a crash or
-  a disk error has left the receipt behind, and the journal's end is also damaged before the next
-  command, the changes since the receipt look like a torn write, and are dropped without a report.
+- A journal that's damaged or cut short is reported, even if only its last change is lost. The open
+  question about a second sync has the one exception.
 - `pages` and `journal` belong together, so copy them while no change is running. The page file
   never shrinks, but its free pages are used again.

@@ -88,7 +88,8 @@ Proved, on that condition:
 - A cut or a join keeps each car once, in order and facing the same way, through any number of pages
   and reversed branches. It changes no other tree, and leaves no node unused or used twice.
 - A change that's made does to the lines just what it would to plain lists, and leaves the yard
-  sound. That covers which cars are in the block, where they go, and which way they then face.
+  sound. That covers which cars are in the block, where they go, and which way they then face. A new
+  line has the limits that it was given, and only a train departs.
 - After a maneuver, a car that was on exactly one line still is, and no new car has appeared.
 - No line's cars are ever over its limits, and its recorded totals are theirs.
 - When the engine finds a car, its line, position and facing, and the totals ahead of it, are those
@@ -98,31 +99,35 @@ Proved, on that condition:
 Proved without it:
 - The limits refuse only totals that pass one.
 - Working out a change writes to no file, and a change that's refused is never committed.
-- A change is committed at most once. It's reported as done, and gets its receipt, only after a
-  record has been added to the journal and synced.
+- Making a change adds at most one record to the journal, even if it fails. It's reported as done,
+  and gets its receipt, only after that record has been synced. A new journal, or one that a crash
+  left without a receipt, gets one only after it has been saved whole.
 - The journal and its folder are synced before the journal is read, a torn record's removal is
-  synced before another is added, and a checkpoint syncs the page file before it replaces the
-  journal.
+  synced before another is added, and a checkpoint syncs the page file after its last write and
+  before it replaces the journal.
 - Decoding a page never panics, and accepts none whose checksum is wrong.
 
 Checked at run time:
 - Each page's checksum and kind, and the journal against the page file's stamp and receipt.
 - That each node that a cut, a join, a listing or `where` opens has the totals, parent and height
-  that the link to it implies. A line's root and name are checked when it's looked up.
+  that the link to it implies. A line's root and name are checked when it's looked up or listed.
 - That a new page isn't already in use. The proofs rely on this check.
 
 Only tested:
 - The condition above: that pages read back as they were written, through their bytes, the journal
   and checkpoints. So is the fact that `init` makes a yard with no lines.
 - That every car is on exactly one line, and a change is whole or absent, after a simulated kill,
-  power cut or disk error at each file operation, and after real kills.
+  power cut or disk error at each file operation, and after real kills. Through long runs of such
+  faults, the store keeps each change that was reported or shown.
+- That a command, or a row of a plan, asks for its change just once.
 - That a change is refused only when it should be, and never panics or reports damage in a sound
   yard. The proofs speak of the changes that are made, and of the cars that are found.
 - The indexes and the parent links: that every car and line can be found, and that a car or a line
   can't be added under a name that's in use. This is compared with plain lists over random changes,
   and maneuvers are also compared in a yard of a million cars.
-- Reading a command, and wording its answer, which includes the totals behind a car and the range
-  that `ahead` or `list` asks for.
+- Reading a command, and wording its answer, which includes the totals behind a car, the range that
+  `ahead` or `list` asks for, and all that `lines` and `check` say.
 - That damage is reported. NOTES.md says which kinds can go unnoticed.
-- That commands that run at once act as if one went first.
+- That commands that run at once act as if one went first, and that questions can't keep a change
+  waiting without end.
 - That trees stay shallow, and how many pages a maneuver writes.
