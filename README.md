@@ -55,6 +55,10 @@ they turn the block around on the way.
 The exit code is 1 for a refusal, 2 for a mistake in the command or its input, 3 for a disk error or
 damage, and 4 if the output was lost.
 
+The yard trusts a write that the disk has confirmed. If the disk then loses it, an earlier page is
+left, with a good checksum. That's reported where it disagrees with a link, a parent or a name.
+Otherwise it's believed, by changes too, and even `check` may not find it.
+
 ## How it works
 
 | In src/ | Has |
@@ -127,7 +131,7 @@ Only tested:
   and maneuvers are also compared in a yard of a million cars.
 - Reading a command, and wording its answer, which includes the totals behind a car, the range that
   `ahead` or `list` asks for, and all that `lines` and `check` say.
-- That damage is reported. NOTES.md says which kinds can go unnoticed.
+- That damage is reported, within the limit above and the one that NOTES.md gives for the journal.
 - That commands that run at once act as if one went first, and that questions can't keep a change
   waiting without end.
 - That trees stay shallow, and how many pages a maneuver writes.
