@@ -88,7 +88,7 @@ fn check_branch(
 
   least_in_root = if node.height == 0 { 1 } else { 2 }
   least = if height is none { least_in_root } else { tree.min_entries(pager.fanout) }
-  if not least <= node.entries.size <= pager.fanout {
+  if not least <= node.entries.size <= pages.capacity(pager.fanout, node.entries) {
     fail fault(id, "has too few entries or too many")
   }
 
@@ -100,6 +100,10 @@ fn check_branch(
       :car(car) => {
         if listed.has(car.name) or index.get(edit pager, car_index, car.name) != id {
           fail fault(id, "has a {car.name} that the index doesn't")
+        }
+
+        if car.bound_for is some(destination) and not destination.is_valid() {
+          fail fault(id, "has a {car.name} whose destination isn't a name")
         }
 
         listed.push(car.name)

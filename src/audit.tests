@@ -59,6 +59,15 @@ test "a car whose weight or length isn't the one in the totals is found" {
     == "page 3 doesn't add up to its totals"
 }
 
+test "a destination that isn't a name is found" {
+  var destination = name("CHI")
+  car = numbered(0, 1)[0]
+  (at, byte) = each((0, u8(0)), (0, u8('-')), (1, u8(' ')), (19, u8('X')))
+  destination.padded[at] = byte
+  expect after_mistake((edit leaf) => leaf.entries[0] = :car(Car { ..car, bound_for: destination }))
+    == "page 3 has a C0 whose destination isn't a name"
+}
+
 test "a leaf at the wrong depth is found" {
   expect after_mistake((edit leaf) => leaf.height = 1) == "page 3 has the wrong height"
 }

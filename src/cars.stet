@@ -8,7 +8,13 @@ pub const max_measure = 10_000_000
 pub type Measure = Int where 1 <= it <= max_measure
 
 // A car that isn't reversed faces the head of its line.
-pub data Car { name: Name, weight: Measure, length: Measure, is_reversed: Bool = false }
+pub data Car {
+  name: Name,
+  weight: Measure,
+  length: Measure,
+  is_reversed: Bool = false,
+  bound_for: Name? = none,  // its destination, if it has been billed
+}
 
 pub data Totals { cars: Int = 0, weight: Int = 0, length: Int = 0 }
 

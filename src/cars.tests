@@ -27,6 +27,17 @@ pub fn numbered(first: Int, count: Int) -> List<Car> {
   })
 }
 
+// The same cars, of which about three in four are bound for D0, D1 or D2, in runs of up to five.
+pub fn billed(first: Int, count: Int) -> List<Car> {
+  var block = numbered(first, count)
+  for at, edit car in block {
+    kind = (first + at) / 5 * 3 % 4
+    if kind < 3 and (first + at) % 17 > 0 { car.bound_for = name("D{kind}") }
+  }
+
+  block
+}
+
 // The plain versions of turning a block around, and of adding it up.
 pub fn plain_turn(block: [Car]) -> List<Car> {
   block.reversed().map(car => Car { ..car, is_reversed: not car.is_reversed })

@@ -26,3 +26,6 @@ pub fn parse(word: [u8]) -> Name? {
   padded[..word.size].copy_from(word)
   Name { padded }
 }
+
+// Reading a page takes any bytes for a name.
+pub fn Name.is_valid(self) -> Bool { parse(@padded[..@padded.find_or_end(0)]) == self }

@@ -52,6 +52,10 @@ pub fn oriented(entries: [Entry], is_reversed: Bool) -> List<Entry> {
   if is_reversed { entries.reversed().map(entry => entry.turned()) } else { copy entries }
 }
 
+pub fn has_billed_car(entries: [Entry]) -> Bool {
+  entries.any(entry => entry is :car(car) and car.bound_for is not none)
+}
+
 pub fn total_of(entries: [Entry]) -> Totals {
   claim result.cars == entries.sum(entry => entry.totals().cars)
   claim result.weight == entries.sum(entry => entry.totals().weight)

@@ -5,9 +5,11 @@
 //     2 line:   name, is a track (1), weight limit (8), length limit (8), has cars (1), branch
 //     3 node:   parent (4), height (1), count (1), count * (car at height 0, and else branch)
 //     4 index:  height (1), count (1), count * (name, page (4))
+//     5 a leaf that has a billed car: as 3, with a destination after each car
 //
 //     car:      name, weight (4), length (4), is reversed (1)
 //     branch:   page (4), cars (8), weight (8), length (8), is reversed (1)
+//     destination: is billed (1), and if so a name
 //
 // Numbers are little-endian, and a limit or a free page that's absent is 0. The CRC starts from the
 // page's id, so a page that was written to the wrong place doesn't pass either.
@@ -23,6 +25,14 @@ import ./nodes { Branch, Entry, Node }
 pub const max_fanout = 16
 
 pub type Fanout = Int where 4 <= it <= max_fanout
+
+// Destinations take room, so fewer cars fit in a leaf that has any.
+const max_billed_fanout = 10
+
+// The most entries that a node may have, if it has any of these.
+pub fn capacity(fanout: Fanout, entries: [Entry]) -> Fanout {
+  if nodes.has_billed_car(entries) { min(fanout, max_billed_fanout) } else { fanout }
+}
 
 pub data Header { page_count: PageId, first_free: PageId?, fanout: Fanout }
 
@@ -55,8 +65,9 @@ pub fn encode(id: PageId, page: Page) -> Image {
       put_line(edit out, line)
     }
     :node(node) => {
-      out.push(3)
-      put_node(edit out, node)
+      is_billed = nodes.has_billed_car(node.entries)
+      out.push(if is_billed { 5 } else { 3 })
+      put_node(edit out, node, is_billed)
     }
     :index(node) => {
       out.push(4)
@@ -83,22 +94,26 @@ fn put_line(edit out: List<u8>, line: Line) {
   if line.root is some(root) { put_branch(edit out, root) }
 }
 
-fn put_node(edit out: List<u8>, node: Node) {
+fn put_node(edit out: List<u8>, node: Node, is_billed: Bool) {
   out.put_le32(node.parent)
   out.extend([node.height, u8(node.entries.size)])
   for entry in node.entries {
     match entry {
-      :car(car) => put_car(edit out, car)
+      :car(car) => put_car(edit out, car, is_billed)
       :branch(branch) => put_branch(edit out, branch)
     }
   }
 }
 
-fn put_car(edit out: List<u8>, car: Car) {
+fn put_car(edit out: List<u8>, car: Car, with_destination: Bool) {
   out.extend(car.name.padded)
   out.put_le32(u32(car.weight))
   out.put_le32(u32(car.length))
   put_flag(edit out, car.is_reversed)
+  if with_destination {
+    put_flag(edit out, car.bound_for is not none)
+    if car.bound_for is some(destination) { out.extend(destination.padded) }
+  }
 }
 
 fn put_branch(edit out: List<u8>, branch: Branch) {
@@ -141,8 +156,9 @@ fn read_page(edit input: Cursor) -> Page {
     })
     1 => :free(read_free_page(edit input))
     2 => :line(read_line(edit input))
-    3 => :node(read_node(edit input))
+    3 => :node(read_node(edit input, is_billed: false))
     4 => :index(read_index_node(edit input))
+    5 => :node(read_node(edit input, is_billed: true))
     else => fail Invalid {}
   }
 }
@@ -171,22 +187,31 @@ fn read_line(edit input: Cursor) -> Line {
   if read_flag(edit input) { line.with_root(read_branch(edit input)) } else { line }
 }
 
-fn read_node(edit input: Cursor) -> Node {
+fn read_node(edit input: Cursor, is_billed: Bool) -> Node {
   parent = input.le32()
   height = input.u8()
   entries = List<Entry>.filled_by(input.u8(), _ => {
-    if height == 0 { :car(read_car(edit input)) } else { :branch(read_branch(edit input)) }
+    if height == 0 {
+      :car(read_car(edit input, is_billed))
+    } else {
+      :branch(read_branch(edit input))
+    }
   })
 
   Node { parent, height, entries }
 }
 
-fn read_car(edit input: Cursor) -> Car {
+fn read_car(edit input: Cursor, with_destination: Bool) -> Car {
   Car {
     name: read_name(edit input),
     weight: Measure.of(input.le32()) else fail Invalid {},
     length: Measure.of(input.le32()) else fail Invalid {},
     is_reversed: read_flag(edit input),
+    bound_for: if with_destination and read_flag(edit input) {
+      read_name(edit input)
+    } else {
+      none
+    },
   }
 }
 

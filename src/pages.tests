@@ -6,8 +6,15 @@ fn branch_of(page: PageId, sizes: (Size, Size, Size), is_reversed: Bool) -> Bran
   Branch { page, totals: Totals { cars: sizes.0, weight: sizes.1, length: sizes.2 }, is_reversed }
 }
 
-test "a full leaf reads back" (id: PageId, parent: PageId, cars: [Car; max_fanout]) {
-  expect reads_back(id, :node(Node { parent, height: 0, entries: cars.map(car => Entry.car(car)) }))
+test "a full leaf reads back" (id: PageId, parent: PageId, cars: [Car; max_fanout], to: Name) {
+  unbilled = cars.map(car => Entry.car(Car { ..car, bound_for: none }))
+  billed = cars.map(car => Entry.car(Car { ..car, bound_for: to }))
+  mixed = cars.map(car => Entry.car(car))
+  expect capacity(max_fanout, unbilled) == max_fanout
+  for all in [unbilled, billed, mixed] {
+    entries = copy all[..capacity(max_fanout, all)]
+    expect reads_back(id, :node(Node { parent, height: 0, entries }))
+  }
 }
 
 test "a full node of branches reads back" (
@@ -51,7 +58,7 @@ test "a page with a good checksum is still damaged if it holds what's never writ
   train =
     Line.new(name("T"), :train, Limits { weight: 9 }).with_root(branch_of(7, (1, 9, 1), false))
   (page, at, byte) = each(
-    (leaf, 4, u8(5)),               // an unknown kind
+    (leaf, 4, u8(6)),               // an unknown kind
     (leaf, 31, u8(0)),              // a car with no weight
     (leaf, 35, u8(0)),              // a car with no length
     (Page.line(train), 26, u8(8)),  // a limit that's below the train's weight
@@ -68,4 +75,13 @@ test "the format, worked by hand" {
   car = Car { name: name("AB"), weight: 258, length: 3, is_reversed: true }
   image = encode(5, :node(Node { parent: 4, height: 0, entries: [:car(car)] }))
   expect image[4..40] == concat([[3, 4, 0, 0, 0, 0, 1], "AB", [0; 18], [2, 1, 0, 0, 3, 0, 0, 0, 1]])
+}
+
+test "the format of a leaf that has a billed car, worked by hand" {
+  plain = Car { name: name("A"), weight: 1, length: 2 }
+  billed = Car { ..plain, name: name("B"), bound_for: name("KC") }
+  image = encode(5, :node(Node { parent: 4, height: 0, entries: [:car(plain), :car(billed)] }))
+  expect image[4..11] == [5, 4, 0, 0, 0, 0, 2]
+  expect image[11..41] == concat(["A", [0; 19], [1, 0, 0, 0, 2, 0, 0, 0, 0, 0]])
+  expect image[41..91] == concat(["B", [0; 19], [1, 0, 0, 0, 2, 0, 0, 0, 0, 1], "KC", [0; 18]])
 }

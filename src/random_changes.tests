@@ -1,7 +1,7 @@
 // Makes random changes, good and bad, to a yard and to its model, and compares the two.
 import random { Rng }
 import system { FakeDisk }
-import ./cars { numbered, plain_totals }
+import ./cars { Car, billed, numbered, plain_totals }
 import ./lines { Limits, OverLimit }
 import ./model { Model }
 import ./names { Name, name }
@@ -56,12 +56,17 @@ fn some_destination(edit rng: Rng, model: Model) -> Destination {
   Destination { line, place, turns: rng.below(2) == 0 }
 }
 
+fn some_cars(edit rng: Rng) -> List<Car> {
+  (first, count) = (rng.below(2 * car_count), rng.below(20))
+  if rng.below(2) == 0 { numbered(first, count) } else { billed(first, count) }
+}
+
 fn some_change(edit rng: Rng, model: Model) -> Change {
   match rng.below(40) {
     0 => :depart(some_line(edit rng))
     1 => :remove_line(some_line(edit rng))
     2..=6 => opening(rng.below(4))
-    7..=10 => :arrive(some_line(edit rng), numbered(rng.below(2 * car_count), rng.below(20)))
+    7..=10 => :arrive(some_line(edit rng), some_cars(edit rng))
     11..=18 => :reverse(some_block(edit rng, model))
     else => :shunt(some_block(edit rng, model), some_destination(edit rng, model))
   }
@@ -110,7 +115,10 @@ test "a yard agrees with plain lists of its cars" (seed: u16, fanout: Fanout) {
   {
     var engine = yard.open("yard", :writing)
     for line in 0..4 { expect apply_to_both(edit engine, edit model, opening(line)) }
-    expect apply_to_both(edit engine, edit model, :arrive(name("A"), numbered(0, car_count)))
+    half = car_count / 2
+    for block in [numbered(0, half), billed(half, half)] {
+      expect apply_to_both(edit engine, edit model, :arrive(name("A"), block))
+    }
   }
 
   for _ in 0..5 {

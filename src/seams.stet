@@ -248,7 +248,8 @@ fn even_out(edit pager: Pager, take front: Draft, take back: Draft) -> List<Entr
   }
 
   total = front.entries.size + back.entries.size
-  smaller_share = if total <= pager.fanout { 0 } else { least }
+  room = min(capacity(pager.fanout, front.entries), capacity(pager.fanout, back.entries))
+  smaller_share = if total <= room { 0 } else { least }
   is_front_smaller = front.entries.size < back.entries.size
   shift(
     edit pager,

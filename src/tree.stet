@@ -2,6 +2,7 @@
 // and an empty one is none. These hold of every tree:
 // - All its leaves are at one depth, and a link's totals are those of the cars below it.
 // - Every node but the root has at least `min_entries`, and a root that isn't a leaf has two.
+// - No node has more entries than its `capacity`.
 // - Every node but the root names its parent, and the index of cars names each car's leaf.
 part seams, proofs/seams, proofs/tree
 
@@ -16,7 +17,7 @@ import ./journal { Damaged, PageId }
 import ./names { Name }
 import ./nodes { Branch, Entry, Node }
 import ./pager { Pager, car_index, header_page }
-import ./pages { Fanout }
+import ./pages { Fanout, capacity }
 
 // A quarter, and not the usual half, so that a seam seldom has to move entries between pages.
 pub fn min_entries(fanout: Fanout) -> Int { max(2, fanout / 4) }
@@ -147,7 +148,7 @@ fn add_level(edit pager: Pager, height: u8, entries: [Entry]) -> List<Entry> {
     forest(pager.contents, result).regroups(given) and fit(pager.contents, result, Int(height) + 1)
   }
 
-  count = entries.size.ceil_div(pager.fanout)
+  count = entries.size.ceil_div(capacity(pager.fanout, entries))
   var links = List<Entry>(), start = 0
   for at in 0..count {
     invariant pager.follows(old pager)

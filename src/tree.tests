@@ -82,6 +82,23 @@ test "trees of any two heights can be joined, whichever way each faces" {
   }
 }
 
+test "leaves of any two sizes still fit their pages when they're joined, if one has billed cars" {
+  var pager = new_pager(pages.max_fanout)
+  is_billed_first = each(false, true)
+  for plain_size in 1..=17 {
+    for billed_size in 1..=11 {
+      plain = numbered(0, plain_size)
+      bound = numbered(100, billed_size).map(car => Car { ..car, bound_for: car.name })
+      (first, second) = if is_billed_first { (bound, plain) } else { (plain, bound) }
+      front = build(edit pager, first)
+      back = build(edit pager, second)
+      joined = join(edit pager, front, back)
+      _ = pager.commit()
+      expect_cars(edit pager, joined, first + second)
+    }
+  }
+}
+
 test "flags at every level survive many cuts and joins" (seed: u16, fanout: Fanout) {
   var pager = new_pager(fanout), rng = random.new(seed), model = numbered(0, 200)
   var root = build(edit pager, model)
