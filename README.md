@@ -36,18 +36,18 @@ done: 1 page written
 | `init` | Makes an empty yard |
 | `train NAME --max-weight KG --max-length CM` | Adds an empty train |
 | `track NAME [--max-length CM]` | Adds an empty track |
-| `arrive LINE` | Couples new cars to the tail, from input rows `NAME KG CM [forward\|backward]` |
+| `arrive LINE` | Couples new cars to the tail, from input rows `NAME KG CM [forward\|backward] [to DESTINATION]` |
 | `cut CAR TO` | Moves a car and all behind it |
 | `couple LINE TO` | Moves all of a line's cars |
 | `move FIRST LAST TO` | Moves the block from one car to another |
 | `reverse LINE`, `turn FIRST LAST` | Turns a line, or a block, around where it stands |
 | `depart TRAIN`, `remove LINE` | Removes a train with its cars, or an empty line |
 | `run` | Makes the changes on standard input, one to a row, such as `cut UP2 Q101` |
-| `where CAR` | Gives a car's line, position and facing, and the totals ahead of and behind it |
+| `where CAR` | Gives a car's line, position, facing and destination, and the totals ahead of and behind it |
 | `ahead CAR [-n N]` | Lists the cars ahead of it, or the nearest N |
 | `list LINE [--from POSITION] [-n N]` | Lists a line's cars from its head |
 | `lines` | Lists the lines, with their totals and limits |
-| `check` | Reads every page, and checks every link and total |
+| `check` | Reads every page, and checks every link, total and destination |
 
 `cut`, `couple` and `move` couple at the tail, unless given `--head` or `--behind CAR`. With `--turn`
 they turn the block around on the way.

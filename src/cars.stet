@@ -39,25 +39,30 @@ pub fn Totals.minus(self, other: Totals) -> Totals {
 }
 
 pub table RowProblem | message: LogLine {
-  bad_shape          | "expected NAME WEIGHT LENGTH, and then forward, backward or nothing"
+  bad_shape          | "expected NAME WEIGHT LENGTH [forward|backward] [to DESTINATION]"
   bad_name           | "a name has 1 to 20 letters, digits, dashes or underscores, and no dash first"
   bad_weight         | "a weight is a whole number of kilograms, from 1 to 10000000"
   bad_length         | "a length is a whole number of centimeters, from 1 to 10000000"
 }
 
-// Reads one row of a manifest, such as "UP123456 82000 1830 backward".
+// Reads one row of a manifest, such as "UP123456 82000 1830 backward to CHI".
 pub fn parse_row(row: [u8]) -> Car {
   words = row.words().list()
   [name, weight, length, ..] = words else fail RowProblem.bad_shape
-  is_reversed = words.size == 4 and words[3] == "backward".bytes
-  is_forward = words.size == 3 or (words.size == 4 and words[3] == "forward".bytes)
-  if not (is_reversed or is_forward) { fail RowProblem.bad_shape }
+  is_reversed = words.size > 3 and words[3] == "backward".bytes
+  has_facing = is_reversed or (words.size > 3 and words[3] == "forward".bytes)
+  bound_for: Name? = match words[if has_facing { 4 } else { 3 }..] {
+    [] => none
+    [to, destination] if to == "to".bytes => names.parse(destination) else fail RowProblem.bad_name
+    else => fail RowProblem.bad_shape
+  }
 
   Car {
     name: names.parse(name) else fail RowProblem.bad_name,
     weight: parse_measure(weight) else fail RowProblem.bad_weight,
     length: parse_measure(length) else fail RowProblem.bad_length,
     is_reversed,
+    bound_for,
   }
 }
 

@@ -7,6 +7,20 @@ test "a row gives a car, which faces forward unless it says otherwise" {
   expect parse_row("UP1 10000000 1 backward") == Car { ..car, is_reversed: true }
 }
 
+test "a row may end with a destination, even one that's spelled like its other words" {
+  destination = each("CHI", "to", "forward", "backward", "x".repeat(20))
+  car = Car { name: name("A"), weight: 1, length: 2, bound_for: name(destination) }
+  expect parse_row("A 1 2 to {destination}") == car
+  expect parse_row("A 1 2 forward to {destination}") == car
+  expect parse_row("A 1 2 backward  to\t{destination} ") == Car { ..car, is_reversed: true }
+}
+
+test "a destination is one name, after the word to, at the end of its row" {
+  ending = each("to", "CHI", "backward to", "TO CHI", "to CHI backward", "to CHI to KC", "up to KC")
+  expect parse_row("A 1 1 {ending}") fails :bad_shape
+  expect parse_row("A 1 1 to {each("-x", "a=b", "x".repeat(21))}") fails :bad_name
+}
+
 test "a bad row says what's wrong with it" {
   expect parse_row(each("", "A 1", "A 1 1 sideways", "A 1 1 backward x")) fails :bad_shape
   expect parse_row("A/B 1 1") fails :bad_name

@@ -21,7 +21,7 @@ pub type Command =
   | ahead(car: Name, Nearest)  // list the cars ahead of a car
   | list(line: Name, Range)  // list a line's cars, from its head
   | lines  // list the trains and tracks, with their totals
-  | check  // read every page, and check every link and total
+  | check  // read every page, and check every link, total and destination
 
 pub Command is cli.Cli { locate as "where" }
 

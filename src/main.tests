@@ -79,6 +79,22 @@ test "each question" with scenarios {
   })
 }
 
+test "a destination is shown, goes with its car, and is forgotten when that departs"
+    with scenarios {
+  with_yard(() => {
+    make("arrive IN", "F 6 1 to CHI\nG 7 2 backward to KC\n")
+    make("cut E Q --turn")
+    expect output("list Q") == "1 G 7 2 forward to KC\n2 F 6 1 backward to CHI\n3 E 50 5 backward\n"
+    expect output("ahead F") == "1 G 7 2 forward to KC\n"
+    expect output("where F").lines()[0]
+      == "F is car 2 of 3 on train Q, facing backward, bound for CHI"
+
+    make("depart Q")
+    make("arrive IN", "F 6 1\n")
+    expect output("list IN --from 5") == "5 F 6 1 forward\n"
+  })
+}
+
 test "a refusal exits with 1, and changes nothing" with scenarios {
   with_yard(() => {
     make("track X --max-length 8")

@@ -9,8 +9,9 @@ pub fn location(edit yard: Yard, name: Name) -> Text {
   (line, spot) = yard.find(name)
   behind = line.totals().minus(spot.ahead).minus(spot.car.totals())
   position = "car {spot.ahead.cars + 1} of {line.totals().cars}"
+  billing = if spot.car.bound_for is some(destination) { ", bound for {destination}" } else { "" }
   """
-    {name} is {position} on {line.kind.name} {line.name}, facing {facing(spot.car)}
+    {name} is {position} on {line.kind.name} {line.name}, facing {facing(spot.car)}{billing}
     ahead: {totals_text(spot.ahead)}
     behind: {totals_text(behind)}
 
@@ -34,7 +35,9 @@ pub fn car_list(edit yard: Yard, name: Name, range: Range) -> Text {
 fn rows(edit yard: Yard, line: Line, start: Int, end: Int) -> Text {
   var text = ""
   for at, car in yard.cars_in(line, start, end) {
-    text.add("{start + at + 1} {car.name} {car.weight} {car.length} {facing(car)}\n")
+    text.add("{start + at + 1} {car.name} {car.weight} {car.length} {facing(car)}")
+    if car.bound_for is some(destination) { text.add(" to {destination}") }
+    text.push('\n')
   }
 
   text
