@@ -46,6 +46,7 @@ done: 1 page written
 | `where CAR` | Gives a car's line, position, facing and destination, and the totals ahead of and behind it |
 | `ahead CAR [-n N]` | Lists the cars ahead of it, or the nearest N |
 | `list LINE [--from POSITION] [-n N]` | Lists a line's cars from its head |
+| `tally LINE` | Adds up a line's cars by their destinations |
 | `lines` | Lists the lines, with their totals and limits |
 | `check` | Reads every page, and checks every link, total and destination |
 

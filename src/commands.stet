@@ -20,6 +20,7 @@ pub type Command =
   | locate(car: Name)  // say where a car is, which way it faces, and the totals around it
   | ahead(car: Name, Nearest)  // list the cars ahead of a car
   | list(line: Name, Range)  // list a line's cars, from its head
+  | tally(line: Name)  // add up a line's cars by their destinations
   | lines  // list the trains and tracks, with their totals
   | check  // read every page, and check every link, total and destination
 
@@ -77,7 +78,8 @@ pub fn Command.change(self) -> Change? {
     :turn(first, last) => :reverse(:between(first, last))
     :depart(train) => :depart(train)
     :remove(line) => :remove_line(line)
-    :init | :arrive(_) | :run | :locate(_) | :ahead(_, _) | :list(_, _) | :lines | :check => none
+    :init | :arrive(_) | :run => none
+    :locate(_) | :ahead(_, _) | :list(_, _) | :tally(_) | :lines | :check => none
   }
 }
 

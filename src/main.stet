@@ -49,6 +49,7 @@ fn run(folder: Path, command: Command) {
     }
     :list(line, range) =>
       answer(folder, (edit engine) => reports.car_list(edit engine, line, range))
+    :tally(line) => answer(folder, (edit engine) => reports.tally(edit engine, line))
     :lines => answer(folder, reports.line_list)
     :check => answer(folder, reports.audit)
     else => make_change(folder, command.change() else panic("every other command is a change"))

@@ -95,6 +95,24 @@ test "a destination is shown, goes with its car, and is forgotten when that depa
   })
 }
 
+test "a tally has each destination in ASCII order, and then the cars with none" with scenarios {
+  with_yard(() => {
+    expect output("tally Q") == ""
+    make("arrive Q", "F 1 2 to z\nG 3 4 to a\nH 5 6 to Z1\nI 7 8 to z\nJ 1 1 to _\nK 2 2 to Z\n")
+    billed = """
+      Z: 1 car, 2 kg, 2 cm
+      Z1: 1 car, 5 kg, 6 cm
+      _: 1 car, 1 kg, 1 cm
+      a: 1 car, 3 kg, 4 cm
+      z: 2 cars, 8 kg, 10 cm
+
+      """
+    expect output("tally Q") == billed
+    make("move A B Q --head")
+    expect output("tally Q") == "{billed}no destination: 2 cars, 30 kg, 3 cm\n"
+  })
+}
+
 test "a refusal exits with 1, and changes nothing" with scenarios {
   with_yard(() => {
     make("track X --max-length 8")
@@ -104,6 +122,7 @@ test "a refusal exits with 1, and changes nothing" with scenarios {
       ("y cut D X", "X would be 9 cm, over its length limit of 8 cm"),
       ("y cut Z Q", "there's no car Z"),
       ("y cut A Z", "there's no train or track Z"),
+      ("y tally Z", "there's no train or track Z"),
       ("y couple IN IN", "IN can't be coupled to itself"),
       ("y couple Q IN", "Q has no cars"),
       ("y move A B Q --behind C", "C isn't on Q"),
@@ -152,7 +171,7 @@ test "a plan runs until a step is refused" with scenarios {
 
 test "a plan with a mistake in any row changes nothing" with scenarios {
   with_yard(() => {
-    for row in ["cut E", "fly Q", "lines", "arrive Q", "run", "cut --help", "--help"] {
+    for row in ["cut E", "fly Q", "lines", "tally IN", "arrive Q", "run", "cut --help", "--help"] {
       result = run_command("y run", input: "cut E Q\n{row}\n")
       expect result.exit_code == 2 and result.stdout == ""
       expect result.stderr.starts_with("yard: row 2: ")

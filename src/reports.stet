@@ -43,6 +43,25 @@ fn rows(edit yard: Yard, line: Line, start: Int, end: Int) -> Text {
   text
 }
 
+pub fn tally(edit yard: Yard, name: Name) -> Text {
+  line = yard.line(name)
+  var billed = Map<Name, Totals>(), unbilled = Totals {}
+  for car in yard.cars_in(line, 0, line.totals().cars) {
+    edit totals = if car.bound_for is some(to) {
+      billed.get_or_insert(to, Totals {})
+    } else {
+      unbilled
+    }
+
+    totals = totals.plus(car.totals())
+  }
+
+  var text = ""
+  for to in billed.keys().sorted() { text.add("{to}: {totals_text(billed[to])}\n") }
+  if unbilled.cars > 0 { text.add("no destination: {totals_text(unbilled)}\n") }
+  text
+}
+
 pub fn line_list(edit yard: Yard) -> Text {
   var text = ""
   for line in yard.lines() {
