@@ -41,6 +41,7 @@ done: 1 page written
 | `couple LINE TO` | Moves all of a line's cars |
 | `move FIRST LAST TO` | Moves the block from one car to another |
 | `reverse LINE`, `turn FIRST LAST` | Turns a line, or a block, around where it stands |
+| `bill CAR DESTINATION`, `unbill CAR` | Sets or clears a car's destination, which needn't be a line |
 | `depart TRAIN`, `remove LINE` | Removes a train with its cars, or an empty line |
 | `run` | Makes the changes on standard input, one to a row, such as `cut UP2 Q101` |
 | `where CAR` | Gives a car's line, position, facing and destination, and the totals ahead of and behind it |

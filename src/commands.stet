@@ -14,6 +14,8 @@ pub type Command =
   | move(first: Name, last: Name, to: Name, Coupling)  // move the block from one car to another
   | reverse(line: Name)  // turn a whole line around
   | turn(first: Name, last: Name)  // turn a block around where it stands
+  | bill(car: Name, destination: Name)  // set or replace a car's destination
+  | unbill(car: Name)  // clear a car's destination
   | depart(train: Name)  // take a train and its cars out of the yard
   | remove(line: Name)  // remove an empty line
   | run  // make the changes on standard input, one to a row, until one is refused
@@ -76,6 +78,8 @@ pub fn Command.change(self) -> Change? {
     :move(first, last, to, coupling) => coupling.shunt(:between(first, last), to)
     :reverse(line) => :reverse(:whole(line))
     :turn(first, last) => :reverse(:between(first, last))
+    :bill(car, destination) => :bill(car, destination)
+    :unbill(car) => :bill(car, none)
     :depart(train) => :depart(train)
     :remove(line) => :remove_line(line)
     :init | :arrive(_) | :run => none

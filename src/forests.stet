@@ -5,12 +5,19 @@ part proofs/forests
 import ./cars { Car, Totals }
 import ./contents { Content, Contents }
 import ./journal { PageId }
+import ./names { Name }
 import ./nodes { Branch, Entry }
 
 // A block of cars, turned around if `is_reversed`.
 pub spec fn faced(cars: [Car], is_reversed: Bool) -> [Car] {
   if not is_reversed { return cars }
   cars.reversed().map(car => Car { ..car, is_reversed: not car.is_reversed })
+}
+
+// The same cars, but the one that has `at` ahead of it has this destination.
+pub spec fn billed(cars: [Car], at: Int, bound_for: Name?) -> [Car] {
+  car = cars.get(at) else return cars
+  cars[..at] + [Car { ..car, bound_for }] + cars[at + 1..]
 }
 
 pub spec fn are_totals_of(totals: Totals, cars: [Car]) -> Bool {

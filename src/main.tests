@@ -95,6 +95,16 @@ test "a destination is shown, goes with its car, and is forgotten when that depa
   })
 }
 
+test "bill sets or replaces a destination, and unbill clears it, by hand or in a plan"
+    with scenarios {
+  with_yard(() => {
+    for command in ["bill B KC", "bill B CHI", "bill B CHI", "unbill A"] { make(command) }
+    expect output("ahead C") == "1 A 10 1 forward\n2 B 20 2 backward to CHI\n"
+    make("run", "bill A Q\nunbill B\n")
+    expect output("ahead C") == "1 A 10 1 forward to Q\n2 B 20 2 backward\n"
+  })
+}
+
 test "a tally has each destination in ASCII order, and then the cars with none" with scenarios {
   with_yard(() => {
     expect output("tally Q") == ""
@@ -122,6 +132,8 @@ test "a refusal exits with 1, and changes nothing" with scenarios {
       ("y cut D X", "X would be 9 cm, over its length limit of 8 cm"),
       ("y cut Z Q", "there's no car Z"),
       ("y cut A Z", "there's no train or track Z"),
+      ("y bill Z CHI", "there's no car Z"),
+      ("y unbill Z", "there's no car Z"),
       ("y tally Z", "there's no train or track Z"),
       ("y couple IN IN", "IN can't be coupled to itself"),
       ("y couple Q IN", "Q has no cars"),
@@ -149,6 +161,10 @@ test "a mistake in the command or its input exits with 2" with scenarios {
       == stopped(2, "row 3: a weight is a whole number of kilograms, from 1 to 10000000")
     expect run_command("y arrive Q") == stopped(2, "the input has no cars")
     for command in ["train R", "track R --max-length 0", "where a/b", "cut A Q --head --behind B"] {
+      expect run_command("y {command}").exit_code == 2
+    }
+
+    for command in ["bill A", "bill A a/b", "unbill A CHI"] {
       expect run_command("y {command}").exit_code == 2
     }
 
@@ -196,6 +212,7 @@ table Write | command: Str | input: Str = "" {
   move      | "y move C5 C20 IN --behind C25"
   reverse   | "y reverse Q"
   turn      | "y turn B C33"
+  bill      | "y bill C30 CHI"
   depart    | "y depart Q"
   arrive    | "y arrive Q" | "F 1 1\nG 2 2\n"
   track     | "y track X"

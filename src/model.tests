@@ -26,6 +26,10 @@ pub fn Model.after(self, change: Change) -> Model? {
       (name, start, end) = try @span(block)
       next.lines[name].cars.replace_range(start, end, plain_turn(@lines[name].cars[start..end]))
     }
+    :bill(car, bound_for) => {
+      (line, at) = try @position(car)
+      next.lines[line].cars[at].bound_for = bound_for
+    }
     :shunt(block, destination) => next = try @after_shunt(block, destination)
   }
 

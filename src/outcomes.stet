@@ -104,6 +104,26 @@ spec fn has_arrived(
   is_named(before, id, name) and has_only_set(before, after, id, cars_on(before, id) + cars)
 }
 
+// The car that has `at` ahead of it on the line has this name, and now has this destination.
+spec fn has_billed(
+  before: Contents,
+  after: Contents,
+  name: Name,
+  bound_for: Name?,
+  line: PageId,
+  at: Int,
+) -> Bool {
+  cars = cars_on(before, line)
+  cars.get(at)?.name == name
+    and has_only_set(before, after, line, forests.billed(cars, at, bound_for))
+}
+
+spec fn is_billed(before: Contents, after: Contents, name: Name, bound_for: Name?) -> Bool {
+  any line: PageId {
+    any at: Int { has_billed(before, after, name, bound_for, line, at) }
+  }
+}
+
 spec fn are_others_same(before: Contents, after: Contents, line: PageId) -> Bool {
   every id: PageId { id == line or is_same_line(before, after, id) }
 }
@@ -123,6 +143,7 @@ spec fn is_made(before: Contents, after: Contents, change: Change) -> Bool {
     }
     :shunt(block, destination) => is_shunted(before, after, block, destination)
     :reverse(block) => is_reversed(before, after, block)
+    :bill(name, bound_for) => is_billed(before, after, name, bound_for)
   }
 }
 

@@ -62,12 +62,14 @@ fn some_cars(edit rng: Rng) -> List<Car> {
 }
 
 fn some_change(edit rng: Rng, model: Model) -> Change {
-  match rng.below(40) {
+  match rng.below(48) {
     0 => :depart(some_line(edit rng))
     1 => :remove_line(some_line(edit rng))
     2..=6 => opening(rng.below(4))
     7..=10 => :arrive(some_line(edit rng), some_cars(edit rng))
     11..=18 => :reverse(some_block(edit rng, model))
+    19..=24 => :bill(some_car(edit rng), name("D{rng.below(4)}"))
+    25..=26 => :bill(some_car(edit rng), none)
     else => :shunt(some_block(edit rng, model), some_destination(edit rng, model))
   }
 }
@@ -123,7 +125,7 @@ test "a yard agrees with plain lists of its cars" (seed: u16, fanout: Fanout) {
 
   for _ in 0..5 {
     var engine = yard.open("yard", :writing)
-    for _ in 0..20 {
+    for _ in 0..24 {
       if apply_to_both(edit engine, edit model, some_change(edit rng, model)) { made += 1 }
       engine.checkpoint_if_due()
       expect_same_lines(edit engine, model)

@@ -186,7 +186,7 @@ fn zip(edit pager: Pager, take front: Draft, take back: Draft) -> List<Entry> {
   }
 }
 
-// Replaces the node's first or last child. Returns the node, with a new neighbor if it overflows.
+// Replaces one of the node's entries. Returns the node, with a new neighbor if it overflows.
 fn replace_child(edit pager: Pager, take node: Draft, at: Int, seam: [Entry]) -> List<Entry> {
   spec page = old node.link.page
   spec given =
@@ -200,10 +200,11 @@ fn replace_child(edit pager: Pager, take node: Draft, at: Int, seam: [Entry]) ->
   adopt(edit pager, node.link.page, seam)
   node.entries.replace_range(at, at + 1, copy seam)
   prove node.entries == given.trees
-  if node.entries.size <= pager.fanout { return [:branch(save(edit pager, node))] }
+  excess = node.entries.size - capacity(pager.fanout, node.entries)
+  if excess <= 0 { return [:branch(save(edit pager, node))] }
 
-  // The neighbor gets as few entries as it may, from the end that has just been relinked anyway.
-  least = min_entries(pager.fanout)
+  // The neighbor gets as few entries as it may, from the end that a join has just relinked anyway.
+  least = max(min_entries(pager.fanout), excess)
   if at == 0 {
     neighbor = add_node(edit pager, node.height, node.entries[..least])
     spec made = forest(pager.contents, listed(neighbor))

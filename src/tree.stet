@@ -226,6 +226,23 @@ fn add_cars(edit pager: Pager, node: Draft, start: Int, end: Int, edit found: Li
   }
 }
 
+// Sets the destination of the car that has `at` cars ahead of it, and returns the tree's new link.
+pub fn bill(edit pager: Pager, root: Branch, at: Int, bound_for: Name?) -> Branch? {
+  node = open(edit pager, root)
+  new_tree(edit pager, node.height + 1, bill_below(edit pager, node, at, bound_for))
+}
+
+// Returns the node, with a new neighbor if its entries no longer fit in one page.
+fn bill_below(edit pager: Pager, node: Draft, at: Int, bound_for: Name?) -> List<Entry> {
+  (entry, inside) = nodes.locate(node.entries, at) else panic("the car is inside its node")
+  billed: List<Entry> = match node.entries[entry] {
+    :car(car) => [:car(Car { ..car, bound_for })]
+    :branch(_) => bill_below(edit pager, open_child(edit pager, node, entry), inside, bound_for)
+  }
+
+  replace_child(edit pager, node, entry, billed)
+}
+
 // Takes a tree's cars out of the index, and frees its pages.
 pub fn destroy(edit pager: Pager, root: Branch) {
   spec given = forest(old pager.contents, listed(root))

@@ -25,6 +25,7 @@ pub type Change =
   | depart(train: Name)
   | shunt(Block, Destination)
   | reverse(Block)
+  | bill(car: Name, bound_for: Name?)
 
 // Cars that stand together on one line.
 pub type Block =
@@ -117,6 +118,7 @@ fn Yard.stage(edit self, change: Change) {
     :depart(train) => @depart(train)
     :shunt(block, destination) => @shunt(block, destination)
     :reverse(block) => @reverse(block)
+    :bill(car, bound_for) => @bill(car, bound_for)
   }
 }
 
@@ -212,6 +214,13 @@ fn Yard.depart(edit self, name: Name) {
   prove if @pager.is_faithful and is_sound(before) {
     has_removed(before, @pager.contents, name, page)
   }
+}
+
+fn Yard.bill(edit self, name: Name, bound_for: Name?) {
+  (line, spot) = @spot_of(name)
+  root = @pager.line(line).root else panic("the car is on this line")
+  billed = tree.bill(edit @pager, root, spot.ahead.cars, bound_for)
+  @set_cars(line, billed)
 }
 
 // Hangs a tree on the line at `page`, unless that would pass one of its limits.

@@ -123,3 +123,14 @@ test "the pages that a cut writes don't depend on how many cars it moves" {
 
   expect consist(edit yard, "A") == numbered(0, 4096)
 }
+
+test "any car of a full leaf can be billed, even below full nodes, and only its path is written" {
+  count = each(1, 10, 11, 16, 256)
+  at = each(0, 5, 6, 9, 10, 15, 100, 255) % count
+  var yard = yard_with(max_fanout, count), expected = numbered(0, count)
+  for bound_for in [some(name("x".repeat(20))), some(name("KC")), some(name("KC")), none, none] {
+    expect yard.apply(:bill(expected[at].name, bound_for)) <= 16
+    expected[at].bound_for = bound_for
+    expect consist(edit yard, "A") == expected and yard.check().cars == count
+  }
+}
