@@ -1,0 +1,78 @@
+// Works out where a sort sends each car, and the blocks that they move in. It touches no page.
+import ./cars { Car, Totals }
+import ./journal { PageId }
+import ./lines { Limits }
+import ./names { Name }
+
+// What a clerk asks of a sort. A route is some lines, in order of preference.
+pub data Order {
+  line: Name,
+  routes: Map<Name, List<Name>>,  // by destination
+  rest: List<Name> = [],          // the route of any other car, which stays if this is empty
+}
+
+// A line that cars may be sent to.
+pub data Receiver { page: PageId, limits: Limits, totals: Totals }
+
+// A row of a switch list. Before the sort, its cars are from `start` up to `end`, counting from 0.
+pub data Move { first: Name, last: Name, to: Name, start: Size, end: Size }
+
+// The car fits no line of its route.
+pub data NoRoom { car: Name }
+
+// Every line of every route, even one that no car needs.
+pub fn Order.receiving_lines(self) -> List<Name> {
+  @routes.values().flat_map(route => route) + @rest
+}
+
+fn Order.route_of(self, car: Car) -> [Name] {
+  if car.bound_for is some(destination) and @routes.get(destination) is some(route) {
+    route
+  } else {
+    @rest
+  }
+}
+
+fn Receiver.has_room_for(self, car: Car) -> Bool {
+  if @limits.weight is some(most) and @totals.weight + car.weight > most { return false }
+  if @limits.length is some(most) and @totals.length + car.length > most { return false }
+  true
+}
+
+// Returns the line that each car goes to, or none if it stays. Each line of a route needs a
+// receiver.
+pub fn targets_of(cars: [Car], order: Order, receivers: Map<Name, Receiver>) -> List<Name?> {
+  var targets = List<Name?>(), loaded = copy receivers
+  for car in cars {
+    route = order.route_of(car)
+    if route.is_empty() {
+      targets.push(none)
+      continue
+    }
+
+    line = route.first_where(name => loaded[name].has_room_for(car))
+      else fail NoRoom { car: car.name }
+    loaded[line].totals = loaded[line].totals.plus(car.totals())
+    targets.push(line)
+  }
+
+  targets
+}
+
+// Makes a block of each run of neighbors that go to one line, from head to tail.
+pub fn switch_list(cars: [Car], targets: [Name?]) -> List<Move> {
+  require targets.size == cars.size
+
+  var moves = List<Move>(), start = 0
+  while start < cars.size {
+    var end = start + 1
+    while end < cars.size and targets[end] == targets[start] { end += 1 }
+    if targets[start] is some(to) {
+      moves.push(Move { first: cars[start].name, last: cars[end - 1].name, to, start, end })
+    }
+
+    start = end
+  }
+
+  moves
+}
