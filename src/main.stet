@@ -99,14 +99,17 @@ fn apply(edit engine: Yard, change: Change) {
   claim Yard.apply.calls.size <= 1
 
   engine.checkpoint_if_due()
-  pages = engine.apply(change) catch io.Error(e) {
+  done = engine.apply(change) catch io.Error(e) {
     fail Stop {
       exit: :bad_storage,
       message: "{e.unquoted()}, so the change may not have been made",
     }
   }
 
-  print("done: {reports.counted(pages, "page")} written\n", "the change was made, but its report")
+  print(
+    "done: {reports.counted(done.pages, "page")} written\n",
+    "the change was made, but its report",
+  )
 }
 
 fn print(text: Str, what: Str) {

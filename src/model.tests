@@ -2,6 +2,7 @@
 import ./cars { Car, plain_totals, plain_turn }
 import ./lines { Kind, Limits }
 import ./names { Name }
+import ./sorting { Order }
 import ./yard { Block, Change, Destination }
 
 pub data PlainLine { kind: Kind, limits: Limits, cars: List<Car> = [] }
@@ -30,6 +31,7 @@ pub fn Model.after(self, change: Change) -> Model? {
       (line, at) = try @position(car)
       next.lines[line].cars[at].bound_for = bound_for
     }
+    :sort(order) => next = try @after_sort(order)
     :shunt(block, destination) => next = try @after_shunt(block, destination)
   }
 
@@ -57,6 +59,28 @@ fn Model.after_shunt(self, block: Block, destination: Destination) -> Model? {
     if destination.turns { plain_turn(moving) } else { copy moving },
   )
   next
+}
+
+// Takes one car at a time, and knows nothing of blocks.
+fn Model.after_sort(self, order: Order) -> Model? {
+  for route in order.routes.values() + [order.rest] {
+    if route.any(name => name == order.line or not @lines.has(name)) { return none }
+  }
+
+  inbound = (try @lines.get(order.line)).cars
+  var next = copy self
+  next.lines[order.line].cars.clear()
+  for car in inbound {
+    var route: List<Name> = if order.rest.is_empty() { [order.line] } else { order.rest }
+    for destination, lines in order.routes {
+      if car.bound_for == destination { route = lines }
+    }
+
+    to = try route.first_where(name => next.lines[name].can_hold(next.lines[name].cars + [car]))
+    next.lines[to].cars.push(car)
+  }
+
+  if next == self { none } else { next }
 }
 
 fn Model.span(self, block: Block) -> (Name, Int, Int)? {
@@ -93,10 +117,15 @@ fn Model.is_allowed(self) -> Bool {
       if not seen.add(car.name) { return false }
     }
 
-    totals = plain_totals(line.cars)
-    if line.limits.weight is some(most) and totals.weight > most { return false }
-    if line.limits.length is some(most) and totals.length > most { return false }
+    if not line.can_hold(line.cars) { return false }
   }
 
+  true
+}
+
+fn PlainLine.can_hold(self, cars: [Car]) -> Bool {
+  totals = plain_totals(cars)
+  if @limits.weight is some(most) and totals.weight > most { return false }
+  if @limits.length is some(most) and totals.length > most { return false }
   true
 }

@@ -124,6 +124,50 @@ spec fn is_billed(before: Contents, after: Contents, name: Name, bound_for: Name
   }
 }
 
+// The sort is the one that was asked for, and was worked out from the lines as they are.
+spec fn Sort.is_for(self, pages: Contents, order: Order) -> Bool {
+  cars = cars_on(pages, @source)
+  is_named(pages, @source, order.line)
+    and are_receivers(pages, @receivers)
+    and not @receivers.has(order.line)
+    and sorting.are_routed(cars, @targets, order, @receivers)
+    and sorting.is_switch_list(@moves, cars, @targets)
+}
+
+spec fn are_receivers(pages: Contents, receivers: Map<Name, Receiver>) -> Bool {
+  every name, receiver in receivers {
+    is_named(pages, receiver.page, name)
+      and line_at(pages, receiver.page)?.limits == receiver.limits
+      and forests.are_totals_of(receiver.totals, cars_on(pages, receiver.page))
+  }
+}
+
+// The cars that a line has once the sort has dealt with the first `count` of its source's.
+spec fn Sort.cars_after(self, before: Contents, id: PageId, count: Int) -> [Car] {
+  inbound = cars_on(before, @source)
+  if id == @source and 0 <= count <= inbound.size {
+    sent_to(none, inbound, @targets, count) + inbound[count..]
+  } else if line_at(before, id) is some(line) and @receivers.get(line.name)?.page == id {
+    cars_on(before, id) + sent_to(line.name, inbound, @targets, count)
+  } else {
+    cars_on(before, id)
+  }
+}
+
+spec fn has_sorted(before: Contents, after: Contents, sort: Sort, count: Int) -> Bool {
+  every id: PageId {
+    cars_on(after, id) == sort.cars_after(before, id, count)
+      and (is_same_but_for_cars(before, after, id)
+        or (line_at(before, id) is none and line_at(after, id) is none))
+  }
+}
+
+spec fn is_sorted(before: Contents, after: Contents, order: Order) -> Bool {
+  any sort: Sort {
+    sort.is_for(before, order) and has_sorted(before, after, sort, sort.targets.size)
+  }
+}
+
 spec fn are_others_same(before: Contents, after: Contents, line: PageId) -> Bool {
   every id: PageId { id == line or is_same_line(before, after, id) }
 }
@@ -144,6 +188,7 @@ spec fn is_made(before: Contents, after: Contents, change: Change) -> Bool {
     :shunt(block, destination) => is_shunted(before, after, block, destination)
     :reverse(block) => is_reversed(before, after, block)
     :bill(name, bound_for) => is_billed(before, after, name, bound_for)
+    :sort(order) => is_sorted(before, after, order)
   }
 }
 

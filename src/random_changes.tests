@@ -6,6 +6,7 @@ import ./lines { Limits, OverLimit }
 import ./model { Model }
 import ./names { Name, name }
 import ./pages { Fanout }
+import ./sorting { Order }
 import ./tree { Spot }
 import ./yard { Block, Change, Destination, Place, Refusal, Yard }
 
@@ -61,8 +62,29 @@ fn some_cars(edit rng: Rng) -> List<Car> {
   if rng.below(2) == 0 { numbered(first, count) } else { billed(first, count) }
 }
 
+// Mostly other lines than this one.
+fn some_route(edit rng: Rng, line: Name, size: Int) -> List<Name> {
+  List.filled_by(size, _ => {
+    var to = some_line(edit rng)
+    while to == line and rng.below(20) > 0 { to = some_line(edit rng) }
+    to
+  })
+}
+
+fn some_order(edit rng: Rng) -> Order {
+  line = some_line(edit rng)
+  var routes = Map<Name, List<Name>>()
+  for _ in 0..=rng.below(4) {
+    (destination, size) = (name("D{rng.below(4)}"), 1 + rng.below(4))
+    routes[destination] = some_route(edit rng, line, size)
+  }
+
+  has_rest = rng.below(3) == 0
+  Order { line, routes, rest: some_route(edit rng, line, if has_rest { 1 } else { 0 }) }
+}
+
 fn some_change(edit rng: Rng, model: Model) -> Change {
-  match rng.below(48) {
+  match rng.below(52) {
     0 => :depart(some_line(edit rng))
     1 => :remove_line(some_line(edit rng))
     2..=6 => opening(rng.below(4))
@@ -70,13 +92,14 @@ fn some_change(edit rng: Rng, model: Model) -> Change {
     11..=18 => :reverse(some_block(edit rng, model))
     19..=24 => :bill(some_car(edit rng), name("D{rng.below(4)}"))
     25..=26 => :bill(some_car(edit rng), none)
+    27..=30 => :sort(some_order(edit rng))
     else => :shunt(some_block(edit rng, model), some_destination(edit rng, model))
   }
 }
 
 // Returns whether the change was made.
 fn apply_to_both(edit engine: Yard, edit model: Model, change: Change) -> Bool {
-  is_made = (engine.apply(change) > 0) catch failure {
+  is_made = (engine.apply(change).pages > 0) catch failure {
     match failure {
       Refusal(_) | OverLimit(_) => false
       else => fail failure
@@ -125,7 +148,7 @@ test "a yard agrees with plain lists of its cars" (seed: u16, fanout: Fanout) {
 
   for _ in 0..5 {
     var engine = yard.open("yard", :writing)
-    for _ in 0..24 {
+    for _ in 0..26 {
       if apply_to_both(edit engine, edit model, some_change(edit rng, model)) { made += 1 }
       engine.checkpoint_if_due()
       expect_same_lines(edit engine, model)
@@ -138,4 +161,59 @@ test "a yard agrees with plain lists of its cars" (seed: u16, fanout: Fanout) {
   var engine = yard.open("yard", :reading)
   for car in numbered(0, car_count) { expect_same_spot(edit engine, model, car.name) }
   expect made > 0
+}
+
+// The first car, last car and line of each run of neighbors that have gone to one other line.
+fn blocks_between(before: Model, after: Model, line: Name) -> List<(Name, Name, Name)> {
+  var blocks = List<(Name, Name, Name)>(), previous = line
+  for car in before.lines[line].cars {
+    (to, _) = after.position(car.name) else panic("the model keeps each car")
+    if to != line and to == previous { blocks[blocks.size - 1].1 = car.name }
+    if to != line and to != previous { blocks.push((car.name, car.name, to)) }
+    previous = to
+  }
+
+  blocks
+}
+
+test "a sort, its dry run, and that switch list made by hand all agree" (
+  seed: u16,
+  fanout: Fanout,
+) {
+  set_time_limit(120s)
+  yard.create("sorted", fanout)
+  yard.create("by_hand", fanout)
+  var sorted = yard.open("sorted", :writing), by_hand = yard.open("by_hand", :writing)
+  var model = Model {}, rng = random.new(seed)
+  for change in List.filled_by(4, opening) + [Change.arrive(name("A"), billed(0, 120))] {
+    expect apply_to_both(edit sorted, edit model, change)
+    _ = by_hand.apply(change)
+  }
+
+  for _ in 0..20 {
+    order = some_order(edit rng)
+    moves = by_hand.switch_list(order) catch Refusal(reason) {
+      expect model.after(:sort(order)) is none
+      _ = sorted.apply(:sort(order)) catch Refusal(other) {
+        expect other == reason
+        continue
+      }
+
+      panic("only the dry run was refused")
+    }
+
+    next = try model.after(:sort(order))
+    expect moves.map(move => (move.first, move.last, move.to))
+      == blocks_between(model, next, order.line)
+    expect sorted.apply(:sort(order)).switch_list == moves
+    for move in moves {
+      _ = by_hand.apply(:shunt(:between(move.first, move.last), Destination { line: move.to }))
+    }
+
+    model = next
+    expect_same_lines(edit sorted, model)
+    expect_same_lines(edit by_hand, model)
+  }
+
+  expect sorted.check().cars == 120
 }

@@ -1,4 +1,6 @@
 // Works out where a sort sends each car, and the blocks that they move in. It touches no page.
+part routings
+
 import ./cars { Car, Totals }
 import ./journal { PageId }
 import ./lines { Limits }

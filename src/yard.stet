@@ -1,5 +1,5 @@
 // The engine: a yard of lines, the changes that can be made to it, and what a clerk can ask of it.
-part maneuvers, outcomes, proofs/maneuvers, proofs/outcomes
+part maneuvers, sorts, outcomes, proofs/maneuvers, proofs/outcomes
 
 import ./audit { Census }
 import ./cars { Car }
@@ -15,6 +15,7 @@ import ./names { Name }
 import ./nodes { Branch, Entry }
 import ./pager { Pager, car_index, line_index }
 import ./pages { Fanout, Slot, max_fanout }
+import ./sorting { Move, Order, Receiver, sent_to }
 import ./store { Access }
 import ./tree { Spot }
 
@@ -26,6 +27,10 @@ pub type Change =
   | shunt(Block, Destination)
   | reverse(Block)
   | bill(car: Name, bound_for: Name?)
+  | sort(Order)
+
+// What a change has done. Only a sort has a switch list.
+pub data Done { pages: Int, switch_list: List<Move> }
 
 // Cars that stand together on one line.
 pub type Block =
@@ -51,6 +56,9 @@ pub type Refusal =
   | onto_itself(Name)
   | not_on_line(car: Name, line: Name)
   | in_block(Name)
+  | own_route(Name)
+  | nothing_to_sort(Name)
+  | no_room(Name)
 
 pub fn Refusal.message(self) -> Text {
   match self {
@@ -65,6 +73,9 @@ pub fn Refusal.message(self) -> Text {
     :onto_itself(line) => "{line} can't be coupled to itself"
     :not_on_line(car, line) => "{car} isn't on {line}"
     :in_block(car) => "{car} is one of the cars that would move"
+    :own_route(line) => "{line} can't be sorted onto itself"
+    :nothing_to_sort(line) => "no car on {line} would move"
+    :no_room(car) => "there's no room for {car} on any line of its route"
   }
 }
 
@@ -74,8 +85,8 @@ pub fn create(folder: Path, fanout: Fanout = max_fanout) { pager.create(folder, 
 
 pub fn open(folder: Path, access: Access) -> Yard { Yard { pager: pager.open(folder, access) } }
 
-// Makes a change whole and durable, or not at all. Returns how many pages it wrote.
-pub fn Yard.apply(edit self, change: Change) -> Int {
+// Makes a change whole and durable, or not at all.
+pub fn Yard.apply(edit self, change: Change) -> Done {
   // A change that's refused never reaches the journal, and one that's reported has.
   claim before Pager.commit(_) { Yard.stage returned _ }
   claim if succeeds { Pager.commit returned _ }
@@ -92,19 +103,19 @@ pub fn Yard.apply(edit self, change: Change) -> Int {
     identical(@pager.contents, old @pager.stored) and identical(@pager.stored, old @pager.stored)
   }
 
-  @stage(change) catch failure {
+  switch_list = @stage(change) catch failure {
     @pager.abandon()
     fail failure
   }
 
-  @pager.commit()
+  Done { pages: @pager.commit(), switch_list }
 }
 
 // Call this between changes, or the journal grows without end.
 pub fn Yard.checkpoint_if_due(edit self) { @pager.checkpoint_if_due() }
 
-// Writes the change's pages in memory. It can be refused at any point.
-fn Yard.stage(edit self, change: Change) {
+// Writes the change's pages in memory, and returns its switch list. It can be refused at any point.
+fn Yard.stage(edit self, change: Change) -> List<Move> {
   claim never uses files except [files.read]
   claim identical(@pager.stored, old @pager.stored)
   claim if succeeds and @pager.is_faithful and is_sound(old @pager.contents) {
@@ -119,7 +130,10 @@ fn Yard.stage(edit self, change: Change) {
     :shunt(block, destination) => @shunt(block, destination)
     :reverse(block) => @reverse(block)
     :bill(car, bound_for) => @bill(car, bound_for)
+    :sort(order) => return @sort(order)
   }
+
+  []
 }
 
 fn Yard.add_line(edit self, line: Line) {

@@ -106,9 +106,9 @@ test "a coupling may reach a limit, and one that would pass it is refused whole"
 
 test "reversing a whole line writes one page, and coupling it to an empty one writes three" {
   var yard = yard_with(max_fanout, 1000)
-  expect yard.apply(:reverse(:whole(name("A")))) == 1
+  expect yard.apply(:reverse(:whole(name("A")))).pages == 1
   _ = yard.apply(:add_line(name("B"), :track, Limits {}))
-  expect yard.apply(:shunt(:whole(name("A")), onto("B"))) == 3
+  expect yard.apply(:shunt(:whole(name("A")), onto("B"))).pages == 3
   expect consist(edit yard, "B") == cars.plain_turn(numbered(0, 1000))
 }
 
@@ -117,8 +117,8 @@ test "the pages that a cut writes don't depend on how many cars it moves" {
   _ = yard.apply(:add_line(name("B"), :track, Limits {}))
   for first in [1, 9, 100, 777, 2048, 2183, 4000, 4095] {
     // These cars take over 700 pages, in a tree of three levels.
-    expect yard.apply(:shunt(:to_tail(name("C{first}")), onto("B"))) <= 36
-    expect yard.apply(:shunt(:whole(name("B")), onto("A"))) <= 24
+    expect yard.apply(:shunt(:to_tail(name("C{first}")), onto("B"))).pages <= 36
+    expect yard.apply(:shunt(:whole(name("B")), onto("A"))).pages <= 24
   }
 
   expect consist(edit yard, "A") == numbered(0, 4096)
@@ -129,8 +129,28 @@ test "any car of a full leaf can be billed, even below full nodes, and only its 
   at = each(0, 5, 6, 9, 10, 15, 100, 255) % count
   var yard = yard_with(max_fanout, count), expected = numbered(0, count)
   for bound_for in [some(name("x".repeat(20))), some(name("KC")), some(name("KC")), none, none] {
-    expect yard.apply(:bill(expected[at].name, bound_for)) <= 16
+    expect yard.apply(:bill(expected[at].name, bound_for)).pages <= 16
     expected[at].bound_for = bound_for
     expect consist(edit yard, "A") == expected and yard.check().cars == count
   }
+}
+
+test "the pages that a sort writes don't depend on how long its blocks are" {
+  var yard = yard_with(max_fanout, 0)
+  for line in ["B", "C"] { _ = yard.apply(:add_line(name(line), :track, Limits {})) }
+
+  // The first and third blocks have two destinations each. The second stays.
+  size = each(7, 150, 3001)
+  var inbound = numbered(0, 4 * size)
+  for at, edit car in inbound {
+    car.bound_for = name(if at / size % 2 == 0 { "B{at % 2}" } else { "C{at / size}" })
+  }
+
+  _ = yard.apply(:arrive(name("A"), inbound))
+  routes: Map<Name, List<Name>> = Map.of(["B0", "B1", "C3"], to => (name(to), [name(to[..1])]))
+  done = yard.apply(:sort(Order { line: name("A"), routes }))
+  expect done.switch_list.size == 3 and done.pages <= 3 * 30
+  expect consist(edit yard, "A") == inbound[size..2 * size]
+  expect consist(edit yard, "B") == inbound[..size] + inbound[2 * size..3 * size]
+  expect consist(edit yard, "C") == inbound[3 * size..] and yard.check().cars == 4 * size
 }
