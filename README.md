@@ -42,6 +42,7 @@ done: 1 page written
 | `move FIRST LAST TO` | Moves the block from one car to another |
 | `reverse LINE`, `turn FIRST LAST` | Turns a line, or a block, around where it stands |
 | `bill CAR DESTINATION`, `unbill CAR` | Sets or clears a car's destination, which needn't be a line |
+| `sort LINE ROUTE… [--rest TO] [--dry-run]` | Sends a line's cars to other lines by their destinations |
 | `depart TRAIN`, `remove LINE` | Removes a train with its cars, or an empty line |
 | `run` | Makes the changes on standard input, one to a row, such as `cut UP2 Q101` |
 | `where CAR` | Gives a car's line, position, facing and destination, and the totals ahead of and behind it |
@@ -53,6 +54,25 @@ done: 1 page written
 
 `cut`, `couple` and `move` couple at the tail, unless given `--head` or `--behind CAR`. With `--turn`
 they turn the block around on the way.
+
+A route, such as `CHI=T1,T2`, is a destination and its lines in order of preference. `sort` takes the
+cars from head to tail, and couples each at the tail of the first line of its route that has room.
+Cars with no route go to TO, or stay if there's no `--rest`. It prints its *switch list*, a row for
+each block of neighbors that go to one line. `--dry-run` prints only that, and `run` can take it.
+
+```console
+$ printf 'track T1 --max-length 3000\ntrack T2\nbill UP1 CHI\n' | yard depot run > /dev/null
+$ printf 'UP4 70000 1800 to CHI\nUP5 50000 1500 to KC\nUP6 30000 1100 to CHI\n' | yard depot arrive IN
+done: 5 pages written
+$ yard depot sort IN CHI=T1,T2 KC=T2
+move UP1 UP1 T1
+move UP4 UP5 T2
+move UP6 UP6 T1
+done: 8 pages written
+```
+
+A sort is one change. It's refused whole if a car fits no line of its route, if no car would move,
+if it names a line that doesn't exist, or if LINE is in a route or is TO.
 
 The exit code is 1 for a refusal, 2 for a mistake in the command or its input, 3 for a disk error or
 damage, and 4 if the output was lost.

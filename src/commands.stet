@@ -2,6 +2,7 @@
 import cli
 import ./lines { Limit, Limits }
 import ./names { Name }
+import ./sorting { Order }
 import ./yard { Block, Change, Destination, Place }
 
 pub type Command =
@@ -16,6 +17,7 @@ pub type Command =
   | turn(first: Name, last: Name)  // turn a block around where it stands
   | bill(car: Name, destination: Name)  // set or replace a car's destination
   | unbill(car: Name)  // clear a car's destination
+  | sort(line: Name, routes: Routes, Sorting)  // send cars down routes, such as CHI=T1,T2
   | depart(train: Name)  // take a train and its cars out of the yard
   | remove(line: Name)  // remove an empty line
   | run  // make the changes on standard input, one to a row, until one is refused
@@ -51,6 +53,45 @@ pub data Coupling {
 
 Coupling is cli.Cli { behind as "--behind CAR" }
 
+// A destination, and its lines in order of preference.
+pub data Route { destination: Name, lines: List<Name> }
+
+pub Route is Shown {
+  fn text(self) -> Text { "{@destination}={@lines.map(line => "{line}").join(",")}" }
+}
+
+pub Route is FromText {
+  misfit = "has to be a destination and its lines, such as CHI=T1,T2"
+
+  fn read(text: Str) -> Route? {
+    (destination, listed) = text.cut('=')
+    var route = Route { destination: try names.parse(destination.bytes), lines: [] }
+    for word in (try listed).split(',') { route.lines.push(try names.parse(word.bytes)) }
+    route
+  }
+}
+
+type DistinctRoutes = List<Route>
+  where Set.of(it.map(route => route.destination)).size == it.size,
+    "can't have two for one destination"
+
+pub type Routes = DistinctRoutes where it.size > 0
+
+pub data Sorting {
+  rest: Name?,    // send the cars that have no route to this line
+  dry_run: Bool,  // only print the switch list
+}
+
+Sorting is cli.Cli { rest as "--rest TO" }
+
+pub fn Sorting.order(self, line: Name, routes: Routes) -> Order {
+  Order {
+    line,
+    routes: Map.of(routes, route => (route.destination, route.lines)),
+    rest: if @rest is some(to) { [to] } else { [] },
+  }
+}
+
 pub type Count = Int where it >= 1
 
 pub data Nearest {
@@ -68,6 +109,8 @@ Range is cli.Cli { start as "--from POSITION", count as "-n N" }
 
 // Returns none unless the command's own words describe a change.
 pub fn Command.change(self) -> Change? {
+  claim if self is :sort(_, _, options) and options.dry_run { result is none }
+
   match self {
     :train(name, limits) => {
       :add_line(name, :train, Limits { weight: limits.max_weight, length: limits.max_length })
@@ -80,6 +123,11 @@ pub fn Command.change(self) -> Change? {
     :turn(first, last) => :reverse(:between(first, last))
     :bill(car, destination) => :bill(car, destination)
     :unbill(car) => :bill(car, none)
+    :sort(line, routes, options) => if options.dry_run {
+      none
+    } else {
+      :sort(options.order(line, routes))
+    }
     :depart(train) => :depart(train)
     :remove(line) => :remove_line(line)
     :init | :arrive(_) | :run => none

@@ -50,6 +50,10 @@ fn run(folder: Path, command: Command) {
     :list(line, range) =>
       answer(folder, (edit engine) => reports.car_list(edit engine, line, range))
     :tally(line) => answer(folder, (edit engine) => reports.tally(edit engine, line))
+    :sort(line, routes, options) if options.dry_run => {
+      order = options.order(line, routes)
+      answer(folder, (edit engine) => reports.switch_list(engine.switch_list(order)))
+    }
     :lines => answer(folder, reports.line_list)
     :check => answer(folder, reports.audit)
     else => make_change(folder, command.change() else panic("every other command is a change"))
@@ -107,7 +111,7 @@ fn apply(edit engine: Yard, change: Change) {
   }
 
   print(
-    "done: {reports.counted(done.pages, "page")} written\n",
+    "{reports.switch_list(done.switch_list)}done: {reports.counted(done.pages, "page")} written\n",
     "the change was made, but its report",
   )
 }

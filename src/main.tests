@@ -123,6 +123,101 @@ test "a tally has each destination in ASCII order, and then the cars with none" 
   })
 }
 
+const inbound = """
+  A1 80000 1800 to CHI
+  A2 70000 1800 forward to CHI
+  A3 60000 2000 backward to CHI
+  K1 50000 1500 to KC
+  D1 90000 1700 to DEN
+  X1 30000 1500
+  D2 60000 1700 backward to DEN
+  A4 40000 1400 to CHI
+  S1 20000 1600 to SEA
+  """
+
+test "inbound cars are tallied, tried in a dry run, billed and sorted in a plan" with scenarios {
+  scenarios.run(main, autostart: false, () => {
+    expect output("init") == ""
+    lines = """
+      track IN
+      track T1 --max-length 5000
+      track T2
+      train Q1 --max-weight 150000 --max-length 9000
+      """
+    expect output("run", lines) == "done: 3 pages written\n".repeat(4)
+    make("arrive IN", inbound)
+
+    before = scenarios.read_file_bytes("y/journal")
+    expect output("sort IN CHI=T1,T2 KC=T2 DEN=Q1 --dry-run")
+      == "move A1 A2 T1\nmove A3 K1 T2\nmove D1 D1 Q1\nmove D2 D2 Q1\nmove A4 A4 T1\n"
+    expect run_command("y sort IN CHI=T2 KC=Q1 DEN=Q1 --rest T1")
+      == stopped(1, "there's no room for D2 on any line of its route")
+    expect scenarios.read_file_bytes("y/journal") == before
+    expect output("tally IN").lines() == [
+      "CHI: 4 cars, 250000 kg, 7000 cm",
+      "DEN: 2 cars, 150000 kg, 3400 cm",
+      "KC: 1 car, 50000 kg, 1500 cm",
+      "SEA: 1 car, 20000 kg, 1600 cm",
+      "no destination: 1 car, 30000 kg, 1500 cm",
+    ]
+
+    plan = "bill X1 KC\nunbill D1\nsort IN CHI=T1,T2 KC=T2 DEN=Q1 --rest T2\n"
+    expect output("run", plan).lines().map(row => "{row.cut(':').0}") == [
+      "done", "done", "move A1 A2 T1", "move A3 X1 T2", "move D2 D2 Q1", "move A4 A4 T1",
+      "move S1 S1 T2", "done",
+    ]
+    expect output("list T2").lines() == [
+      "1 A3 60000 2000 backward to CHI",
+      "2 K1 50000 1500 forward to KC",
+      "3 D1 90000 1700 forward",
+      "4 X1 30000 1500 forward to KC",
+      "5 S1 20000 1600 forward to SEA",
+    ]
+  })
+}
+
+test "a sort and its dry run are refused alike, with no switch list and no change" with scenarios {
+  flag = each("", " --dry-run")
+  with_yard(() => {
+    make("run", "bill A CHI\nbill C CHI\n")
+    before = scenarios.read_file_bytes("y/journal")
+    for (words, message) in [
+      ("Z CHI=Q", "there's no train or track Z"),
+      ("IN CHI=Q,Z", "there's no train or track Z"),
+      ("IN CHI=Q KC=Z", "there's no train or track Z"),
+      ("IN CHI=Q --rest Z", "there's no train or track Z"),
+      ("IN CHI=Q KC=Q,IN", "IN can't be sorted onto itself"),
+      ("IN CHI=Q --rest IN", "IN can't be sorted onto itself"),
+      ("IN chi=Q", "no car on IN would move"),
+      ("Q CHI=IN --rest IN", "no car on Q would move"),
+      ("IN CHI=Q,Q --rest Q", "there's no room for E on any line of its route"),
+    ] {
+      expect run_command("y sort {words}{flag}") == stopped(1, message)
+    }
+
+    expect scenarios.read_file_bytes("y/journal") == before
+  })
+}
+
+test "no route, a malformed one, or two for one destination is a mistake" with scenarios {
+  with_yard(() => {
+    for routes in [
+      "--rest Q", "CHI", "CHI=", "=Q", "CHI=Q,", "CHI=,Q", "CHI=Q,,Q", "CHI=Q=Q", "CHI,KC=Q",
+      "CHI=-Q", "CHI=Q KC=Q CHI=Q", "CHI=Z CHI=Q", "CHI=Q --rest", "CHI=Q --rest Q,Q",
+    ] {
+      for result in [
+        run_command("y sort IN {routes}"),
+        run_command("y sort IN --dry-run {routes}"),
+        run_command("y run", input: "cut E Q\nsort IN {routes}\n"),
+      ] {
+        expect result.exit_code == 2 and result.stdout == ""
+      }
+    }
+
+    expect consist("Q") == ""
+  })
+}
+
 test "a refusal exits with 1, and changes nothing" with scenarios {
   with_yard(() => {
     make("track X --max-length 8")
@@ -187,7 +282,17 @@ test "a plan runs until a step is refused" with scenarios {
 
 test "a plan with a mistake in any row changes nothing" with scenarios {
   with_yard(() => {
-    for row in ["cut E", "fly Q", "lines", "tally IN", "arrive Q", "run", "cut --help", "--help"] {
+    for row in [
+      "cut E",
+      "fly Q",
+      "lines",
+      "tally IN",
+      "sort IN CHI=Q --rest Q --dry-run",
+      "arrive Q",
+      "run",
+      "cut --help",
+      "--help",
+    ] {
       result = run_command("y run", input: "cut E Q\n{row}\n")
       expect result.exit_code == 2 and result.stdout == ""
       expect result.stderr.starts_with("yard: row 2: ")
@@ -197,13 +302,16 @@ test "a plan with a mistake in any row changes nothing" with scenarios {
   })
 }
 
-// Gives IN a tree of several pages, and puts cars in Q.
+// Gives IN a tree of several pages, puts cars in Q, and bills some for a sort to Q and OUT.
 fn fill_yard() {
   make("arrive IN", List.filled_by(40, at => "C{at} 1 1\n").join(""))
   make("move C3 C22 Q")
+  make("run", "track OUT\nbill B CHI\nbill D CHI\nbill E CHI\nbill C0 KC\n")
 }
 
-const reads: List<Text> = ["y lines", "y list IN", "y list Q", "y where C20", "y check"]
+const reads: List<Text> = [
+  "y lines", "y list IN", "y list Q", "y list OUT", "y where C20", "y check",
+]
 
 // Each kind of change, with its input.
 table Write | command: Str | input: Str = "" {
@@ -213,6 +321,7 @@ table Write | command: Str | input: Str = "" {
   reverse   | "y reverse Q"
   turn      | "y turn B C33"
   bill      | "y bill C30 CHI"
+  sort      | "y sort IN CHI=Q,OUT KC=Q"
   depart    | "y depart Q"
   arrive    | "y arrive Q" | "F 1 1\nG 2 2\n"
   track     | "y track X"
@@ -245,6 +354,9 @@ test "two clerks at once act as if one went after the other" with scenarios {
     ("y cut C30 Q", "y move C5 C20 IN"),
     ("y move D E Q", "y move A B Q"),  // Either fits in Q, but not both.
     ("y couple Q IN", "y list IN"),
+    ("y sort IN CHI=Q,OUT", "y move C C Q"),  // The move takes some of the sort's room.
+    ("y sort IN CHI=Q,OUT", "y sort IN CHI=OUT KC=Q"),
+    ("y sort IN CHI=Q,OUT --dry-run", "y bill C CHI"),
     ("y where C20", "y depart Q"),
   )
   with_yard(() => {

@@ -3,6 +3,7 @@ import ./cars { Car, Totals }
 import ./commands { Count, Range }
 import ./lines { Limit, Line }
 import ./names { Name }
+import ./sorting { Move }
 import ./yard { Yard }
 
 pub fn location(edit yard: Yard, name: Name) -> Text {
@@ -59,6 +60,13 @@ pub fn tally(edit yard: Yard, name: Name) -> Text {
   var text = ""
   for to in billed.keys().sorted() { text.add("{to}: {totals_text(billed[to])}\n") }
   if unbilled.cars > 0 { text.add("no destination: {totals_text(unbilled)}\n") }
+  text
+}
+
+// Each row is one that a plan can have.
+pub fn switch_list(moves: [Move]) -> Text {
+  var text = ""
+  for move in moves { text.add("move {move.first} {move.last} {move.to}\n") }
   text
 }
 
