@@ -1,0 +1,74 @@
+#!/usr/bin/env python3
+"""Sorts a million cars in long blocks and then one by one, and kills the program during sorts."""
+import random
+import shutil
+import subprocess
+import time
+
+from plain_yard import COMMAND, name, row, yard
+
+TRACKS = ["IN", "T0", "T1", "T2"]
+
+
+def billed_row(car, size):
+    """A destination says which third of the manifest a car is in, and its number modulo 3."""
+    return f"{row(car)} to D{3 * (abs(car) - 1) // size}{abs(car) % 3}"
+
+
+def billed_yard(size):
+    shutil.rmtree("depot", ignore_errors=True)
+    cars = [-car if car % 7 == 0 else car for car in range(1, size + 1)]
+    yard("init")
+    yard("run", rows=[f"track {track}" for track in TRACKS])
+    yard("arrive", "IN", rows=[billed_row(car, size) for car in cars])
+    return cars
+
+
+def billed_listing(cars, size):
+    return [f"{at + 1} {billed_row(car, size)}" for at, car in enumerate(cars)]
+
+
+def dealt(cars):
+    """What the tracks list after a sort of one car at a time."""
+    parts = [[car for car in cars if abs(car) % 3 == track] for track in range(3)]
+    return [[]] + [billed_listing(part, len(cars)) for part in parts]
+
+
+def listings():
+    return [yard("list", track) for track in TRACKS]
+
+
+IN_THIRDS = [f"D{third}{left}=T{third}" for third in range(3) for left in range(3)]
+ONE_BY_ONE = [f"D{third}{left}=T{left}" for third in range(3) for left in range(3)]
+
+cars = billed_yard(1_000_000)
+*moves, done = yard("sort", "IN", *IN_THIRDS)
+assert moves == ["move C1 C333334 T0", "move C333335 C666667 T1", "move C666668 C1000000 T2"]
+assert int(done.split()[1]) <= 100, done
+
+yard("run", rows=[f"couple {track} IN" for track in TRACKS[1:]])
+*moves, done = yard("sort", "IN", *ONE_BY_ONE)
+assert moves == [f"move {name(car)} {name(car)} T{abs(car) % 3}" for car in cars]
+assert listings() == dealt(cars)
+assert yard("check")[0].startswith("sound: 4 lines, 1000000 cars")
+
+# Enough cars that a checkpoint follows the sort. The kills are spread over the time that it takes.
+cars = billed_yard(10_000)
+before, after = listings(), dealt(cars)
+shutil.copytree("depot", "unsorted")
+start = time.monotonic()
+yard("sort", "IN", *ONE_BY_ONE)
+seconds = time.monotonic() - start
+
+rng = random.Random(3)
+for _ in range(40):
+    shutil.rmtree("depot")
+    shutil.copytree("unsorted", "depot")
+    with open("printed", "w+") as printed:
+        with subprocess.Popen(COMMAND + ["sort", "IN", *ONE_BY_ONE], stdout=printed) as run:
+            time.sleep(rng.random() * seconds)
+            run.kill()
+        is_reported = printed.seek(0, 2) > 0
+
+    assert listings() in ([after] if is_reported else [before, after])
+    assert yard("check")[0].startswith("sound: 4 lines, 10000 cars")
