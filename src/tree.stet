@@ -228,18 +228,35 @@ fn add_cars(edit pager: Pager, node: Draft, start: Int, end: Int, edit found: Li
 
 // Sets the destination of the car that has `at` cars ahead of it, and returns the tree's new link.
 pub fn bill(edit pager: Pager, root: Branch, at: Int, bound_for: Name?) -> Branch? {
+  spec given = forest(old pager.contents, listed(root))
+  claim if succeeds { pager.follows(old pager) }
+  claim if succeeds and pager.is_faithful and given.is_sound() {
+    forest(pager.contents, listed(result)).replaces(given)
+      and cars_of_all(pager.contents, listed(result)) == forests.billed(given.cars(), at, bound_for)
+  }
+
   node = open(edit pager, root)
   new_tree(edit pager, node.height + 1, bill_below(edit pager, node, at, bound_for))
 }
 
 // Returns the node, with a new neighbor if its entries no longer fit in one page.
 fn bill_below(edit pager: Pager, node: Draft, at: Int, bound_for: Name?) -> List<Entry> {
+  spec given = node.parts(old pager.contents)
+  claim if succeeds { pager.follows(old pager) }
+  claim if succeeds and pager.is_faithful and given.can_fill(node.height) {
+    forest(pager.contents, result).replaces(given)
+      and cars_of_all(pager.contents, result) == forests.billed(given.cars(), at, bound_for)
+      and fit(pager.contents, result, Int(node.height) + 1)
+  }
+
   (entry, inside) = nodes.locate(node.entries, at) else panic("the car is inside its node")
   billed: List<Entry> = match node.entries[entry] {
     :car(car) => [:car(Car { ..car, bound_for })]
     :branch(_) => bill_below(edit pager, open_child(edit pager, node, entry), inside, bound_for)
   }
 
+  proof if node.entries[entry] is :car(car) { billing_one(given.pages, car, bound_for) }
+  proof billing(node, entry, inside, bound_for, given.pages, forest(pager.contents, billed))
   replace_child(edit pager, node, entry, billed)
 }
 

@@ -231,10 +231,20 @@ fn Yard.depart(edit self, name: Name) {
 }
 
 fn Yard.bill(edit self, name: Name, bound_for: Name?) {
+  spec before = old @pager.contents
+  claim if succeeds and @pager.is_faithful and is_sound(before) {
+    is_sound(@pager.contents) and is_billed(before, @pager.contents, name, bound_for)
+  }
+
   (line, spot) = @spot_of(name)
   root = @pager.line(line).root else panic("the car is on this line")
   billed = tree.bill(edit @pager, root, spot.ahead.cars, bound_for)
+  spec reworked = forest(@pager.contents, listed(billed))
   @set_cars(line, billed)
+  proof rehanging(before, line, reworked, @pager.contents)
+  prove if @pager.is_faithful and is_sound(before) {
+    has_billed(before, @pager.contents, name, bound_for, line, spot.ahead.cars)
+  }
 }
 
 // Hangs a tree on the line at `page`, unless that would pass one of its limits.

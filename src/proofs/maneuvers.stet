@@ -108,3 +108,22 @@ proof fn coupling(before: Contents, line: PageId, at: Int, pieces: Pieces, after
     layouts.in_all(before, pieces.pages, after, line, pieces.all().cars())
   }
 }
+
+// `bill` reworks a line's whole tree, and puts it back.
+proof fn rehanging(before: Contents, line: PageId, reworked: Forest, after: Contents) {
+  require reworked.open.is_empty()
+
+  spec whole = forest(before, tree_on(before, line))
+  spec is_put_back = reworked.replaces(whole) and is_hung(reworked, line, after)
+  claim if is_sound(before) { whole.is_sound() }
+  claim if is_sound(before) and is_put_back {
+    is_sound(after) and has_only_set(before, after, line, reworked.cars())
+  }
+
+  layouts.lifting(before, line, [])
+  if is_sound(before) and is_put_back {
+    layouts.reworking(whole, reworked, line)
+    layouts.setting(reworked.pages, after, line, [])
+    layouts.in_all(before, reworked.pages, after, line, reworked.cars())
+  }
+}

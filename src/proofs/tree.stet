@@ -105,3 +105,69 @@ proof fn leveling(
 
   rework(links, taken, left[count..], [], made)
 }
+
+// `bill_below` bills a car of the entry that's at `at`, and puts what's `done` in that entry's
+// place.
+proof fn billing(
+  node: Draft,
+  at: Int,
+  inside: Int,
+  bound_for: Name?,
+  pages: Contents,
+  done: Forest,
+) {
+  require 0 <= at < node.entries.size and done.open.is_empty()
+  require 0 <= inside < node.entries[at].totals().cars
+
+  spec given = node.parts(pages)
+  spec child = forest(pages, [node.entries[at]])
+  spec earlier = node.entries[..at]
+  spec later = node.entries[at + 1..]
+  spec ahead = earlier.sum(entry => entry.totals().cars) + inside
+  spec whole = opened(done.pages, node.link.page, earlier + done.trees + later)
+  spec is_ready = given.can_fill(node.height)
+  spec is_billed = done.replaces(child)
+    and done.can_fill(node.height)
+    and done.cars() == forests.billed(child.cars(), inside, bound_for)
+  claim if is_ready { child.is_sound() }
+  claim if is_ready and is_billed {
+    whole.replaces(given)
+      and whole.can_fill(node.height)
+      and whole.cars() == forests.billed(given.cars(), ahead, bound_for)
+  }
+
+  if is_ready {
+    prove earlier + child.trees + later == node.entries
+    rework(earlier, child, later, [node.link.page], done)
+    if is_billed {
+      forests.totals_add_up(pages, earlier)
+      forests.one_entry(pages, node.entries[at])
+      prove fit(pages, earlier, node.height) and fit(pages, later, node.height)
+      prove fit(done.pages, earlier, node.height) and fit(done.pages, later, node.height)
+      billing_between(
+        cars_of_all(pages, earlier),
+        child.cars(),
+        cars_of_all(pages, later),
+        inside,
+        bound_for,
+      )
+    }
+  }
+}
+
+proof fn billing_between(ahead: [Car], cars: [Car], behind: [Car], at: Int, bound_for: Name?) {
+  require 0 <= at < cars.size
+  claim forests.billed(ahead + cars + behind, ahead.size + at, bound_for)
+    == ahead + forests.billed(cars, at, bound_for) + behind
+}
+
+// A car takes up no page, so any other can replace it.
+proof fn billing_one(pages: Contents, car: Car, bound_for: Name?) {
+  spec before = forest(pages, [:car(car)])
+  spec after = forest(pages, [:car(Car { ..car, bound_for })])
+  claim after.replaces(before) and after.can_fill(0)
+  claim after.cars() == forests.billed(before.cars(), 0, bound_for)
+
+  forests.loose_cars(pages, [car], before.trees)
+  forests.loose_cars(pages, [Car { ..car, bound_for }], after.trees)
+}
