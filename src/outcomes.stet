@@ -134,7 +134,7 @@ spec fn Sort.is_for(self, pages: Contents, order: Order) -> Bool {
     and sorting.is_switch_list(@moves, cars, @targets)
 }
 
-spec fn are_receivers(pages: Contents, receivers: Map<Name, Receiver>) -> Bool {
+spec fn are_receivers(pages: Contents, receivers: Receivers) -> Bool {
   every name, receiver in receivers {
     is_named(pages, receiver.page, name)
       and line_at(pages, receiver.page)?.limits == receiver.limits

@@ -17,7 +17,7 @@ pub spec fn route_for(car: Car, order: Order) -> [Name] {
 }
 
 // The line would be within its limits with these cars added.
-spec fn can_take(receivers: Map<Name, Receiver>, line: Name, cars: [Car]) -> Bool {
+spec fn can_take(receivers: Receivers, line: Name, cars: [Car]) -> Bool {
   receiver = receivers.get(line) else return false
   weight = receiver.totals.weight + cars.sum(car => Int(car.weight))
   length = receiver.totals.length + cars.sum(car => Int(car.length))
@@ -30,7 +30,7 @@ spec fn is_first_fit(
   cars: [Car],
   targets: [Name?],
   order: Order,
-  receivers: Map<Name, Receiver>,
+  receivers: Receivers,
 ) -> Bool {
   if not 0 <= at < min(cars.size, targets.size) { return false }
 
@@ -48,12 +48,7 @@ spec fn is_first_fit(
     }
 }
 
-pub spec fn are_routed(
-  cars: [Car],
-  targets: [Name?],
-  order: Order,
-  receivers: Map<Name, Receiver>,
-) -> Bool {
+pub spec fn are_routed(cars: [Car], targets: [Name?], order: Order, receivers: Receivers) -> Bool {
   targets.size == cars.size
     and every at in 0..cars.size { is_first_fit(at, cars, targets, order, receivers) }
 }

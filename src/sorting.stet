@@ -1,5 +1,5 @@
 // Works out where a sort sends each car, and the blocks that they move in. It touches no page.
-part routings
+part routings, proofs/sorting
 
 import ./cars { Car, Totals }
 import ./journal { PageId }
@@ -15,6 +15,8 @@ pub data Order {
 
 // A line that cars may be sent to.
 pub data Receiver { page: PageId, limits: Limits, totals: Totals }
+
+pub type Receivers = Map<Name, Receiver>
 
 // A row of a switch list. Before the sort, its cars are from `start` up to `end`, counting from 0.
 pub data Move { first: Name, last: Name, to: Name, start: Size, end: Size }
@@ -43,18 +45,26 @@ fn Receiver.has_room_for(self, car: Car) -> Bool {
 
 // Returns the line that each car goes to, or none if it stays. Each line of a route needs a
 // receiver.
-pub fn targets_of(cars: [Car], order: Order, receivers: Map<Name, Receiver>) -> List<Name?> {
+pub fn targets_of(cars: [Car], order: Order, receivers: Receivers) -> List<Name?> {
+  claim if succeeds { are_routed(cars, result, order, receivers) }
+
   var targets = List<Name?>(), loaded = copy receivers
-  for car in cars {
+  for at, car in cars {
+    invariant targets.size == at and is_routed_so_far(cars, targets, order, receivers)
+    invariant are_loaded(loaded, receivers, cars, targets)
+
     route = order.route_of(car)
     if route.is_empty() {
+      proof staying(cars, targets, order, receivers, loaded)
       targets.push(none)
       continue
     }
 
     line = route.first_where(name => loaded[name].has_room_for(car))
       else fail NoRoom { car: car.name }
+    spec before = loaded
     loaded[line].totals = loaded[line].totals.plus(car.totals())
+    proof going(line, cars, targets, order, receivers, before, loaded)
     targets.push(line)
   }
 
@@ -64,11 +74,21 @@ pub fn targets_of(cars: [Car], order: Order, receivers: Map<Name, Receiver>) -> 
 // Makes a block of each run of neighbors that go to one line, from head to tail.
 pub fn switch_list(cars: [Car], targets: [Name?]) -> List<Move> {
   require targets.size == cars.size
+  claim is_switch_list(result, cars, targets)
 
   var moves = List<Move>(), start = 0
   while start < cars.size {
+    invariant are_blocks(moves, cars, targets)
+      and all_go_to(none, targets, end_of(moves, moves.size), start)
+    invariant start == 0 or start == cars.size or targets[start - 1] != targets[start]
+
     var end = start + 1
-    while end < cars.size and targets[end] == targets[start] { end += 1 }
+    while end < cars.size and targets[end] == targets[start] {
+      invariant start < end and all_go_to(targets[start], targets, start, end)
+
+      end += 1
+    }
+
     if targets[start] is some(to) {
       moves.push(Move { first: cars[start].name, last: cars[end - 1].name, to, start, end })
     }

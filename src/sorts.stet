@@ -4,7 +4,7 @@ part of yard
 // A sort that has been worked out, for the line in page `source`.
 data Sort {
   source: PageId,
-  receivers: Map<Name, Receiver>,
+  receivers: Receivers,
   targets: List<Name?>,  // where each car goes
   moves: List<Move>,
 }
@@ -30,8 +30,8 @@ fn Yard.work_out(edit self, order: Order) -> Sort {
   Sort { source, receivers, targets, moves }
 }
 
-fn Yard.receivers_for(edit self, order: Order) -> Map<Name, Receiver> {
-  var receivers = Map<Name, Receiver>()
+fn Yard.receivers_for(edit self, order: Order) -> Receivers {
+  var receivers: Receivers = Map()
   for name in order.receiving_lines() {
     if name == order.line { fail Refusal.own_route(name) }
 

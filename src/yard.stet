@@ -15,7 +15,7 @@ import ./names { Name }
 import ./nodes { Branch, Entry }
 import ./pager { Pager, car_index, line_index }
 import ./pages { Fanout, Slot, max_fanout }
-import ./sorting { Move, Order, Receiver, sent_to }
+import ./sorting { Move, Order, Receiver, Receivers, sent_to }
 import ./store { Access }
 import ./tree { Spot }
 

@@ -1,0 +1,114 @@
+// The longer arguments behind the claims in sorting.stet.
+part of sorting
+
+spec fn is_routed_so_far(
+  cars: [Car],
+  targets: [Name?],
+  order: Order,
+  receivers: Receivers,
+) -> Bool {
+  every at in 0..targets.size { is_first_fit(at, cars, targets, order, receivers) }
+}
+
+// Each line's totals count the cars that have been sent to it.
+spec fn are_loaded(loaded: Receivers, receivers: Receivers, cars: [Car], targets: [Name?]) -> Bool {
+  every line: Name {
+    sent = sent_to(line, cars, targets, targets.size)
+    if receivers.get(line) is some(was) {
+      loaded.get(line) is some(now)
+        and now.limits == was.limits
+        and now.totals.weight == was.totals.weight + sent.sum(car => Int(car.weight))
+        and now.totals.length == was.totals.length + sent.sum(car => Int(car.length))
+    } else {
+      not loaded.has(line)
+    }
+  }
+}
+
+// Later cars don't change where earlier ones were sent.
+proof fn sent_before(to: Name?, cars: [Car], targets: [Name?], next: Name?, count: Int) {
+  require count <= targets.size
+  decreases max(count, 0)
+  claim sent_to(to, cars, targets + [next], count) == sent_to(to, cars, targets, count)
+
+  if count > 0 { sent_before(to, cars, targets, next, count - 1) }
+}
+
+proof fn one_more(next: Name?, cars: [Car], targets: [Name?], order: Order, receivers: Receivers) {
+  require targets.size < cars.size and is_routed_so_far(cars, targets, order, receivers)
+
+  spec longer = targets + [next]
+  claim every at in 0..targets.size { is_first_fit(at, cars, longer, order, receivers) }
+  claim every line: Name {
+    sent = sent_to(line, cars, targets, targets.size)
+    sent_to(line, cars, longer, targets.size) == sent
+      and sent_to(line, cars, longer, longer.size)
+        == if next == line { sent + [cars[targets.size]] } else { sent }
+  }
+
+  prove every at in 0..=targets.size {
+    every line: Name {
+      sent_to(line, cars, longer, at) == sent_to(line, cars, targets, at)
+    }
+  } by {
+    sent_before(line, cars, targets, next, at)
+  }
+}
+
+proof fn staying(
+  cars: [Car],
+  targets: [Name?],
+  order: Order,
+  receivers: Receivers,
+  loaded: Receivers,
+) {
+  require targets.size < cars.size and is_routed_so_far(cars, targets, order, receivers)
+  require are_loaded(loaded, receivers, cars, targets)
+    and route_for(cars[targets.size], order).is_empty()
+  claim is_routed_so_far(cars, targets + [none], order, receivers)
+  claim are_loaded(loaded, receivers, cars, targets + [none])
+
+  one_more(none, cars, targets, order, receivers)
+}
+
+proof fn going(
+  line: Name,
+  cars: [Car],
+  targets: [Name?],
+  order: Order,
+  receivers: Receivers,
+  before: Receivers,
+  after: Receivers,
+) {
+  require targets.size < cars.size and is_routed_so_far(cars, targets, order, receivers)
+  require are_loaded(before, receivers, cars, targets)
+
+  spec car = cars[targets.size]
+  spec route = route_for(car, order)
+
+  require can_take(before, line, [car])
+  require any choice in 0..route.size {
+    route[choice] == line
+      and every passed in 0..choice { not can_take(before, route[passed], [car]) }
+  }
+
+  require every other: Name { other == line or after.get(other) == before.get(other) }
+  require after.get(line) is some(now)
+    and now.limits == before[line].limits
+    and now.totals.weight == before[line].totals.weight + car.weight
+    and now.totals.length == before[line].totals.length + car.length
+
+  claim is_routed_so_far(cars, targets + [some(line)], order, receivers)
+  claim are_loaded(after, receivers, cars, targets + [some(line)])
+
+  one_more(line, cars, targets, order, receivers)
+  prove every name: Name {
+    can_take(before, name, [car]) == can_take(
+      receivers,
+      name,
+      sent_to(name, cars, targets + [some(line)], targets.size) + [car],
+    )
+  }
+
+  prove is_first_fit(targets.size, cars, targets + [some(line)], order, receivers)
+}
