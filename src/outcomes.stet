@@ -154,17 +154,43 @@ spec fn Sort.cars_after(self, before: Contents, id: PageId, count: Int) -> [Car]
   }
 }
 
+// The page holds the same line as before, whatever its cars, or still holds no line.
+spec fn is_line_kept(before: Contents, after: Contents, id: PageId) -> Bool {
+  is_same_but_for_cars(before, after, id)
+    or (line_at(before, id) is none and line_at(after, id) is none)
+}
+
+spec fn has_sent(before: Contents, after: Contents, span: Span, target: PageId) -> Bool {
+  every id: PageId {
+    left = span.replaced(before, id, [])
+    is_line_kept(before, after, id)
+      and cars_on(after, id) == if id == target { left + span.cars(before) } else { left }
+  }
+}
+
 spec fn has_sorted(before: Contents, after: Contents, sort: Sort, count: Int) -> Bool {
   every id: PageId {
-    cars_on(after, id) == sort.cars_after(before, id, count)
-      and (is_same_but_for_cars(before, after, id)
-        or (line_at(before, id) is none and line_at(after, id) is none))
+    cars_on(after, id) == sort.cars_after(before, id, count) and is_line_kept(before, after, id)
   }
+}
+
+// The lines are as the first `rows` of the switch list have to leave them.
+spec fn has_made(before: Contents, after: Contents, sort: Sort, rows: Int) -> Bool {
+  has_sorted(before, after, sort, sorting.end_of(sort.moves, rows))
 }
 
 spec fn is_sorted(before: Contents, after: Contents, order: Order) -> Bool {
   any sort: Sort {
     sort.is_for(before, order) and has_sorted(before, after, sort, sort.targets.size)
+  }
+}
+
+// The same, with this switch list.
+spec fn is_sorted_by(before: Contents, after: Contents, order: Order, moves: [Move]) -> Bool {
+  any sort: Sort {
+    sort.is_for(before, order)
+      and has_sorted(before, after, sort, sort.targets.size)
+      and sort.moves == moves
   }
 }
 

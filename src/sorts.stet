@@ -10,18 +10,37 @@ data Sort {
 }
 
 // Returns the moves that the sort would make, or is refused as it would be.
-pub fn Yard.switch_list(edit self, order: Order) -> List<Move> { @work_out(order).moves }
+pub fn Yard.switch_list(edit self, order: Order) -> List<Move> {
+  spec pages = old @pager.contents
+  claim never uses files except [files.read]
+  claim if succeeds { @pager.is_as(old @pager) }
+  claim if succeeds and @pager.is_faithful and is_sound(pages) {
+    any sort: Sort { sort.is_for(pages, order) and sort.moves == result }
+  }
+
+  @work_out(order).moves
+}
 
 fn Yard.sort(edit self, order: Order) -> List<Move> {
+  spec before = old @pager.contents
+  claim if succeeds and @pager.is_faithful and is_sound(before) {
+    is_sound(@pager.contents) and is_sorted_by(before, @pager.contents, order, result)
+  }
+
   sort = @work_out(order)
   @make_moves(sort)
   sort.moves
 }
 
 fn Yard.work_out(edit self, order: Order) -> Sort {
+  spec pages = old @pager.contents
+  claim if succeeds { @pager.is_as(old @pager) }
+  claim if succeeds and @pager.is_faithful and is_sound(pages) { result.is_for(pages, order) }
+
   source = @page_of(order.line)
   receivers = @receivers_for(order)
   line = @pager.line(source)
+  proof layouts.totals_are_true(pages, source)
   cars = tree.cars_in(edit @pager, line.root, 0, line.totals().cars)
   targets = sorting.targets_of(cars, order, receivers) catch full { fail Refusal.no_room(full.car) }
   moves = sorting.switch_list(cars, targets)
@@ -31,12 +50,20 @@ fn Yard.work_out(edit self, order: Order) -> Sort {
 }
 
 fn Yard.receivers_for(edit self, order: Order) -> Receivers {
+  spec pages = old @pager.contents
+  claim if succeeds { @pager.is_as(old @pager) and not result.has(order.line) }
+  claim if succeeds and @pager.is_faithful and is_sound(pages) { are_receivers(pages, result) }
+
   var receivers: Receivers = Map()
   for name in order.receiving_lines() {
+    invariant @pager.is_as(old @pager) and not receivers.has(order.line)
+    invariant if @pager.is_faithful and is_sound(pages) { are_receivers(pages, receivers) }
+
     if name == order.line { fail Refusal.own_route(name) }
 
     page = @page_of(name)
     line = @pager.line(page)
+    proof layouts.totals_are_true(pages, page)
     receivers[name] = Receiver { page, limits: line.limits, totals: line.totals() }
   }
 
@@ -44,16 +71,45 @@ fn Yard.receivers_for(edit self, order: Order) -> Receivers {
 }
 
 fn Yard.make_moves(edit self, sort: Sort) {
+  spec before = old @pager.contents
+  spec is_ready = is_sound(before) and sort.can_be_made(before)
+  claim if succeeds { @pager.follows(old @pager) }
+  claim if succeeds and @pager.is_faithful and is_ready {
+    is_sound(@pager.contents) and has_sorted(before, @pager.contents, sort, sort.targets.size)
+  }
+
   var gone = 0
-  for move in sort.moves {
+  for row, move in sort.moves {
+    invariant @pager.follows(old @pager)
+    invariant if @pager.is_faithful and is_ready {
+      is_sound(@pager.contents)
+        and has_made(before, @pager.contents, sort, row)
+        and gone == sort.gone(before, row)
+    }
+
+    spec pages = @pager.contents
     span = Span { line: sort.source, start: move.start - gone, end: move.end - gone }
     @send(span, sort.receivers[move.to].page)
+    proof sending(before, pages, @pager.contents, sort, row, span)
     gone += move.end - move.start
   }
+
+  proof finishing(before, @pager.contents, sort)
 }
 
 // Moves the span's cars to the tail of another line.
 fn Yard.send(edit self, span: Span, target: PageId) {
+  spec before = old @pager.contents
+  claim if succeeds { @pager.follows(old @pager) }
+  claim if succeeds
+      and @pager.is_faithful
+      and is_sound(before)
+      and span.is_in(before)
+      and target != span.line {
+    is_sound(@pager.contents) and has_sent(before, @pager.contents, span, target)
+  }
+
+  proof layouts.totals_are_true(before, target)
   at = @pager.line(target).totals().cars
   block = @uncouple(span)
   @couple(block, target, at)

@@ -1,5 +1,5 @@
 // The engine: a yard of lines, the changes that can be made to it, and what a clerk can ask of it.
-part maneuvers, sorts, outcomes, proofs/maneuvers, proofs/outcomes
+part maneuvers, sorts, outcomes, proofs/maneuvers, proofs/outcomes, proofs/sorts
 
 import ./audit { Census }
 import ./cars { Car }
@@ -97,6 +97,13 @@ pub fn Yard.apply(edit self, change: Change) -> Done {
     is_sound(@pager.contents) and is_made(old @pager.contents, @pager.contents, change)
   }
 
+  claim if succeeds
+      and @pager.is_faithful
+      and is_sound(old @pager.contents)
+      and change is :sort(order) {
+    is_sorted_by(old @pager.contents, @pager.contents, order, result.switch_list)
+  }
+
   // A refusal leaves every line as it was at the last commit.
   claim if succeeds { identical(@pager.stored, @pager.contents) }
   claim if fails Refusal(_) or fails lines.OverLimit(_) {
@@ -120,6 +127,13 @@ fn Yard.stage(edit self, change: Change) -> List<Move> {
   claim identical(@pager.stored, old @pager.stored)
   claim if succeeds and @pager.is_faithful and is_sound(old @pager.contents) {
     is_sound(@pager.contents) and is_made(old @pager.contents, @pager.contents, change)
+  }
+
+  claim if succeeds
+      and @pager.is_faithful
+      and is_sound(old @pager.contents)
+      and change is :sort(order) {
+    is_sorted_by(old @pager.contents, @pager.contents, order, result)
   }
 
   match change {

@@ -112,3 +112,16 @@ proof fn going(
 
   prove is_first_fit(targets.size, cars, targets + [some(line)], order, receivers)
 }
+
+// A run of cars that have one target all go to it, and to no other.
+pub proof fn sending_a_run(target: Name?, cars: [Car], targets: [Name?], start: Int, end: Int) {
+  require targets.size == cars.size and all_go_to(target, targets, start, end)
+  decreases end - start
+  claim every to: Name? {
+    earlier = sent_to(to, cars, targets, start)
+    sent_to(to, cars, targets, end)
+      == if to == target { earlier + cars[start..end] } else { earlier }
+  }
+
+  if start < end { sending_a_run(target, cars, targets, start, end - 1) }
+}
