@@ -271,3 +271,105 @@ pub proof fn maneuvers_keep_each_car(
     }
   }
 }
+
+// No sort loses a car, repeats one or makes one up.
+pub proof fn sorts_keep_each_car(
+  before: Contents,
+  after: Contents,
+  order: Order,
+  name: Name,
+  line: PageId,
+) {
+  require is_made(before, after, :sort(order))
+  claim if is_only_on(before, name, line) {
+    any id: PageId { is_only_on(after, name, id) }
+  }
+
+  claim if is_absent(before, name) { is_absent(after, name) }
+
+  prove every sort: Sort {
+    if sort.is_for(before, order) and has_sorted(before, after, sort, sort.targets.size) {
+      is_car_kept(before, after, name, line)
+    }
+  } by {
+    sort_keeps(before, after, order, sort, sort.targets.size, name, line)
+  }
+}
+
+// A car that a sort has brought to a line has that line in its route.
+pub proof fn no_car_goes_astray(
+  before: Contents,
+  after: Contents,
+  order: Order,
+  car: Car,
+  id: PageId,
+) {
+  require is_made(before, after, :sort(order))
+  claim if cars_on(after, id).has(car) and not cars_on(before, id).has(car) {
+    line_at(after, id) is some(line) and sorting.route_for(car, order).has(line.name)
+  }
+
+  prove every sort: Sort {
+    if sort.is_for(before, order)
+        and has_sorted(before, after, sort, sort.targets.size)
+        and cars_on(after, id).has(car)
+        and not cars_on(before, id).has(car) {
+      line_at(after, id) is some(line) and sorting.route_for(car, order).has(line.name)
+    }
+  } by {
+    sorting.sent_by_route(
+      car,
+      cars_on(before, sort.source),
+      sort.targets,
+      order,
+      sort.receivers,
+      sort.targets.size,
+    )
+    prove cars_on(after, id) == sort.cars_after(before, id, sort.targets.size)
+  }
+}
+
+// Each row of a switch list, given as a `move`, takes the lines one row further. So the last leaves
+// them as the sort does. A `move` goes by names, so the ones in that row mustn't be used twice.
+pub proof fn a_switch_list_can_be_run(
+  before: Contents,
+  pages: Contents,
+  after: Contents,
+  order: Order,
+  sort: Sort,
+  row: Int,
+) {
+  require sort.is_for(before, order) and 0 <= row < sort.moves.size
+  require if row == 0 { identical(pages, before) } else { has_made(before, pages, sort, row) }
+
+  spec move = sort.moves[row]
+
+  require is_only_on(before, move.first, sort.source) and is_only_on(before, move.last, sort.source)
+  require every id: PageId {
+    if is_named(before, id, move.to) { sort.receivers.get(move.to)?.page == id }
+  }
+
+  require is_made(pages, after, :shunt(:between(move.first, move.last), Destination {
+    line: move.to,
+  }))
+
+  claim has_made(before, after, sort, row + 1)
+  claim if row + 1 == sort.moves.size { is_sorted_by(before, after, order, sort.moves) }
+
+  prove has_made(before, pages, sort, row)
+  prove every span: Span {
+    every target: PageId {
+      every at: Int {
+        if span.is_block(pages, :between(move.first, move.last))
+            and has_shunted(pages, after, span, Destination { line: move.to }, target, at) {
+          has_made(before, after, sort, row + 1)
+        }
+      }
+    }
+  } by {
+    prove is_line_kept(before, pages, target)
+    moving_by_name(before, pages, after, order, sort, row, span, target, at)
+  }
+
+  finishing(before, after, sort)
+}

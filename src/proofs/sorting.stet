@@ -125,3 +125,39 @@ pub proof fn sending_a_run(target: Name?, cars: [Car], targets: [Name?], start: 
 
   if start < end { sending_a_run(target, cars, targets, start, end - 1) }
 }
+
+// A car that's sent to a line is one of those that were sorted, and has that line in its route.
+pub proof fn sent_by_route(
+  car: Car,
+  cars: [Car],
+  targets: [Name?],
+  order: Order,
+  receivers: Receivers,
+  count: Int,
+) {
+  require are_routed(cars, targets, order, receivers) and 0 <= count <= cars.size
+  decreases count
+  claim every to: Name? {
+    if sent_to(to, cars, targets, count).has(car) {
+      cars.has(car) and if to is some(line) { route_for(car, order).has(line) } else { true }
+    }
+  }
+
+  if count > 0 {
+    sent_by_route(car, cars, targets, order, receivers, count - 1)
+    prove is_first_fit(count - 1, cars, targets, order, receivers)
+  }
+}
+
+pub proof fn sent_to_a_receiver(
+  at: Int,
+  cars: [Car],
+  targets: [Name?],
+  order: Order,
+  receivers: Receivers,
+) {
+  require are_routed(cars, targets, order, receivers) and 0 <= at < cars.size
+  claim if targets[at] is some(line) { receivers.has(line) }
+
+  prove is_first_fit(at, cars, targets, order, receivers)
+}

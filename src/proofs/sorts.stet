@@ -82,3 +82,139 @@ proof fn finishing(before: Contents, after: Contents, sort: Sort) {
     }
   }
 }
+
+// Only the car at `at`, if there is one, has this name. So only its target gets such a car.
+proof fn copies_sent(name: Name, cars: [Car], targets: [Name?], at: Int, count: Int) {
+  require 0 <= count <= cars.size and targets.size == cars.size
+  require every other in 0..cars.size { (cars[other].name == name) == (other == at) }
+  decreases count
+  claim every to: Name? {
+    copies_of(name, sent_to(to, cars, targets, count))
+      == if 0 <= at < count and targets[at] == to { 1 } else { 0 }
+  }
+
+  claim copies_of(name, cars[..count]) == if 0 <= at < count { 1 } else { 0 }
+
+  if count > 0 { copies_sent(name, cars, targets, at, count - 1) }
+}
+
+proof fn one_copy(name: Name, cars: [Car], at: Int) {
+  require 0 <= at < cars.size and cars[at].name == name and copies_of(name, cars) <= 1
+  claim every other in 0..cars.size { (cars[other].name == name) == (other == at) }
+
+  prove cars == cars[..at] + [cars[at]] + cars[at + 1..]
+  prove copies_of(name, cars[..at]) == 0 and copies_of(name, cars[at + 1..]) == 0
+}
+
+proof fn sort_keeps(
+  before: Contents,
+  after: Contents,
+  order: Order,
+  sort: Sort,
+  count: Int,
+  name: Name,
+  line: PageId,
+) {
+  require sort.is_for(before, order) and has_sorted(before, after, sort, count)
+  require 0 <= count <= sort.targets.size
+  claim is_car_kept(before, after, name, line)
+
+  inbound = cars_on(before, sort.source)
+  if inbound.find_where(car => car.name == name) is some(at) {
+    prove copies_of(name, inbound) > 0
+    if is_only_on(before, name, line) {
+      prove line == sort.source and copies_of(name, inbound) == 1
+      one_copy(name, inbound, at)
+      copies_sent(name, inbound, sort.targets, at, count)
+      sorting.sent_to_a_receiver(at, inbound, sort.targets, order, sort.receivers)
+      home = if at < count and sort.targets[at] is some(to) {
+        sort.receivers[to].page
+      } else {
+        line
+      }
+
+      prove every id: PageId {
+        copies_of(name, cars_on(after, id)) == if id == home { 1 } else { 0 }
+      } by {
+        prove cars_on(after, id) == sort.cars_after(before, id, count)
+      }
+
+      prove is_only_on(after, name, home)
+    }
+  } else {
+    copies_sent(name, inbound, sort.targets, -1, count)
+    prove every id: PageId {
+      copies_of(name, cars_on(after, id)) == copies_of(name, cars_on(before, id))
+    } by {
+      prove cars_on(after, id) == sort.cars_after(before, id, count)
+    }
+
+    prove is_only_on(before, name, line) == is_only_on(after, name, line)
+  }
+}
+
+// A car that's in the yard just once is found in one place.
+proof fn one_place(
+  pages: Contents,
+  name: Name,
+  line: PageId,
+  at: Int,
+  other_line: PageId,
+  other_at: Int,
+) {
+  require any id: PageId { is_only_on(pages, name, id) }
+  require cars_on(pages, line).get(at)?.name == name
+  claim if cars_on(pages, other_line).get(other_at)?.name == name {
+    other_line == line and other_at == at
+  }
+
+  prove copies_of(name, cars_on(pages, line)) == 1
+
+  one_copy(name, cars_on(pages, line), at)
+  prove if cars_on(pages, other_line).get(other_at)?.name == name {
+    copies_of(name, cars_on(pages, other_line)) > 0
+  }
+}
+
+// The span that a `move` finds by its cars' names is the one that the sort finds by their
+// positions.
+proof fn moving_by_name(
+  before: Contents,
+  pages: Contents,
+  after: Contents,
+  order: Order,
+  sort: Sort,
+  row: Int,
+  span: Span,
+  target: PageId,
+  at: Int,
+) {
+  require sort.is_for(before, order)
+    and 0 <= row < sort.moves.size
+    and has_made(before, pages, sort, row)
+
+  spec move = sort.moves[row]
+
+  require is_only_on(before, move.first, sort.source) and is_only_on(before, move.last, sort.source)
+  require sort.receivers.get(move.to)?.page == target
+  require span.is_block(pages, :between(move.first, move.last))
+  require has_shunted(pages, after, span, Destination { line: move.to }, target, at)
+
+  claim has_made(before, after, sort, row + 1)
+
+  inbound = cars_on(before, sort.source)
+  done = sorting.end_of(sort.moves, row)
+  gone = sort.gone(before, row)
+  prove move.is_block(inbound, sort.targets) and 0 <= done <= move.start
+  prove cars_on(pages, sort.source) == sent_to(none, inbound, sort.targets, done) + inbound[done..]
+  sort_keeps(before, pages, order, sort, done, move.first, sort.source)
+  sort_keeps(before, pages, order, sort, done, move.last, sort.source)
+  one_place(pages, move.first, sort.source, move.start - gone, span.line, span.start)
+  one_place(pages, move.first, sort.source, move.start - gone, span.line, span.end - 1)
+  one_place(pages, move.last, sort.source, move.end - 1 - gone, span.line, span.start)
+  one_place(pages, move.last, sort.source, move.end - 1 - gone, span.line, span.end - 1)
+  prove span.line == sort.source and span.start == move.start - gone and span.end == move.end - gone
+  prove sort.can_be_made(before)
+  sending(before, pages, after, sort, row, span)
+  prove has_sent(pages, after, span, target)
+}
