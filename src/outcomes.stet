@@ -325,7 +325,6 @@ pub proof fn no_car_goes_astray(
       sort.receivers,
       sort.targets.size,
     )
-    prove cars_on(after, id) == sort.cars_after(before, id, sort.targets.size)
   }
 }
 
@@ -367,7 +366,6 @@ pub proof fn a_switch_list_can_be_run(
       }
     }
   } by {
-    prove is_line_kept(before, pages, target)
     moving_by_name(before, pages, after, order, sort, row, span, target, at)
   }
 

@@ -57,7 +57,6 @@ fn Yard.receivers_for(edit self, order: Order) -> Receivers {
   var receivers: Receivers = Map()
   for name in order.receiving_lines() {
     invariant @pager.is_as(old @pager) and not receivers.has(order.line)
-    invariant if @pager.is_faithful and is_sound(pages) { are_receivers(pages, receivers) }
 
     if name == order.line { fail Refusal.own_route(name) }
 
@@ -80,7 +79,6 @@ fn Yard.make_moves(edit self, sort: Sort) {
 
   var gone = 0
   for row, move in sort.moves {
-    invariant @pager.follows(old @pager)
     invariant if @pager.is_faithful and is_ready {
       is_sound(@pager.contents)
         and has_made(before, @pager.contents, sort, row)

@@ -256,9 +256,6 @@ fn Yard.bill(edit self, name: Name, bound_for: Name?) {
   spec reworked = forest(@pager.contents, listed(billed))
   @set_cars(line, billed)
   proof rehanging(before, line, reworked, @pager.contents)
-  prove if @pager.is_faithful and is_sound(before) {
-    has_billed(before, @pager.contents, name, bound_for, line, spot.ahead.cars)
-  }
 }
 
 // Hangs a tree on the line at `page`, unless that would pass one of its limits.

@@ -6,15 +6,7 @@ pub proof fn lifting(pages: Contents, line: PageId, rest: [Entry]) {
   spec loose = forest(pages, tree_on(pages, line) + rest)
   claim if is_sound_with(forest(pages, rest), none) { is_sound_with(loose, line) }
 
-  if is_sound_with(forest(pages, rest), none) {
-    unfold is_sound_with(forest(pages, rest), none)
-    prove every id: PageId {
-      all_links_to(pages, loose.trees, id)
-        == all_links_to(pages, tree_on(pages, line), id) + all_links_to(pages, rest, id)
-    }
-
-    prove are_apart(pages, tree_on(pages, line), rest)
-  }
+  if is_sound_with(forest(pages, rest), none) { unfold is_sound_with(forest(pages, rest), none) }
 }
 
 // Every line is as it was, but for the cars of the one that's lifted.

@@ -18,10 +18,7 @@ proof fn cutting_out(before: Contents, span: Span, rest: Forest, pieces: Pieces)
 
   layouts.lifting(before, span.line, [])
   rework([], rest, pieces.back, [], halves)
-  if is_ready and is_cut and is_cut_again {
-    prove pieces.all().replaces(whole)
-    layouts.reworking(whole, pieces.all(), span.line)
-  }
+  if is_ready and is_cut and is_cut_again { layouts.reworking(whole, pieces.all(), span.line) }
 }
 
 // `reverse` turns the middle piece, and puts the three back.
@@ -120,7 +117,6 @@ proof fn rehanging(before: Contents, line: PageId, reworked: Forest, after: Cont
     is_sound(after) and has_only_set(before, after, line, reworked.cars())
   }
 
-  layouts.lifting(before, line, [])
   if is_sound(before) and is_put_back {
     layouts.reworking(whole, reworked, line)
     layouts.setting(reworked.pages, after, line, [])

@@ -145,7 +145,6 @@ pub proof fn sent_by_route(
 
   if count > 0 {
     sent_by_route(car, cars, targets, order, receivers, count - 1)
-    prove is_first_fit(count - 1, cars, targets, order, receivers)
   }
 }
 
@@ -158,6 +157,4 @@ pub proof fn sent_to_a_receiver(
 ) {
   require are_routed(cars, targets, order, receivers) and 0 <= at < cars.size
   claim if targets[at] is some(line) { receivers.has(line) }
-
-  prove is_first_fit(at, cars, targets, order, receivers)
 }

@@ -54,8 +54,6 @@ proof fn sending(
     sorting.sending_a_run(none, inbound, sort.targets, done, move.start)
     sorting.sending_a_run(move.to, inbound, sort.targets, move.start, move.end)
     staying = sent_to(none, inbound, sort.targets, move.start)
-    prove cars_on(pages, sort.source) == staying + inbound[move.start..]
-    prove span.start == staying.size and span.is_in(pages)
     prove span.cars(pages) == inbound[move.start..move.end]
     prove span.replaced(pages, sort.source, []) == staying + inbound[move.end..]
     prove is_named(before, target, move.to) and target != sort.source
@@ -63,7 +61,6 @@ proof fn sending(
       prove every id: PageId { is_line_kept(before, after, id) }
       prove every id: PageId { cars_on(after, id) == sort.cars_after(before, id, move.end) } by {
         prove cars_on(pages, id) == sort.cars_after(before, id, done)
-        cases id == target
       }
     }
   }
@@ -77,9 +74,6 @@ proof fn finishing(before: Contents, after: Contents, sort: Sort) {
   if is_ready {
     done = sorting.end_of(sort.moves, sort.moves.size)
     sorting.sending_a_run(none, cars_on(before, sort.source), sort.targets, done, sort.targets.size)
-    prove every id: PageId {
-      sort.cars_after(before, id, done) == sort.cars_after(before, id, sort.targets.size)
-    }
   }
 }
 
@@ -98,14 +92,6 @@ proof fn copies_sent(name: Name, cars: [Car], targets: [Name?], at: Int, count: 
   if count > 0 { copies_sent(name, cars, targets, at, count - 1) }
 }
 
-proof fn one_copy(name: Name, cars: [Car], at: Int) {
-  require 0 <= at < cars.size and cars[at].name == name and copies_of(name, cars) <= 1
-  claim every other in 0..cars.size { (cars[other].name == name) == (other == at) }
-
-  prove cars == cars[..at] + [cars[at]] + cars[at + 1..]
-  prove copies_of(name, cars[..at]) == 0 and copies_of(name, cars[at + 1..]) == 0
-}
-
 proof fn sort_keeps(
   before: Contents,
   after: Contents,
@@ -121,10 +107,8 @@ proof fn sort_keeps(
 
   inbound = cars_on(before, sort.source)
   if inbound.find_where(car => car.name == name) is some(at) {
-    prove copies_of(name, inbound) > 0
     if is_only_on(before, name, line) {
       prove line == sort.source and copies_of(name, inbound) == 1
-      one_copy(name, inbound, at)
       copies_sent(name, inbound, sort.targets, at, count)
       sorting.sent_to_a_receiver(at, inbound, sort.targets, order, sort.receivers)
       home = if at < count and sort.targets[at] is some(to) {
@@ -135,8 +119,6 @@ proof fn sort_keeps(
 
       prove every id: PageId {
         copies_of(name, cars_on(after, id)) == if id == home { 1 } else { 0 }
-      } by {
-        prove cars_on(after, id) == sort.cars_after(before, id, count)
       }
 
       prove is_only_on(after, name, home)
@@ -169,11 +151,6 @@ proof fn one_place(
   }
 
   prove copies_of(name, cars_on(pages, line)) == 1
-
-  one_copy(name, cars_on(pages, line), at)
-  prove if cars_on(pages, other_line).get(other_at)?.name == name {
-    copies_of(name, cars_on(pages, other_line)) > 0
-  }
 }
 
 // The span that a `move` finds by its cars' names is the one that the sort finds by their
@@ -210,11 +187,8 @@ proof fn moving_by_name(
   sort_keeps(before, pages, order, sort, done, move.first, sort.source)
   sort_keeps(before, pages, order, sort, done, move.last, sort.source)
   one_place(pages, move.first, sort.source, move.start - gone, span.line, span.start)
-  one_place(pages, move.first, sort.source, move.start - gone, span.line, span.end - 1)
   one_place(pages, move.last, sort.source, move.end - 1 - gone, span.line, span.start)
   one_place(pages, move.last, sort.source, move.end - 1 - gone, span.line, span.end - 1)
-  prove span.line == sort.source and span.start == move.start - gone and span.end == move.end - gone
-  prove sort.can_be_made(before)
   sending(before, pages, after, sort, row, span)
   prove has_sent(pages, after, span, target)
 }

@@ -22,7 +22,6 @@ proof fn listing(node: Forest, at: Int, start: Int, end: Int) {
   claim part_of(done + next.cars(), start, end)
     == part_of(done, start, end) + part_of(next.cars(), start - done.size, end - done.size)
 
-  rework(node.trees[..at], next, node.trees[at + 1..], node.open, next)
   forests.one_entry(node.pages, node.trees[at])
 }
 
@@ -142,8 +141,6 @@ proof fn billing(
     if is_billed {
       forests.totals_add_up(pages, earlier)
       forests.one_entry(pages, node.entries[at])
-      prove fit(pages, earlier, node.height) and fit(pages, later, node.height)
-      prove fit(done.pages, earlier, node.height) and fit(done.pages, later, node.height)
       billing_between(
         cars_of_all(pages, earlier),
         child.cars(),
