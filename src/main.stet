@@ -70,17 +70,27 @@ fn answer<E>(folder: Path, question: fn(edit Yard) -> Text fails E) {
   print(text, "the answer")
 }
 
+// The yard is closed first here too, since a sort's report can be long.
 fn make_change(folder: Path, change: Change) {
-  var engine = yard.open(folder, :writing)
-  apply(edit engine, change)
-  tidy_up(edit engine)
+  claim before print(_, _) { apply returned _ }
+
+  report = {
+    var engine = yard.open(folder, :writing)
+    text = apply(edit engine, change)
+    tidy_up(edit engine)
+    text
+  }
+
+  print_report(report)
 }
 
 // Each step is a change of its own, so those before one that fails stay made.
 fn run_plan(folder: Path, plan: [Step]) {
+  claim before print(_, _) { last apply returned _ }
+
   var engine = yard.open(folder, :writing)
   for step in plan {
-    explained(() => apply(edit engine, step.change)) catch stop {
+    explained(() => print_report(apply(edit engine, step.change))) catch stop {
       fail Stop { ..stop, message: "row {step.row}: {stop.message}" }
     }
   }
@@ -95,9 +105,10 @@ fn tidy_up(edit engine: Yard) {
   }
 }
 
-fn apply(edit engine: Yard, change: Change) {
+// Returns the change's report.
+fn apply(edit engine: Yard, change: Change) -> Text {
   // Nothing is reported as done until the engine has made it durable.
-  claim before print(_, _) { Yard.apply returned _ }
+  claim if succeeds { Yard.apply returned _ }
 
   // A change that failed may have been made, and a second `reverse` would undo it.
   claim Yard.apply.calls.size <= 1
@@ -110,11 +121,10 @@ fn apply(edit engine: Yard, change: Change) {
     }
   }
 
-  print(
-    "{reports.switch_list(done.switch_list)}done: {reports.counted(done.pages, "page")} written\n",
-    "the change was made, but its report",
-  )
+  "{reports.switch_list(done.switch_list)}done: {reports.counted(done.pages, "page")} written\n"
 }
+
+fn print_report(report: Str) { print(report, "the change was made, but its report") }
 
 fn print(text: Str, what: Str) {
   io.write_stdout(text) catch e {

@@ -72,3 +72,10 @@ for _ in range(40):
 
     assert listings() in ([after] if is_reported else [before, after])
     assert yard("check")[0].startswith("sound: 4 lines, 10000 cars")
+
+# This switch list is longer than a pipe holds. Nobody has to wait while it's being read.
+billed_yard(100_000)
+with subprocess.Popen(COMMAND + ["sort", "IN", *ONE_BY_ONE], stdout=subprocess.PIPE) as run:
+    assert run.stdout.readline() == b"move C1 C1 T1\n"
+    subprocess.run(COMMAND + ["where", "C1"], capture_output=True, check=True, timeout=30)
+    assert len(run.stdout.readlines()) == 100_000
