@@ -4,14 +4,14 @@ import ./lines { Limits, Line }
 import ./names { name }
 import ./nodes { Node }
 import ./pager { new_pager }
-import ./pages { Header }
+import ./pages { Fanout, Header }
 
 with Fs, Disk, FileInfo, FileControl = FakeDisk.new()
 
-// One line of eight cars. The first four are in page 3.
-fn sound_yard() -> Pager {
-  var pager = new_pager(4)
-  root = tree.build(edit pager, numbered(0, 8)) else panic("there are cars")
+// One line with two full leaves. The first is page 3.
+fn sound_yard(fanout: Fanout = 4) -> Pager {
+  var pager = new_pager(fanout)
+  root = tree.build(edit pager, numbered(0, 2 * fanout)) else panic("there are cars")
   line = pager.add(:line(Line.new(name("A"), :track, Limits {}).with_root(root)))
   tree.attach(edit pager, root, line)
   index.put(edit pager, line_index, name("A"), line)
@@ -82,6 +82,14 @@ test "a line that's indexed under another name is found" {
 test "a page that's nearly empty is found" {
   expect after_mistake((edit leaf) => leaf.entries.truncate(1))
     == "page 3 has too few entries or too many"
+}
+
+test "a leaf with too many cars for all of them to be billed is found, once one is" {
+  var pager = sound_yard(11)
+  var leaf = pager.node(3)
+  leaf.entries[0] = :car(Car { ..numbered(0, 1)[0], bound_for: name("CHI") })
+  pager.write(3, :node(leaf))
+  expect finding(edit pager) == "page 3 has too few entries or too many"
 }
 
 test "a car that's there twice is found, in one leaf or in two" {

@@ -354,7 +354,7 @@ test "two clerks at once act as if one went after the other" with scenarios {
     ("y cut C30 Q", "y move C5 C20 IN"),
     ("y move D E Q", "y move A B Q"),  // Either fits in Q, but not both.
     ("y couple Q IN", "y list IN"),
-    ("y sort IN CHI=Q,OUT", "y move C C Q"),  // The move takes some of the sort's room.
+    ("y sort IN CHI=Q,OUT", "y move E E Q"),  // The move takes some of the sort's room.
     ("y sort IN CHI=Q,OUT", "y sort IN CHI=OUT KC=Q"),
     ("y sort IN CHI=Q,OUT --dry-run", "y bill C CHI"),
     ("y where C20", "y depart Q"),
