@@ -2,7 +2,8 @@
 
 A storage engine for a freight yard, and the command that drives it. It keeps each train or track
 (a *line*) as a tree of pages, so it can cut, couple and reverse a block of any length by changing
-the pages along its seams. Each maneuver is one journaled change.
+the pages along its seams. Each maneuver is one journaled change, and so is sorting a whole line by
+its cars' destinations.
 
 ## Running it
 
@@ -89,9 +90,10 @@ Otherwise it's believed, by changes too, and even `check` may not find it.
 | pages, pager | Checksummed pages of 512 bytes, their cache and the free list |
 | nodes, tree, seams | A line's B-tree, with parent links, totals and reversed flags, and its cuts and joins |
 | index | The B+ trees from a line's name to its page, and from a car's name to its leaf |
-| yard, maneuvers, audit | The engine's changes and questions |
+| sorting | Where a sort sends each car, and its switch list |
+| yard, maneuvers, sorts, audit | The engine's changes and questions |
 | commands, reports, main | The command line |
-| contents, forests, layouts, outcomes | The terms that claims use: the plain lists that pages stand for, and what each change does to them |
+| contents, forests, layouts, outcomes, routings | The terms that claims use: the plain lists that pages stand for, and what each change does to them |
 | proofs/ | Lemmas. `stet doc FILE --code` prints any other file without its proofs |
 
 Pages written, on average, with cars chosen at random:
@@ -102,7 +104,11 @@ Pages written, on average, with cars chosen at random:
 | 1,000,000 | 1 | 6 | 30 | 53 |
 
 With a million cars, `where` or a maneuver takes a few milliseconds, and `check` about two seconds.
-The arrival of all of them at once takes two seconds and 450 MB, since a change is built in memory.
+The arrival of all of them at once takes two seconds and about 500 MB, since a change is built in
+memory. Sorting them in ten blocks takes a tenth of a second, and writes about 160 pages. In a million
+blocks, it takes six seconds and 600 MB.
+
+A destination is kept with its car. A leaf holds 16 cars, or 10 if any of them is billed.
 
 ## What's proved, and what's tested
 
@@ -116,7 +122,13 @@ Proved, on that condition:
 - A change that's made does to the lines just what it would to plain lists, and leaves the yard
   sound. That covers which cars are in the block, where they go, and which way they then face. A new
   line has the limits that it was given, and only a train departs.
-- After a maneuver, a car that was on exactly one line still is, and no new car has appeared.
+- `bill` and `unbill` change only that car's destination, and no maneuver or sort changes any.
+- A sort sends each car to the first line of its route that has room, and leaves only those with no
+  route. The cars that go to one line, or stay, keep their order and facing. The switch list, in a
+  dry run too, has just the runs of neighbors that go to one line, from head to tail.
+- Each row of a switch list, when it's made as a `move`, does what the sort does for that block. That
+  assumes that no two cars, and no two lines, have one name.
+- After a maneuver or a sort, a car that was on exactly one line still is, and no new car has appeared.
 - No line's cars are ever over its limits, and its recorded totals are theirs.
 - When the engine finds a car, its line, position and facing, and the totals ahead of it, are those
   of the plain list. So is any range of cars that it lists.
@@ -124,7 +136,8 @@ Proved, on that condition:
 
 Proved without it:
 - The limits refuse only totals that pass one.
-- Working out a change writes to no file, and a change that's refused is never committed.
+- Working out a change or a dry run writes to no file, and a change that's refused is never
+  committed.
 - Making a change adds at most one record to the journal, even if it fails. It's reported as done,
   and gets its receipt, only after that record has been synced. A new journal, or one that a crash
   left without a receipt, gets one only after it has been saved whole.
@@ -147,13 +160,17 @@ Only tested:
   faults, the store keeps each change that was reported or shown.
 - That a command, or a row of a plan, asks for its change just once.
 - That a change is refused only when it should be, and never panics or reports damage in a sound
-  yard. The proofs speak of the changes that are made, and of the cars that are found.
+  yard. The proofs speak of the changes that are made, and of the cars that are found. So they don't
+  say which car has no room, or that `run` accepts each row of a switch list.
+- That a sort is refused if no car would move, or for a wrong line that no car needs, and that a dry
+  run is refused just as the sort is.
 - The indexes and the parent links: that every car and line can be found, and that a car or a line
   can't be added under a name that's in use. This is compared with plain lists over random changes,
-  and maneuvers are also compared in a yard of a million cars.
+  and maneuvers and sorts are also compared in a yard of a million cars.
 - Reading a command, and wording its answer, which includes the totals behind a car, the range that
-  `ahead` or `list` asks for, and all that `lines` and `check` say.
+  `ahead` or `list` asks for, and all that `tally`, `lines` and `check` say.
 - That damage is reported, within the limit above and the one that NOTES.md gives for the journal.
 - That commands that run at once act as if one went first, and that questions can't keep a change
   waiting without end.
-- That trees stay shallow, and how many pages a maneuver writes.
+- That trees stay shallow, that a node fits its page, and how many pages a maneuver or a sort writes.
+- That a yard from before destinations opens, and its cars can be billed and sorted.
