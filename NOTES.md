@@ -1,15 +1,19 @@
 # Notes
 
 ## Open questions
-None.
+- Should `weigh` record a weight that puts a train over its limit? Its ticket takes the scale's
+  figure "heavier or lighter, on whichever train or track it stands", and doesn't speak of limits.
+  Rule 4 is kept, so that weighing is refused, and the car keeps its old weight until a clerk makes
+  room or moves it, and weighs it again. Recording it would need rules for an overweight train, such
+  as whether it can depart, or be turned.
 
 ## Rules that must always hold
 1. Every car is in exactly one train or track, even after a kill or a power cut.
-2. A maneuver or a sort happens whole or not at all, and one that was reported as done, or that a
-   question has shown, stays done.
+2. A maneuver, a sort or a weighing happens whole or not at all, and one that was reported as done,
+   or that a question has shown, stays done.
 3. Positions, facings and totals are what a plain list of the cars would give.
-4. No train or track is ever over its length or weight limit. A coupling that would put it over is
-   refused, and changes nothing.
+4. No train or track is ever over its length or weight limit. A coupling or a weighing that would put
+   it over is refused, and changes nothing.
 5. A maneuver or a sort changes only the pages along its seams, however long the blocks are.
 6. A damaged page is reported, and never used for an answer. The limit is that the yard trusts a
    write that the disk has confirmed. If the disk then loses it, the earlier page may be believed.
@@ -17,6 +21,9 @@ None.
 8. A sort sends a car only to a line of its own route, and cars sent to one line keep their order
    and facing.
 9. Giving a dry run's switch list to `run` leaves every line just as the sort would.
+10. Once a weighing is reported as done, the car's row and every total that includes the car have
+    its new weight.
+11. Weighing a car changes nothing else about it, and nothing about any other car.
 
 ## Other rules
 - A train has both limits and can depart. A track has at most a length limit, and stays.
