@@ -5,7 +5,6 @@ part proofs/forests
 import ./cars { Car, Totals }
 import ./contents { Content, Contents }
 import ./journal { PageId }
-import ./names { Name }
 import ./nodes { Branch, Entry }
 
 // A block of cars, turned around if `is_reversed`.
@@ -14,10 +13,9 @@ pub spec fn faced(cars: [Car], is_reversed: Bool) -> [Car] {
   cars.reversed().map(car => Car { ..car, is_reversed: not car.is_reversed })
 }
 
-// The same cars, but the one that has `at` ahead of it has this destination.
-pub spec fn billed(cars: [Car], at: Int, bound_for: Name?) -> [Car] {
-  car = cars.get(at) else return cars
-  cars[..at] + [Car { ..car, bound_for }] + cars[at + 1..]
+// The same cars, with `car` in place of the one that has `at` ahead of it.
+pub spec fn with_car(cars: [Car], at: Int, car: Car) -> [Car] {
+  if 0 <= at < cars.size { cars[..at] + [car] + cars[at + 1..] } else { cars }
 }
 
 pub spec fn are_totals_of(totals: Totals, cars: [Car]) -> Bool {

@@ -114,8 +114,9 @@ spec fn has_billed(
   at: Int,
 ) -> Bool {
   cars = cars_on(before, line)
-  cars.get(at)?.name == name
-    and has_only_set(before, after, line, forests.billed(cars, at, bound_for))
+  cars.get(at) is some(car)
+    and car.name == name
+    and has_only_set(before, after, line, forests.with_car(cars, at, Car { ..car, bound_for }))
 }
 
 spec fn is_billed(before: Contents, after: Contents, name: Name, bound_for: Name?) -> Bool {

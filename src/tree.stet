@@ -226,38 +226,39 @@ fn add_cars(edit pager: Pager, node: Draft, start: Int, end: Int, edit found: Li
   }
 }
 
-// Sets the destination of the car that has `at` cars ahead of it, and returns the tree's new link.
-pub fn bill(edit pager: Pager, root: Branch, at: Int, bound_for: Name?) -> Branch? {
+// Rewrites the car that has `at` cars ahead of it, and returns the tree's new link. `car` has to
+// have that car's name, and is given as it faces in the tree.
+pub fn rewrite_car(edit pager: Pager, root: Branch, at: Int, car: Car) -> Branch? {
   spec given = forest(old pager.contents, listed(root))
   claim if succeeds { pager.follows(old pager) }
   claim if succeeds and pager.is_faithful and given.is_sound() {
     forest(pager.contents, listed(result)).replaces(given)
-      and cars_of_all(pager.contents, listed(result)) == forests.billed(given.cars(), at, bound_for)
+      and cars_of_all(pager.contents, listed(result)) == forests.with_car(given.cars(), at, car)
   }
 
   node = open(edit pager, root)
-  new_tree(edit pager, node.height + 1, bill_below(edit pager, node, at, bound_for))
+  new_tree(edit pager, node.height + 1, rewrite_below(edit pager, node, at, car))
 }
 
 // Returns the node, with a new neighbor if its entries no longer fit in one page.
-fn bill_below(edit pager: Pager, node: Draft, at: Int, bound_for: Name?) -> List<Entry> {
+fn rewrite_below(edit pager: Pager, node: Draft, at: Int, car: Car) -> List<Entry> {
   spec given = node.parts(old pager.contents)
   claim if succeeds { pager.follows(old pager) }
   claim if succeeds and pager.is_faithful and given.can_fill(node.height) {
     forest(pager.contents, result).replaces(given)
-      and cars_of_all(pager.contents, result) == forests.billed(given.cars(), at, bound_for)
+      and cars_of_all(pager.contents, result) == forests.with_car(given.cars(), at, car)
       and fit(pager.contents, result, Int(node.height) + 1)
   }
 
   (entry, inside) = nodes.locate(node.entries, at) else panic("the car is inside its node")
-  billed: List<Entry> = match node.entries[entry] {
-    :car(car) => [:car(Car { ..car, bound_for })]
-    :branch(_) => bill_below(edit pager, open_child(edit pager, node, entry), inside, bound_for)
+  rewritten: List<Entry> = match node.entries[entry] {
+    :car(_) => [:car(car)]
+    :branch(_) => rewrite_below(edit pager, open_child(edit pager, node, entry), inside, car)
   }
 
-  proof if node.entries[entry] is :car(car) { billing_one(given.pages, car, bound_for) }
-  proof billing(node, entry, inside, bound_for, given.pages, forest(pager.contents, billed))
-  replace_child(edit pager, node, entry, billed)
+  proof if node.entries[entry] is :car(was) { rewriting_one(given.pages, was, car) }
+  proof rewriting(node, entry, inside, car, given.pages, forest(pager.contents, rewritten))
+  replace_child(edit pager, node, entry, rewritten)
 }
 
 // Takes a tree's cars out of the index, and frees its pages.

@@ -251,10 +251,21 @@ fn Yard.bill(edit self, name: Name, bound_for: Name?) {
   }
 
   (line, spot) = @spot_of(name)
+  @rewrite_car(line, spot.ahead.cars, Car { ..spot.car, bound_for })
+}
+
+fn Yard.rewrite_car(edit self, line: PageId, at: Int, car: Car) {
+  spec before = old @pager.contents
+  spec cars = forests.with_car(cars_on(before, line), at, car)
+  claim if succeeds { @pager.follows(old @pager) }
+  claim if succeeds and @pager.is_faithful and is_sound(before) {
+    is_sound(@pager.contents) and has_only_set(before, @pager.contents, line, cars)
+  }
+
   root = @pager.line(line).root else panic("the car is on this line")
-  billed = tree.bill(edit @pager, root, spot.ahead.cars, bound_for)
-  spec reworked = forest(@pager.contents, listed(billed))
-  @set_cars(line, billed)
+  rewritten = tree.rewrite_car(edit @pager, root, at, car)
+  spec reworked = forest(@pager.contents, listed(rewritten))
+  @set_cars(line, rewritten)
   proof rehanging(before, line, reworked, @pager.contents)
 }
 

@@ -106,7 +106,7 @@ proof fn coupling(before: Contents, line: PageId, at: Int, pieces: Pieces, after
   }
 }
 
-// `bill` reworks a line's whole tree, and puts it back.
+// `rewrite_car` reworks a line's whole tree, and puts it back.
 proof fn rehanging(before: Contents, line: PageId, reworked: Forest, after: Contents) {
   require reworked.open.is_empty()
 

@@ -105,16 +105,9 @@ proof fn leveling(
   rework(links, taken, left[count..], [], made)
 }
 
-// `bill_below` bills a car of the entry that's at `at`, and puts what's `done` in that entry's
-// place.
-proof fn billing(
-  node: Draft,
-  at: Int,
-  inside: Int,
-  bound_for: Name?,
-  pages: Contents,
-  done: Forest,
-) {
+// `rewrite_below` rewrites a car of the entry that's at `at`, and puts what's `done` in that
+// entry's place.
+proof fn rewriting(node: Draft, at: Int, inside: Int, car: Car, pages: Contents, done: Forest) {
   require 0 <= at < node.entries.size and done.open.is_empty()
   require 0 <= inside < node.entries[at].totals().cars
 
@@ -125,46 +118,46 @@ proof fn billing(
   spec ahead = earlier.sum(entry => entry.totals().cars) + inside
   spec whole = opened(done.pages, node.link.page, earlier + done.trees + later)
   spec is_ready = given.can_fill(node.height)
-  spec is_billed = done.replaces(child)
+  spec is_rewritten = done.replaces(child)
     and done.can_fill(node.height)
-    and done.cars() == forests.billed(child.cars(), inside, bound_for)
+    and done.cars() == forests.with_car(child.cars(), inside, car)
   claim if is_ready { child.is_sound() }
-  claim if is_ready and is_billed {
+  claim if is_ready and is_rewritten {
     whole.replaces(given)
       and whole.can_fill(node.height)
-      and whole.cars() == forests.billed(given.cars(), ahead, bound_for)
+      and whole.cars() == forests.with_car(given.cars(), ahead, car)
   }
 
   if is_ready {
     prove earlier + child.trees + later == node.entries
     rework(earlier, child, later, [node.link.page], done)
-    if is_billed {
+    if is_rewritten {
       forests.totals_add_up(pages, earlier)
       forests.one_entry(pages, node.entries[at])
-      billing_between(
+      rewriting_between(
         cars_of_all(pages, earlier),
         child.cars(),
         cars_of_all(pages, later),
         inside,
-        bound_for,
+        car,
       )
     }
   }
 }
 
-proof fn billing_between(ahead: [Car], cars: [Car], behind: [Car], at: Int, bound_for: Name?) {
+proof fn rewriting_between(ahead: [Car], cars: [Car], behind: [Car], at: Int, car: Car) {
   require 0 <= at < cars.size
-  claim forests.billed(ahead + cars + behind, ahead.size + at, bound_for)
-    == ahead + forests.billed(cars, at, bound_for) + behind
+  claim forests.with_car(ahead + cars + behind, ahead.size + at, car)
+    == ahead + forests.with_car(cars, at, car) + behind
 }
 
 // A car takes up no page, so any other can replace it.
-proof fn billing_one(pages: Contents, car: Car, bound_for: Name?) {
-  spec before = forest(pages, [:car(car)])
-  spec after = forest(pages, [:car(Car { ..car, bound_for })])
+proof fn rewriting_one(pages: Contents, was: Car, car: Car) {
+  spec before = forest(pages, [:car(was)])
+  spec after = forest(pages, [:car(car)])
   claim after.replaces(before) and after.can_fill(0)
-  claim after.cars() == forests.billed(before.cars(), 0, bound_for)
+  claim after.cars() == forests.with_car(before.cars(), 0, car)
 
-  forests.loose_cars(pages, [car], before.trees)
-  forests.loose_cars(pages, [Car { ..car, bound_for }], after.trees)
+  forests.loose_cars(pages, [was], before.trees)
+  forests.loose_cars(pages, [car], after.trees)
 }
