@@ -31,6 +31,10 @@ pub fn Model.after(self, change: Change) -> Model? {
       (line, at) = try @position(car)
       next.lines[line].cars[at].bound_for = bound_for
     }
+    :weigh(car, weight) => {
+      (line, at) = try @position(car)
+      next.lines[line].cars[at].weight = weight
+    }
     :sort(order) => next = try @after_sort(order)
     :shunt(block, destination) => next = try @after_shunt(block, destination)
   }

@@ -125,6 +125,27 @@ spec fn is_billed(before: Contents, after: Contents, name: Name, bound_for: Name
   }
 }
 
+// The car that has `at` ahead of it on the line has this name, and now has this weight.
+spec fn has_weighed(
+  before: Contents,
+  after: Contents,
+  name: Name,
+  weight: Measure,
+  line: PageId,
+  at: Int,
+) -> Bool {
+  cars = cars_on(before, line)
+  cars.get(at) is some(car)
+    and car.name == name
+    and has_only_set(before, after, line, forests.with_car(cars, at, Car { ..car, weight }))
+}
+
+spec fn is_weighed(before: Contents, after: Contents, name: Name, weight: Measure) -> Bool {
+  any line: PageId {
+    any at: Int { has_weighed(before, after, name, weight, line, at) }
+  }
+}
+
 // The sort is the one that was asked for, and was worked out from the lines as they are.
 spec fn Sort.is_for(self, pages: Contents, order: Order) -> Bool {
   cars = cars_on(pages, @source)
@@ -215,6 +236,7 @@ spec fn is_made(before: Contents, after: Contents, change: Change) -> Bool {
     :shunt(block, destination) => is_shunted(before, after, block, destination)
     :reverse(block) => is_reversed(before, after, block)
     :bill(name, bound_for) => is_billed(before, after, name, bound_for)
+    :weigh(name, weight) => is_weighed(before, after, name, weight)
     :sort(order) => is_sorted(before, after, order)
   }
 }

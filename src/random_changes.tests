@@ -83,8 +83,15 @@ fn some_order(edit rng: Rng) -> Order {
   Order { line, routes, rest: some_route(edit rng, line, if has_rest { 1 } else { 0 }) }
 }
 
+// Mostly near a car's usual weight, and now and then more than T has room for.
+fn some_weighing(edit rng: Rng, model: Model) -> Change {
+  line = some_line(edit rng)
+  most = if rng.below(4) == 0 { 9000 } else { 250 }
+  :weigh(car_on(edit rng, model, line), 1 + rng.below(most))
+}
+
 fn some_change(edit rng: Rng, model: Model) -> Change {
-  match rng.below(52) {
+  match rng.below(58) {
     0 => :depart(some_line(edit rng))
     1 => :remove_line(some_line(edit rng))
     2..=6 => opening(rng.below(4))
@@ -93,6 +100,7 @@ fn some_change(edit rng: Rng, model: Model) -> Change {
     19..=24 => :bill(some_car(edit rng), name("D{rng.below(4)}"))
     25..=26 => :bill(some_car(edit rng), none)
     27..=30 => :sort(some_order(edit rng))
+    31..=36 => some_weighing(edit rng, model)
     else => :shunt(some_block(edit rng, model), some_destination(edit rng, model))
   }
 }

@@ -2,7 +2,7 @@
 part maneuvers, sorts, outcomes, proofs/maneuvers, proofs/outcomes, proofs/sorts
 
 import ./audit { Census }
-import ./cars { Car }
+import ./cars { Car, Measure }
 import ./contents { Contents }
 import ./forests { Forest, cars_of_all, cars_on, faced, forest, listed, rework, tree_on }
 import ./index
@@ -27,6 +27,7 @@ pub type Change =
   | shunt(Block, Destination)
   | reverse(Block)
   | bill(car: Name, bound_for: Name?)
+  | weigh(car: Name, weight: Measure)
   | sort(Order)
 
 // What a change has done. Only a sort has a switch list.
@@ -144,6 +145,7 @@ fn Yard.stage(edit self, change: Change) -> List<Move> {
     :shunt(block, destination) => @shunt(block, destination)
     :reverse(block) => @reverse(block)
     :bill(car, bound_for) => @bill(car, bound_for)
+    :weigh(car, weight) => @weigh(car, weight)
     :sort(order) => return @sort(order)
   }
 
@@ -254,6 +256,17 @@ fn Yard.bill(edit self, name: Name, bound_for: Name?) {
   @rewrite_car(line, spot.ahead.cars, Car { ..spot.car, bound_for })
 }
 
+fn Yard.weigh(edit self, name: Name, weight: Measure) {
+  spec before = old @pager.contents
+  claim if succeeds and @pager.is_faithful and is_sound(before) {
+    is_sound(@pager.contents) and is_weighed(before, @pager.contents, name, weight)
+  }
+
+  (line, spot) = @spot_of(name)
+  @rewrite_car(line, spot.ahead.cars, Car { ..spot.car, weight })
+}
+
+// Rewrites the car that has `at` ahead of it, unless that would pass one of the line's limits.
 fn Yard.rewrite_car(edit self, line: PageId, at: Int, car: Car) {
   spec before = old @pager.contents
   spec cars = forests.with_car(cars_on(before, line), at, car)

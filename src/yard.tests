@@ -135,6 +135,37 @@ test "any car of a full leaf can be billed, even below full nodes, and only its 
   }
 }
 
+test "a car is weighed in place, even in a reversed branch, and only its path is written" {
+  var yard = yard_with(max_fanout, 0)
+  _ = yard.apply(:arrive(name("A"), each(numbered(0, 1000), cars.billed(0, 1000))))
+  _ = yard.apply(:reverse(between(100, 700)))
+  _ = yard.apply(:reverse(:whole(name("A"))))
+
+  at = each(0, 298, 299, 500, 999)
+  var expected = consist(edit yard, "A")
+  census = yard.check()
+  for weight in [10_000_000, 1, 1] {
+    // Those are three levels of the tree, the line, and the car's page in the index.
+    expect yard.apply(:weigh(expected[at].name, weight)).pages <= 5
+    expected[at].weight = weight
+    expect consist(edit yard, "A") == expected and yard.check() == census
+    expect yard.line(name("A")).totals() == plain_totals(expected)
+    expect yard.find(expected[999].name).1.ahead == plain_totals(expected[..999])
+  }
+}
+
+test "a weighing may reach a limit, and one that would pass it leaves no trace" {
+  var yard = yard_with(4, 3)
+  _ = yard.apply(:shunt(between(0, 2), onto("T")))
+  before = copy Fs.files
+  expect yard.apply(:weigh(name("C1"), 102)) fails OverLimit { needed: 304, .. }
+  expect Fs.files == before and consist(edit yard, "T") == numbered(0, 3)
+
+  _ = yard.apply(:weigh(name("C0"), 99))
+  _ = yard.apply(:weigh(name("C1"), 102))
+  expect consist(edit yard, "T").map(car => car.weight) == [99, 102, 102]
+}
+
 test "the pages that a sort writes don't depend on how long its blocks are" {
   var yard = yard_with(max_fanout, 0)
   for line in ["B", "C"] { _ = yard.apply(:add_line(name(line), :track, Limits {})) }
