@@ -66,4 +66,4 @@ pub fn parse_row(row: [u8]) -> Car {
   }
 }
 
-fn parse_measure(word: [u8]) -> Measure? { Measure.of(try word.parse_digits(10)) }
+pub fn parse_measure(word: [u8]) -> Measure? { Measure.of(try word.parse_digits(10)) }

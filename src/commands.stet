@@ -1,5 +1,6 @@
 // The commands that a clerk can give, and the change that each one asks for.
 import cli
+import ./cars { Measure }
 import ./lines { Limit, Limits }
 import ./names { Name }
 import ./sorting { Order }
@@ -17,6 +18,7 @@ pub type Command =
   | turn(first: Name, last: Name)  // turn a block around where it stands
   | bill(car: Name, destination: Name)  // set or replace a car's destination
   | unbill(car: Name)  // clear a car's destination
+  | weigh(car: Name, kg: Weight)  // replace a car's weight with the scale's figure
   | sort(line: Name, routes: Routes, Sorting)  // send cars down routes, such as CHI=T1,T2
   | depart(train: Name)  // take a train and its cars out of the yard
   | remove(line: Name)  // remove an empty line
@@ -52,6 +54,19 @@ pub data Coupling {
 } where not (head and behind is not none), "--head and --behind can't both be given"
 
 Coupling is cli.Cli { behind as "--behind CAR" }
+
+// Read as a manifest's weight is. A plain number on the command line could have a plus sign.
+pub data Weight { kilograms: Measure }
+
+pub Weight is Shown {
+  fn text(self) -> Text { "{@kilograms}" }
+}
+
+pub Weight is FromText {
+  misfit = "has to be a whole number of kilograms, from 1 to 10000000"
+
+  fn read(text: Str) -> Weight? { Weight { kilograms: try cars.parse_measure(text.bytes) } }
+}
 
 // A destination, and its lines in order of preference.
 pub data Route { destination: Name, lines: List<Name> }
@@ -123,6 +138,7 @@ pub fn Command.change(self) -> Change? {
     :turn(first, last) => :reverse(:between(first, last))
     :bill(car, destination) => :bill(car, destination)
     :unbill(car) => :bill(car, none)
+    :weigh(car, weight) => :weigh(car, weight.kilograms)
     :sort(line, routes, options) => if options.dry_run {
       none
     } else {

@@ -105,6 +105,84 @@ test "bill sets or replaces a destination, and unbill clears it, by hand or in a
   })
 }
 
+test "weigh replaces a car's weight and nothing else, by hand or in a plan" with scenarios {
+  scenarios.run(main, autostart: false, () => {
+    expect output("init") == ""
+    expect output("run", "track IN\ntrain Q1 --max-weight 900000 --max-length 9000\n")
+      == "done: 3 pages written\n".repeat(2)
+    arriving = """
+      A1 30000 1800 to CHI
+      A2 95000 1700 backward to KC
+      A3 60000 2000
+      A4 40000 1500
+      """
+    expect output("arrive IN", arriving) == "done: 4 pages written\n"
+    make("weigh A1 110000")
+
+    plan = "move A1 A3 Q1 --turn\nweigh A2 28000\nweigh A3 60000\nweigh A9 50000\nweigh A3 70000\n"
+    result = run_command("y run", input: plan)
+    expect result.exit_code == 1 and result.stderr == "yard: row 4: there's no car A9\n"
+    expect result.stdout.lines().map(row => "{row.cut(':').0}") == ["done", "done", "done"]
+    expect run_command("y weigh A2 0") == stopped(2, bad_weight)
+
+    expect output("list Q1").lines() == [
+      "1 A3 60000 2000 backward",
+      "2 A2 28000 1700 forward to KC",
+      "3 A1 110000 1800 backward to CHI",
+    ]
+    expect output("where A3").lines() == [
+      "A3 is car 1 of 3 on train Q1, facing backward",
+      "ahead: 0 cars, 0 kg, 0 cm",
+      "behind: 2 cars, 138000 kg, 3500 cm",
+    ]
+  })
+}
+
+const bad_weight = "KG has to be a whole number of kilograms, from 1 to 10000000 (see --help)"
+
+test "weigh takes just the weights that a manifest does" with scenarios {
+  with_yard(() => {
+    for kg in ["0", "-1", "+5", "1.5", "1e3", "1,000", "5kg", "10000001", "9".repeat(20)] {
+      expect run_command("y arrive IN", input: "F {kg} 1\n").exit_code == 2
+      expect run_command("y weigh A {kg}") == stopped(2, bad_weight)
+      expect run_command("y run", input: "weigh A 7\nweigh A {kg}\n").exit_code == 2
+    }
+
+    for words in ["", "A", "A 5 5"] { expect run_command("y weigh {words}").exit_code == 2 }
+    expect output("ahead B") == "1 A 10 1 forward\n"
+
+    make("run", "weigh A 1\nweigh B 10000000\nweigh C 007\n")
+    expect output("ahead D") == "1 A 1 1 forward\n2 B 10000000 2 backward\n3 C 7 3 forward\n"
+  })
+}
+
+test "totals, couplings and sorts go by a car's new weight" with scenarios {
+  with_yard(() => {
+    make("run", "track X\nbill A CHI\nbill B CHI\nweigh A 101\n")
+    expect output("tally IN")
+      == "CHI: 2 cars, 121 kg, 3 cm\nno destination: 3 cars, 120 kg, 12 cm\n"
+    expect output("lines").lines()[0] == "track IN: 5 cars, 241 kg, 15 cm"
+    expect run_command("y move A B Q")
+      == stopped(1, "Q would be 121 kg, over its weight limit of 120 kg")
+    expect output("sort IN CHI=Q,X --dry-run") == "move A A Q\nmove B B X\n"
+
+    make("weigh B 19")
+    expect output("sort IN CHI=Q,X").starts_with("move A B Q\ndone: ")
+  })
+}
+
+test "a weighing that would overload a train is refused until there's room" with scenarios {
+  with_yard(() => {
+    make("cut D Q")
+    expect run_command("y weigh E 81")
+      == stopped(1, "Q would be 121 kg, over its weight limit of 120 kg")
+    expect output("list Q") == "1 D 40 4 forward\n2 E 50 5 forward\n"
+
+    make("run", "move D D IN\nweigh E 81\n")
+    expect output("list Q") == "1 E 81 5 forward\n"
+  })
+}
+
 test "a tally has each destination in ASCII order, and then the cars with none" with scenarios {
   with_yard(() => {
     expect output("tally Q") == ""
@@ -229,6 +307,7 @@ test "a refusal exits with 1, and changes nothing" with scenarios {
       ("y cut A Z", "there's no train or track Z"),
       ("y bill Z CHI", "there's no car Z"),
       ("y unbill Z", "there's no car Z"),
+      ("y weigh Z 10", "there's no car Z"),
       ("y tally Z", "there's no train or track Z"),
       ("y couple IN IN", "IN can't be coupled to itself"),
       ("y couple Q IN", "Q has no cars"),
@@ -321,6 +400,7 @@ table Write | command: Str | input: Str = "" {
   reverse   | "y reverse Q"
   turn      | "y turn B C33"
   bill      | "y bill C30 CHI"
+  weigh     | "y weigh C10 70"
   sort      | "y sort IN CHI=Q,OUT KC=Q"
   depart    | "y depart Q"
   arrive    | "y arrive Q" | "F 1 1\nG 2 2\n"
@@ -357,6 +437,8 @@ test "two clerks at once act as if one went after the other" with scenarios {
     ("y sort IN CHI=Q,OUT", "y move E E Q"),  // The move takes some of the sort's room.
     ("y sort IN CHI=Q,OUT", "y sort IN CHI=OUT KC=Q"),
     ("y sort IN CHI=Q,OUT --dry-run", "y bill C CHI"),
+    ("y weigh C5 60", "y weigh C20 60"),  // Q has room for either weight, but not both.
+    ("y weigh E 101", "y move E E Q"),    // E only fits in Q at its old weight.
     ("y where C20", "y depart Q"),
   )
   with_yard(() => {
