@@ -1,9 +1,9 @@
 #!/usr/bin/env python3
-"""Shunts blocks in a yard of a million cars, and compares the result with plain lists."""
+"""Shunts blocks and weighs cars in a yard of a million, and compares the result with plain lists."""
 import os
 import random
 
-from plain_yard import length, listing, maneuver, name, new_yard, weight, yard
+from plain_yard import length, listing, maneuver, name, new_yard, weighed, weight, yard
 
 rng = random.Random(1)
 tracks = new_yard(rng, 1_000_000)
@@ -14,6 +14,12 @@ pages = [int(report.split()[1]) for report in reports]
 print(f"pages written: {sum(pages) // len(pages)} on average, and {max(pages)} at most")
 assert len(pages) == 200 and max(pages) <= 150
 assert os.path.getsize("depot/journal") <= 1 << 20
+
+for cars in tracks.values():
+    for car in [cars[0], cars[-1], *rng.sample(cars, 100)]:
+        weighed[name(car)] = rng.randint(1, 10_000_000)
+reports = yard("run", rows=[f"weigh {car} {kg}" for car, kg in weighed.items()])
+assert len(reports) == len(weighed) and max(int(report.split()[1]) for report in reports) <= 8
 
 for track, cars in tracks.items():
     assert yard("list", track) == listing(cars)

@@ -1,6 +1,6 @@
 #!/bin/sh
-# Bills and sorts the cars in old_yard/, which a build from before destinations wrote. Its track OUT
-# is empty. IN has C1 to C32 in two full leaves, and has been reversed.
+# Bills, sorts and weighs the cars in old_yard/, which a build from before destinations wrote. Its
+# track OUT is empty. IN has C1 to C32 in two full leaves, and has been reversed.
 set -eu
 
 yard() { "$PROGRAM" depot "$@"; }
@@ -20,3 +20,11 @@ END
 yard list OUT | diff expected -
 yard tally IN | grep '^no destination: 29 cars'
 yard check | grep '^sound: 2 lines, 32 cars'
+
+# Start again, so that a weighing is the first change to the old pages.
+cp "$(dirname "$0")"/old_yard/* depot
+yard list IN | sed 's/ C16 1016 / C16 90000 /' > expected
+yard weigh C16 90000
+yard list IN | diff expected -
+yard list IN | grep '^17 C16 90000 216 backward$'
+[ "$(yard check)" = "sound: 2 lines, 32 cars, 11 pages (0 free)" ]

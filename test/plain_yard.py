@@ -18,8 +18,12 @@ def name(car):
     return f"C{abs(car)}"
 
 
+# The scale's figures, by the names of the cars that have been weighed.
+weighed = {}
+
+
 def weight(car):
-    return 10_000_000 - abs(car) % 9973
+    return weighed.get(name(car), 10_000_000 - abs(car) % 9973)
 
 
 def length(car):
