@@ -295,6 +295,44 @@ pub proof fn maneuvers_keep_each_car(
   }
 }
 
+// The weighed car has the scale's figure, and its line's total has moved by just the difference.
+pub proof fn a_weighing_is_counted(
+  before: Contents,
+  after: Contents,
+  name: Name,
+  weight: Measure,
+  line: PageId,
+  at: Int,
+) {
+  require is_sound(before) and is_sound(after)
+  require has_weighed(before, after, name, weight, line, at)
+  claim cars_on(after, line).get(at) is some(car) and car.name == name and car.weight == weight
+  claim line_at(before, line) is some(was)
+    and line_at(after, line) is some(now)
+    and now.totals().weight == was.totals().weight - cars_on(before, line)[at].weight + weight
+
+  layouts.totals_are_true(before, line)
+  layouts.totals_are_true(after, line)
+}
+
+// No weighing moves, loses or adds a car, or alters anything but the named car's weight.
+pub proof fn a_weighing_disturbs_nothing(
+  before: Contents,
+  after: Contents,
+  name: Name,
+  weight: Measure,
+  id: PageId,
+) {
+  require is_made(before, after, :weigh(name, weight))
+
+  spec was = cars_on(before, id)
+  spec now = cars_on(after, id)
+  claim now.size == was.size and every at in 0..was.size {
+    Car { ..now[at], weight: was[at].weight } == was[at]
+      and (was[at].name == name or now[at] == was[at])
+  }
+}
+
 // No sort loses a car, repeats one or makes one up.
 pub proof fn sorts_keep_each_car(
   before: Contents,
