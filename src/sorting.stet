@@ -78,9 +78,11 @@ pub fn switch_list(cars: [Car], targets: [Name?]) -> List<Move> {
 
   var moves = List<Move>(), start = 0
   while start < cars.size {
-    // Each run so far has been dealt with, and a new one begins at `start`.
+    // Each run so far has been dealt with.
     invariant are_blocks(moves, cars, targets)
       and all_go_to(none, targets, end_of(moves, moves.size), start)
+
+    // A new run begins at `start`.
     invariant start == 0 or start == cars.size or targets[start - 1] != targets[start]
 
     var end = start + 1

@@ -56,12 +56,9 @@ proof fn sending(
     staying = sent_to(none, inbound, sort.targets, move.start)
     prove span.cars(pages) == inbound[move.start..move.end]
     prove span.replaced(pages, sort.source, []) == staying + inbound[move.end..]
-    prove is_named(before, target, move.to) and target != sort.source
     if has_sent(pages, after, span, target) {
       prove every id: PageId { is_line_kept(before, after, id) }
-      prove every id: PageId { cars_on(after, id) == sort.cars_after(before, id, move.end) } by {
-        prove cars_on(pages, id) == sort.cars_after(before, id, done)
-      }
+      prove every id: PageId { cars_on(after, id) == sort.cars_after(before, id, move.end) }
     }
   }
 }

@@ -21,8 +21,6 @@ proof fn listing(node: Forest, at: Int, start: Int, end: Int) {
   claim cars_of_all(node.pages, node.trees[..at + 1]) == done + next.cars()
   claim part_of(done + next.cars(), start, end)
     == part_of(done, start, end) + part_of(next.cars(), start - done.size, end - done.size)
-
-  forests.one_entry(node.pages, node.trees[at])
 }
 
 // The spot is right for the node in that page, provided that its entries are trees.
@@ -134,21 +132,8 @@ proof fn rewriting(node: Draft, at: Int, inside: Int, car: Car, pages: Contents,
     if is_rewritten {
       forests.totals_add_up(pages, earlier)
       forests.one_entry(pages, node.entries[at])
-      rewriting_between(
-        cars_of_all(pages, earlier),
-        child.cars(),
-        cars_of_all(pages, later),
-        inside,
-        car,
-      )
     }
   }
-}
-
-proof fn rewriting_between(ahead: [Car], cars: [Car], behind: [Car], at: Int, car: Car) {
-  require 0 <= at < cars.size
-  claim forests.with_car(ahead + cars + behind, ahead.size + at, car)
-    == ahead + forests.with_car(cars, at, car) + behind
 }
 
 // A car takes up no page, so any other can replace it.
