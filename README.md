@@ -43,6 +43,7 @@ done: 1 page written
 | `move FIRST LAST TO` | Moves the block from one car to another |
 | `reverse LINE`, `turn FIRST LAST` | Turns a line, or a block, around where it stands |
 | `bill CAR DESTINATION`, `unbill CAR` | Sets or clears a car's destination, which needn't be a line |
+| `weigh CAR KG` | Replaces a car's weight with the scale's figure, from 1 to 10,000,000 |
 | `sort LINE ROUTE… [--rest TO] [--dry-run]` | Sends a line's cars to other lines by their destinations |
 | `depart TRAIN`, `remove LINE` | Removes a train with its cars, or an empty line |
 | `run` | Makes the changes on standard input, one to a row, such as `cut UP2 Q101` |
@@ -55,6 +56,9 @@ done: 1 page written
 
 `cut`, `couple` and `move` couple at the tail, unless given `--head` or `--behind CAR`. With `--turn`
 they turn the block around on the way.
+
+`weigh` is refused if the new weight would put the car's train over its limit, and the car then keeps
+its old one. Move it or another car off the train, and weigh it again.
 
 A route, such as `CHI=T1,T2`, is a destination and its lines in order of preference. `sort` takes the
 cars from head to tail, and couples each at the tail of the first line of its route that has room.
@@ -123,6 +127,8 @@ Proved, on that condition:
   sound. That covers which cars are in the block, where they go, and which way they then face. A new
   line has the limits that it was given, and only a train departs.
 - `bill` and `unbill` change only that car's destination, and no maneuver or sort changes any.
+- `weigh` gives that car the new weight, and changes nothing else about it or any other car. Its
+  line's total changes by just the difference.
 - A sort sends each car to the first line of its route that has room, and leaves only those with no
   route. The cars that go to one line, or stay, keep their order and facing. The switch list, in a
   dry run too, has just the runs of neighbors that go to one line, from head to tail.
@@ -166,11 +172,12 @@ Only tested:
   run is refused just as the sort is.
 - The indexes and the parent links: that every car and line can be found, and that a car or a line
   can't be added under a name that's in use. This is compared with plain lists over random changes,
-  and maneuvers and sorts are also compared in a yard of a million cars.
+  and maneuvers, sorts and weighings are also compared in a yard of a million cars.
 - Reading a command, and wording its answer, which includes the totals behind a car, the range that
   `ahead` or `list` asks for, and all that `tally`, `lines` and `check` say.
 - That damage is reported, within the limit above and the one that NOTES.md gives for the journal.
 - That commands that run at once act as if one went first, and that questions can't keep a change
   waiting without end.
-- That trees stay shallow, that a node fits its page, and how many pages a maneuver or a sort writes.
-- That a yard from before destinations opens, and its cars can be billed and sorted.
+- That trees stay shallow, that a node fits its page, and how many pages a maneuver, a sort or a
+  weighing writes.
+- That a yard from before destinations opens, and its cars can be billed, sorted and weighed.
