@@ -120,6 +120,9 @@ The proofs about cars have one condition: each line and node that's read from th
 was last committed, and no other exists. They start from a *sound* yard, in which every link has the
 totals of the cars below it and no page is used twice. A yard with no lines is sound.
 
+They say what a change does if it's made, and where a car is if it's found. That the change is made,
+or the car found, whenever it should be is only tested.
+
 Proved, on that condition:
 - A cut or a join keeps each car once, in order and facing the same way, through any number of pages
   and reversed branches. It changes no other tree, and leaves no node unused or used twice.
@@ -129,31 +132,38 @@ Proved, on that condition:
 - `bill` and `unbill` change only that car's destination, and no maneuver or sort changes any.
 - `weigh` gives that car the new weight, and changes nothing else about it or any other car. Its
   line's total changes by just the difference.
-- A sort sends each car to the first line of its route that has room, and leaves only those with no
-  route. The cars that go to one line, or stay, keep their order and facing. The switch list, in a
-  dry run too, has just the runs of neighbors that go to one line, from head to tail.
+- A sort sends each car to a line of its route that has room, and leaves only those with no route.
+  It's the first such line, provided that the sort looks up every line of the route, which is only
+  tested. The cars that go to one line, or stay, keep their order and facing.
+- A switch list, in a dry run too, has one row for each block of neighbors that go to one line, from
+  head to tail.
 - Each row of a switch list, when it's made as a `move`, does what the sort does for that block. That
   assumes that no two cars, and no two lines, have one name.
 - After a maneuver or a sort, a car that was on exactly one line still is, and no new car has appeared.
-- No line's cars are ever over its limits, and its recorded totals are theirs.
+- A line's totals are the sums of its cars' recorded weights and lengths, and are never over its
+  limits. A refused weighing isn't recorded, so the real train may still be too heavy.
 - When the engine finds a car, its line, position and facing, and the totals ahead of it, are those
   of the plain list. So is any range of cars that it lists.
 - A refusal leaves every line as it was, and the cache never has an old version of a line or a node.
 
 Proved without it:
-- The limits refuse only totals that pass one.
+- The check of a line's limits accepts any totals up to and including them.
 - Working out a change or a dry run writes to no file, and a change that's refused is never
-  committed.
-- Making a change adds at most one record to the journal, even if it fails. It's reported as done,
-  and gets its receipt, only after that record has been synced. A new journal, or one that a crash
-  left without a receipt, gets one only after it has been saved whole.
-- The journal and its folder are synced before the journal is read, a torn record's removal is
-  synced before another is added, and a checkpoint syncs the page file after its last write and
-  before it replaces the journal.
+  committed. Opening the yard after a crash may still copy its journal, even for a dry run.
+- Making a change adds at most one record to the journal, even if it fails. It's reported as done
+  only after that record has been synced.
+- The page file's *receipt*, which says how many changes are safely on the disk, is written for a
+  change only after its record has been synced, or the whole journal saved.
+- The journal and its folder are synced before the journal is read. If a half-written record is cut
+  off, that's synced too.
+- A *checkpoint*, which copies the journal into the page file, syncs that file after its last write
+  and before it empties the journal.
 - Decoding a page never panics, and accepts none whose checksum is wrong.
 
 Checked at run time:
-- Each page's checksum and kind, and the journal against the page file's stamp and receipt.
+- Each page's checksum and kind.
+- That the journal and the page file agree on how many changes have been made. Another yard's file
+  can pass this check.
 - That each node that a cut, a join, a listing or `where` opens has the totals, parent and height
   that the link to it implies. A line's root and name are checked when it's looked up or listed.
 - That a new page isn't already in use. The proofs rely on this check.
@@ -166,8 +176,8 @@ Only tested:
   faults, the store keeps each change that was reported or shown.
 - That a command, or a row of a plan, asks for its change just once.
 - That a change is refused only when it should be, and never panics or reports damage in a sound
-  yard. The proofs speak of the changes that are made, and of the cars that are found. So they don't
-  say which car has no room, or that `run` accepts each row of a switch list.
+  yard. That includes which car a refused sort names, and that `run` accepts each row of a switch
+  list.
 - That a sort is refused if no car would move, or for a wrong line that no car needs, and that a dry
   run is refused just as the sort is.
 - The indexes and the parent links: that every car and line can be found, and that a car or a line
@@ -175,7 +185,8 @@ Only tested:
   and maneuvers, sorts and weighings are also compared in a yard of a million cars.
 - Reading a command, and wording its answer, which includes the totals behind a car, the range that
   `ahead` or `list` asks for, and all that `tally`, `lines` and `check` say.
-- That damage is reported, within the limit above and the one that NOTES.md gives for the journal.
+- That damage is reported, except for a write that the disk confirms and then loses, and for the
+  one case that NOTES.md gives of a crash followed by damage to the journal's end.
 - That commands that run at once act as if one went first, and that questions can't keep a change
   waiting without end.
 - That trees stay shallow, that a node fits its page, and how many pages a maneuver, a sort or a
