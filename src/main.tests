@@ -1,4 +1,5 @@
 // These tests run the real main on a simulated machine.
+import io
 import server/scenarios { CommandResult, check_all_or_nothing, check_concurrent, run_command }
 
 const manifest = "# name kg cm\nA 10 1\nB 20 2 backward\n\nC 30 3\nD 40 4\nE 50 5\n"
@@ -525,5 +526,27 @@ test "a damaged page is reported by each command that needs it" with scenarios {
     }
 
     expect output("where C9000").starts_with("C9000 is car 9006 of 12005")
+  })
+}
+
+test "a command keeps to its yard if a backup is restored while its input comes" with scenarios {
+  (command, input) = each(("y arrive IN", "F 1 1\n"), ("y run", "weigh A 11\n"))
+  with_yard(() => {
+    for words in ["z init", "z track IN", "z arrive IN"] {
+      expect run_command(words, input: "A 7 7\n").exit_code == 0
+    }
+
+    process = scenarios.start_command(command)
+    scenarios.wait(1s)
+    scenarios.main_host().run_function(() => {
+      io.rename("y", "old")
+      io.rename("z", "y")
+    })
+
+    process.type_text(input)
+    process.close_input()
+    expect process.wait_for_exit(1m) == 0
+    expect output("list IN") == "1 A 7 7 forward\n"
+    expect run_command("old lines").stdout.contains(" 151 kg")
   })
 }

@@ -262,3 +262,20 @@ test "a first checkpoint that fails leaves the receipt" {
   expect store.checkpoint() fails io.Error { .. }
   expect Fs.files["yard/pages"][stamp_size..].starts_with(receipt)
 }
+
+test "a backup that's restored during a change is left alone, and the change stays in its own store" {
+  create("yard", filled(2, 1))
+  create("backup", filled(2, 7))
+  {
+    var store = open("yard", :writing)
+    io.rename("yard", "old")
+    io.rename("backup", "yard")
+    store.commit(filled(3, 2))
+    store.checkpoint()
+  }
+
+  expect holds(filled(2, 7))
+  io.rename("yard", "backup")
+  io.rename("old", "yard")
+  expect holds(filled(3, 2))
+}
