@@ -3,6 +3,7 @@
 import io
 import server/scenarios { check_all_or_nothing, check_concurrent, run_command }
 import ./journal { Damaged, Images, page_size }
+import ./replacements { Replacement, check_one_yard, files_in }
 import ./store
 
 // Every page holds the number of changes so far, and each change adds ten pages.
@@ -11,9 +12,9 @@ fn pages_after(changes: u8) -> Images {
 }
 
 fn act(word: Str) {
-  if word == "init" { return store.create("s", pages_after(1)) }
+  if word == "init" { return store.create("y", pages_after(1)) }
 
-  var opened = store.open("s", if word == "show" { :reading } else { :writing })
+  var opened = store.open("y", if word == "show" { :reading } else { :writing })
   changes = opened.read(0)[0]
   for id, image in pages_after(changes) {
     if opened.read(id) != image { fail Damaged { what: "page {id} is of another change" } }
@@ -27,7 +28,7 @@ fn act(word: Str) {
 
 fn counter() -> u8 {
   [word] = Env.args() else panic("the tests give one word")
-  act("{word}") catch e { return io.report(1, "{e}") }
+  act("{word}") catch e { return io.report(3, "{e}") }
   0
 }
 
@@ -57,4 +58,13 @@ test "what a fault leaves behind doesn't spoil the next checkpoint" with scenari
 test "a checkpoint doesn't disturb a reader or another writer" with scenarios {
   (first, second) = each(("step", "show"), ("show", "step"), ("step", "step"))
   with_counter(() => check_concurrent(first, second, reads: ["show"]))
+}
+
+test "whenever its folder is replaced, a checkpoint is made in one store" with scenarios {
+  how = each(Replacement.all)
+  with_counter(() => {
+    backup = files_in("y")
+    expect run_command("step").exit_code == 0
+    check_one_yard("step", "", ["show"], backup, how)
+  })
 }

@@ -13,6 +13,16 @@ import ./reports
 import ./store { FolderError }
 import ./yard { Change, Refusal, Yard }
 
+// A path can come to name another yard at any time. So it's only used to open the folder, and each
+// file is reached through that.
+claim never uses files except [
+  io.Folder.open_to_edit, io.Folder.open_or_create, io.Folder.subfolder, io.Folder.exists,
+  io.Folder.stat, io.Folder.lock, io.Folder.sync, io.Folder.read, io.Folder.save, io.Folder.open,
+  io.Folder.open_to_write, io.Folder.open_appender, io.File.lock, io.File.unlock, io.File.size,
+  io.File.read_at, io.File.read_exact, io.File.write_at, io.File.resize, io.File.sync,
+  io.Appender.add, io.Appender.sync, io.Appender.cut_to,
+]
+
 // Keeps a freight yard's trains and tracks in a folder. A line is a train or a track.
 data Options { folder: cli.File, command: Command }
 

@@ -1,6 +1,7 @@
 // These tests run the real main on a simulated machine.
 import io
 import server/scenarios { CommandResult, check_all_or_nothing, check_concurrent, run_command }
+import ./replacements { Files, Replacement, check_one_yard, files_in }
 
 const manifest = "# name kg cm\nA 10 1\nB 20 2 backward\n\nC 30 3\nD 40 4\nE 50 5\n"
 
@@ -548,5 +549,46 @@ test "a command keeps to its yard if a backup is restored while its input comes"
     expect process.wait_for_exit(1m) == 0
     expect output("list IN") == "1 A 7 7 forward\n"
     expect run_command("old lines").stdout.contains(" 151 kg")
+  })
+}
+
+// Makes a yard z with the lines and cars that `with_yard` gives y, but with other weights.
+fn other_yard() -> Files {
+  for (words, input) in [
+    ("init", ""),
+    ("run", "track IN\ntrain Q --max-weight 120 --max-length 100\n"),
+    ("arrive IN", "A 1 1\nB 2 2 backward\nC 3 3\nD 4 4\nE 5 5\n"),
+  ] {
+    expect run_command("z {words}", input: input.bytes).exit_code == 0
+  }
+
+  files_in("z")
+}
+
+test "whenever its folder is replaced, a command works on one yard" with scenarios {
+  set_time_limit(300s)
+  how = each(Replacement.all)
+  (command, input) = each(
+    ("y weigh A 7", ""),
+    ("y arrive Q", "F 1 1\n"),
+    ("y run", "cut E Q\nreverse IN\n"),
+    ("y list IN", ""),
+    ("y sort IN CHI=Q --rest OUT --dry-run", ""),
+  )
+
+  // Even a question copies a journal that has a record with no receipt.
+  has_receipt = each(true, false)
+  with_yard(() => {
+    earlier = Files { pages: files_in("y").pages, journal: none }
+    make("track OUT")
+    if not has_receipt { replacements.put_files("y", earlier) }
+    check_one_yard(command, input, ["y lines", "y list IN", "y check"], other_yard(), how)
+  })
+}
+
+test "so does init" with scenarios {
+  how = each(Replacement.all)
+  scenarios.run(main, autostart: false, () => {
+    check_one_yard("y init", "", ["y check"], other_yard(), how)
   })
 }
