@@ -24,6 +24,8 @@
 10. Once a weighing is reported as done, the car's row and every total that includes the car have
     its new weight.
 11. Weighing a car changes nothing else about it, and nothing about any other car.
+12. Whatever happens to its folder's name, a command changes at most one yard, answers from just one,
+    and leaves every yard sound.
 
 ## Other rules
 - A train has both limits and can depart. A track has at most a length limit, and stays.
@@ -50,6 +52,9 @@
 - A change or a plan has the yard to itself, and other commands wait for it. While it waits for
   questions to end, new ones wait behind it. A plan keeps the yard while its reports wait to be
   read.
+- A command's yard is the one in its folder when it starts, before it reads any input. Only if there's
+  none then does `arrive` or `run` look again, once its input has ended.
+- The folder may be a link, but `pages` and `journal` may not be. That's reported, with exit code 3.
 - After a kill or exit code 3, the change that was under way may or may not have been made. Look
   before repeating it, since a second `reverse` undoes the first.
 - The first command after a crash or a disk error may copy the journal, even if it's a question. A

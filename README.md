@@ -82,6 +82,9 @@ if it names a line that doesn't exist, or if LINE is in a route or is TO.
 The exit code is 1 for a refusal, 2 for a mistake in the command or its input, 3 for a disk error or
 damage, and 4 if the output was lost.
 
+A command keeps to the yard that it began with. If the folder is moved meanwhile, or a link to it is
+pointed elsewhere, it finishes on that yard. If the folder is removed, it finishes or exits with 3.
+
 The yard trusts a write that the disk has confirmed. If the disk then loses it, an earlier page is
 left, with a good checksum. That's reported where it disagrees with a link, a parent or a name.
 Otherwise it's believed, by changes too, and even `check` may not find it.
@@ -158,6 +161,7 @@ Proved without it:
   off, that's synced too.
 - A *checkpoint*, which copies the journal into the page file, syncs that file after its last write
   and before it empties the journal.
+- Every file is reached through an open folder, and never by a path.
 - Decoding a page never panics, and accepts none whose checksum is wrong.
 
 Checked at run time:
@@ -189,6 +193,7 @@ Only tested:
   one case that NOTES.md gives of a crash followed by damage to the journal's end.
 - That commands that run at once act as if one went first, and that questions can't keep a change
   waiting without end.
+- That a command keeps to one open folder, and so leaves alone a yard that takes that folder's name.
 - That trees stay shallow, that a node fits its page, and how many pages a maneuver, a sort or a
   weighing writes.
 - That a yard from before destinations opens, and its cars can be billed, sorted and weighed.

@@ -14,7 +14,7 @@ fn pages_after(changes: u8) -> Images {
 fn act(word: Str) {
   if word == "init" { return store.create("y", pages_after(1)) }
 
-  var opened = store.open("y", if word == "show" { :reading } else { :writing })
+  var opened = store.open(store.find("y"), if word == "show" { :reading } else { :writing })
   changes = opened.read(0)[0]
   for id, image in pages_after(changes) {
     if opened.read(id) != image { fail Damaged { what: "page {id} is of another change" } }

@@ -40,7 +40,8 @@ type Command = question | change | change_and_checkpoint
 fn run(command: Command, known: Int) -> Int {
   var told = known
   {
-    var opened = store.open("yard", if command is :question { :reading } else { :writing })
+    var opened =
+      store.open(store.find("yard"), if command is :question { :reading } else { :writing })
     told = last_change(opened)
     expect told >= known
     if command is not :question {

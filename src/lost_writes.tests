@@ -16,11 +16,11 @@ with Fs, Disk, FileInfo, FileControl = FakeDisk.new()
 // Makes the changes and then a checkpoint. Returns the page file.
 fn filed_after(changes: [Change]) -> List<u8> {
   {
-    var engine = yard.open("yard", :writing)
+    var engine = yard.open(store.find("yard"), :writing)
     for change in changes { _ = engine.apply(change) }
   }
 
-  var opened = store.open("yard", :writing)
+  var opened = store.open(store.find("yard"), :writing)
   opened.checkpoint()
   copy Fs.files["yard/pages"]
 }
@@ -54,7 +54,7 @@ fn lose_write(id: Int, change: Change, fanout: Fanout = 16) {
 
 test "a leaf and a line that disagree give no position and no totals" {
   lose_write(each(3, 5), shunt(between(2, 3), "B"))
-  var engine = yard.open("yard", :reading)
+  var engine = yard.open(store.find("yard"), :reading)
   expect engine.find(name("C5")) fails Damaged { what: "page 5 doesn't match the link to it" }
   expect engine.lines() fails Damaged { what: "page 5 doesn't match the link to it" }
   expect engine.find(name("C3")).1.ahead.cars == 1
@@ -62,7 +62,7 @@ test "a leaf and a line that disagree give no position and no totals" {
 
 test "a whole line isn't moved or reversed on the word of totals that are out of date" {
   lose_write(3, shunt(between(2, 3), "B"))
-  var engine = yard.open("yard", :writing)
+  var engine = yard.open(store.find("yard"), :writing)
   _ = engine.apply(:add_line(name("T"), :train, Limits { weight: 9000, length: 9000 }))
   expect engine.apply(
     each(shunt(:whole(name("A")), "T"), Change.reverse(:whole(name("A"))))
@@ -71,7 +71,7 @@ test "a whole line isn't moved or reversed on the word of totals that are out of
 
 test "a line doesn't show cars that have gone to another" {
   lose_write(3, shunt(:whole(name("A")), "B"))
-  var engine = yard.open("yard", :reading)
+  var engine = yard.open(store.find("yard"), :reading)
   expect engine.line(name("A")) fails Damaged { what: "page 5 doesn't match the link to it" }
 }
 
@@ -80,7 +80,7 @@ test "an index that's out of date doesn't answer for one line with another" {
   earlier = filed_after(two_tracks(10))
   _ = filed_after([:remove_line(name("B")), :add_line(name("C"), :track, Limits {})])
   put_back(1, earlier)
-  var engine = yard.open("yard", :writing)
+  var engine = yard.open(store.find("yard"), :writing)
   expect engine.line(name("B")) fails Damaged { what: "page 4 isn't B" }
   expect engine.apply(shunt(between(2, 3), "B")) fails Damaged { what: "page 4 isn't B" }
 }
@@ -90,7 +90,7 @@ test "the list of lines doesn't show one that was removed, in place of one that 
   earlier = filed_after(two_tracks(10))
   _ = filed_after([:remove_line(name("B")), :add_line(name("C"), :track, Limits {})])
   put_back(4, earlier)
-  var engine = yard.open("yard", :reading)
+  var engine = yard.open(store.find("yard"), :reading)
   expect engine.lines() fails Damaged { what: "page 4 isn't C" }
 }
 
@@ -100,13 +100,13 @@ test "the list of lines doesn't show one twice" {
   earlier = filed_after(toggle(edit present, [0, 1, 2, 3, 4, 5]))
   _ = filed_after(toggle(edit present, [6]))  // This splits the index's second leaf.
   put_back(8, earlier)
-  var engine = yard.open("yard", :reading)
+  var engine = yard.open(store.find("yard"), :reading)
   expect engine.lines() fails Damaged { what: "L4 is out of order in its index" }
 }
 
 test "a header that's out of date doesn't hand out a page that has cars" {
   lose_write(0, shunt(between(2, 3), "B"))
-  var engine = yard.open("yard", :writing)
+  var engine = yard.open(store.find("yard"), :writing)
   expect engine.apply(:add_line(name("C"), :track, Limits {})) fails Damaged {
     what: "page 6 is in use, but isn't counted",
   }
@@ -116,7 +116,7 @@ test "a header that's out of date doesn't hand out a page that has cars" {
 
 // Asks every question, and returns how many were answered. Each answer has to be the model's.
 fn right_answers(model: Model) -> Int {
-  var engine = yard.open("yard", :reading), count = 0
+  var engine = yard.open(store.find("yard"), :reading), count = 0
   for line_name, plain in model.lines {
     {
       line = engine.line(line_name)
@@ -183,7 +183,7 @@ test "whichever page is lost as lines come and go, each is listed once and can b
   later = filed_after(toggle(edit present, then))
   for id in 0..earlier.size / page_size - 1 {
     put_back(id, earlier)
-    var engine = yard.open("yard", :reading)
+    var engine = yard.open(store.find("yard"), :reading)
     listed = engine.lines() catch Damaged(_) { [] }
     expect listed.map(line => line.name) == Set.of(listed.map(line => line.name)).keys().sorted()
     for line in listed { expect engine.line(line.name) == line }

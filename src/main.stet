@@ -16,11 +16,28 @@ import ./yard { Change, Refusal, Yard }
 // A path can come to name another yard at any time. So it's only used to open the folder, and each
 // file is reached through that.
 claim never uses files except [
-  io.Folder.open_to_edit, io.Folder.open_or_create, io.Folder.subfolder, io.Folder.exists,
-  io.Folder.stat, io.Folder.lock, io.Folder.sync, io.Folder.read, io.Folder.save, io.Folder.open,
-  io.Folder.open_to_write, io.Folder.open_appender, io.File.lock, io.File.unlock, io.File.size,
-  io.File.read_at, io.File.read_exact, io.File.write_at, io.File.resize, io.File.sync,
-  io.Appender.add, io.Appender.sync, io.Appender.cut_to,
+  io.Folder.open_to_edit,
+  io.Folder.open_or_create,
+  io.Folder.exists,
+  io.Folder.stat,
+  io.Folder.lock,
+  io.Folder.sync,
+  io.Folder.read,
+  io.Folder.save,
+  io.Folder.open,
+  io.Folder.open_to_write,
+  io.Folder.open_appender,
+  io.File.lock,
+  io.File.unlock,
+  io.File.size,
+  io.File.read_at,
+  io.File.read_exact,
+  io.File.write_at,
+  io.File.resize,
+  io.File.sync,
+  io.Appender.add,
+  io.Appender.sync,
+  io.Appender.cut_to,
 ]
 
 // Keeps a freight yard's trains and tracks in a folder. A line is a train or a track.
@@ -48,32 +65,49 @@ fn main() -> u8 {
   0
 }
 
-fn run(folder: Path, command: Command) {
+fn run(path: Path, command: Command) {
   match command {
-    :init => yard.create(folder)
-    :arrive(line) => make_change(folder, :arrive(line, read_manifest()))
-    :run => run_plan(folder, read_plan())
-    :locate(car) => answer(folder, (edit engine) => reports.location(edit engine, car))
-    :ahead(car, nearest) => {
-      answer(folder, (edit engine) => reports.cars_ahead(edit engine, car, nearest.count))
+    :init => yard.create(path)
+    :arrive(line) => {
+      (folder, manifest) = folder_and_input(path, read_manifest)
+      make_change(folder, :arrive(line, manifest))
     }
-    :list(line, range) =>
-      answer(folder, (edit engine) => reports.car_list(edit engine, line, range))
-    :tally(line) => answer(folder, (edit engine) => reports.tally(edit engine, line))
+    :run => {
+      (folder, plan) = folder_and_input(path, read_plan)
+      run_plan(folder, plan)
+    }
+    :locate(car) => answer(path, (edit engine) => reports.location(edit engine, car))
+    :ahead(car, nearest) => {
+      answer(path, (edit engine) => reports.cars_ahead(edit engine, car, nearest.count))
+    }
+    :list(line, range) => answer(path, (edit engine) => reports.car_list(edit engine, line, range))
+    :tally(line) => answer(path, (edit engine) => reports.tally(edit engine, line))
     :sort(line, routes, options) if options.dry_run => {
       order = options.order(line, routes)
-      answer(folder, (edit engine) => reports.switch_list(engine.switch_list(order)))
+      answer(path, (edit engine) => reports.switch_list(engine.switch_list(order)))
     }
-    :lines => answer(folder, reports.line_list)
-    :check => answer(folder, reports.audit)
-    else => make_change(folder, command.change() else panic("every other command is a change"))
+    :lines => answer(path, reports.line_list)
+    :check => answer(path, reports.audit)
+    else =>
+      make_change(store.find(path), command.change() else panic("every other command is a change"))
   }
 }
 
+// Input can be slow to come, and is meant for the yard that was there when the command began. If
+// there was none, a mistake in the input is reported first, and its writer may yet run `init`.
+fn folder_and_input<T: Owned>(path: Path, read_input: fn() -> T fails Stop) -> (io.Folder, T) {
+  folder = store.find(path) catch FolderError(_) {
+    input = read_input()
+    return (store.find(path), input)
+  }
+
+  (folder, read_input())
+}
+
 // The yard is closed before the answer is printed, so that a slow reader holds nobody up.
-fn answer<E>(folder: Path, question: fn(edit Yard) -> Text fails E) {
+fn answer<E>(path: Path, question: fn(edit Yard) -> Text fails E) {
   text = {
-    var engine = yard.open(folder, :reading)
+    var engine = yard.open(store.find(path), :reading)
     question(edit engine)
   }
 
@@ -81,7 +115,7 @@ fn answer<E>(folder: Path, question: fn(edit Yard) -> Text fails E) {
 }
 
 // The yard is closed first here too, since a sort's report can be long.
-fn make_change(folder: Path, change: Change) {
+fn make_change(take folder: io.Folder, change: Change) {
   claim before print(_, _) { apply returned _ }
 
   report = {
@@ -95,7 +129,7 @@ fn make_change(folder: Path, change: Change) {
 }
 
 // Each step is a change of its own, so those before one that fails stay made.
-fn run_plan(folder: Path, plan: [Step]) {
+fn run_plan(take folder: io.Folder, plan: [Step]) {
   claim before print(_, _) { last apply returned _ }
 
   var engine = yard.open(folder, :writing)

@@ -552,6 +552,22 @@ test "a command keeps to its yard if a backup is restored while its input comes"
   })
 }
 
+test "input that's begun before there's a yard goes to the one that's made meanwhile"
+    with scenarios {
+  scenarios.run(main, autostart: false, () => {
+    expect run_command("y run", input: "fly\n").exit_code == 2
+    expect run_command("y run", input: "track A\n") == stopped(1, "there's no yard in that folder")
+
+    process = scenarios.start_command("y run")
+    scenarios.wait(1s)
+    expect output("init") == ""
+    process.type_text("track A\n")
+    process.close_input()
+    expect process.wait_for_exit(1m) == 0
+    expect output("lines") == "track A: 0 cars, 0 kg, 0 cm\n"
+  })
+}
+
 // Makes a yard z with the lines and cars that `with_yard` gives y, but with other weights.
 fn other_yard() -> Files {
   for (words, input) in [
@@ -589,6 +605,7 @@ test "whenever its folder is replaced, a command works on one yard" with scenari
 test "so does init" with scenarios {
   how = each(Replacement.all)
   scenarios.run(main, autostart: false, () => {
-    check_one_yard("y init", "", ["y check"], other_yard(), how)
+    // It has to see that the folder exists, and is durable, before it can open it.
+    check_one_yard("y init", "", ["y check"], other_yard(), how, opening: 6)
   })
 }

@@ -1,5 +1,6 @@
 // Reads, writes and allocates pages. What's written stays in memory until `commit` makes all of it
 // one journaled change, or `abandon` drops it.
+import io
 import ./contents { Content, Contents, content_of, with_content }
 import ./journal { Damaged, Images, PageId }
 import ./lines { Line }
@@ -53,17 +54,17 @@ pub spec fn Pager.has_set(self, before: Pager, id: PageId, content: Content?) ->
   before.is_faithful and identical(@contents, with_content(before.contents, id, content))
 }
 
-pub fn create(folder: Path, fanout: Fanout) {
+pub fn create(path: Path, fanout: Fanout) {
   first_pages: Map<PageId, Page> = Map.of_pairs([
     (header_page, :header(Header { page_count: 3, first_free: none, fanout })),
     (line_index, :index(IndexNode {})),
     (car_index, :index(IndexNode {})),
   ])
 
-  store.create(folder, images_of(first_pages))
+  store.create(path, images_of(first_pages))
 }
 
-pub fn open(folder: Path, access: Access) -> Pager {
+pub fn open(take folder: io.Folder, access: Access) -> Pager {
   opened = store.open(folder, access)
   :header(header) =
     pages.decode(header_page, opened.read(header_page)) else fail wrong_kind(header_page)

@@ -4,7 +4,7 @@ with Fs, Disk, FileInfo, FileControl = FakeDisk.new()
 
 pub fn new_pager(fanout: Fanout) -> Pager {
   create("yard", fanout)
-  open("yard", :writing)
+  open(store.find("yard"), :writing)
 }
 
 fn page_of(height: u8) -> Page { :index(IndexNode { height }) }
@@ -22,7 +22,7 @@ test "what's committed is there at the next open, and what's abandoned is gone a
     expect pager.read(car_index) == page_of(1) and pager.header().page_count == 3
   }
 
-  var reopened = open("yard", :reading)
+  var reopened = open(store.find("yard"), :reading)
   expect reopened.read(car_index) == page_of(1) and reopened.fanout == 4
 }
 

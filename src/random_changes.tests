@@ -9,6 +9,7 @@ import ./pages { Fanout }
 import ./sorting { Order }
 import ./tree { Spot }
 import ./yard { Block, Change, Destination, Place, Refusal, Yard }
+import ./store
 
 with Fs, Disk, FileInfo, FileControl = FakeDisk.new()
 
@@ -146,7 +147,7 @@ test "a yard agrees with plain lists of its cars" (seed: u16, fanout: Fanout) {
   var model = Model {}, rng = random.new(seed), made = 0
   yard.create("yard", fanout)
   {
-    var engine = yard.open("yard", :writing)
+    var engine = yard.open(store.find("yard"), :writing)
     for line in 0..4 { expect apply_to_both(edit engine, edit model, opening(line)) }
     half = car_count / 2
     for block in [numbered(0, half), billed(half, half)] {
@@ -155,7 +156,7 @@ test "a yard agrees with plain lists of its cars" (seed: u16, fanout: Fanout) {
   }
 
   for _ in 0..5 {
-    var engine = yard.open("yard", :writing)
+    var engine = yard.open(store.find("yard"), :writing)
     for _ in 0..26 {
       if apply_to_both(edit engine, edit model, some_change(edit rng, model)) { made += 1 }
       engine.checkpoint_if_due()
@@ -166,7 +167,7 @@ test "a yard agrees with plain lists of its cars" (seed: u16, fanout: Fanout) {
     expect engine.check().cars == model.lines.values().sum(line => line.cars.size)
   }
 
-  var engine = yard.open("yard", :reading)
+  var engine = yard.open(store.find("yard"), :reading)
   for car in numbered(0, car_count) { expect_same_spot(edit engine, model, car.name) }
   expect made > 0
 }
@@ -191,7 +192,8 @@ test "a sort, its dry run, and that switch list made by hand all agree" (
   set_time_limit(120s)
   yard.create("sorted", fanout)
   yard.create("by_hand", fanout)
-  var sorted = yard.open("sorted", :writing), by_hand = yard.open("by_hand", :writing)
+  var sorted = yard.open(store.find("sorted"), :writing)
+  var by_hand = yard.open(store.find("by_hand"), :writing)
   var model = Model {}, rng = random.new(seed)
   for change in List.filled_by(4, opening) + [Change.arrive(name("A"), billed(0, 120))] {
     expect apply_to_both(edit sorted, edit model, change)

@@ -6,9 +6,6 @@ import server/scenarios { main_host, run_command }
 
 pub type Replacement = moved_aside | removed | link_repointed
 
-// A command has found its yard by this file operation. Until then it may as well have begun later.
-const found_by = 4
-
 pub data Files { pages: List<u8>?, journal: List<u8>? }
 
 pub fn files_in(folder: Str) -> Files {
@@ -26,13 +23,23 @@ pub fn put_files(folder: Str, files: Files) {
 // The command works on the folder y, and `other` is the yard that takes its place. The command has
 // to leave that alone, and do to its own just what it does undisturbed, which `reads` show. Only if
 // its folder is removed may it stop instead, with exit code 3.
-pub fn check_one_yard(command: Str, input: Str, reads: [Text], other: Files, how: Replacement) {
+//
+// Opening the folder takes `opening` file operations. Until then the command has no yard of its
+// own.
+pub fn check_one_yard(
+  command: Str,
+  input: Str,
+  reads: [Text],
+  other: Files,
+  how: Replacement,
+  opening: Int = 1,
+) {
   own = files_in("y")
   undisturbed = run_command(command, input: input.bytes)
   shown = reads.map(words => run_command(words))
   expect undisturbed.exit_code == 0
 
-  var operation = found_by
+  var operation = opening + 1
   loop {
     set_up(own, other, how)
     (result, replaced) = sim.pause_at_file_operation(
@@ -61,7 +68,7 @@ pub fn check_one_yard(command: Str, input: Str, reads: [Text], other: Files, how
     operation += 1
   }
 
-  expect operation > found_by + 5
+  expect operation > opening + 5
 }
 
 fn set_up(own: Files, other: Files, how: Replacement) {

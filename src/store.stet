@@ -21,26 +21,25 @@ pub table FolderError | message: LogLine {
 
 // After a call fails, drop the Store and open it again, since the files may be ahead of it.
 pub type Store {
-  folder: Path,
+  folder: io.Folder,
   pages: io.File,
   journal: Journal,
-  is_in_doubt: Bool,              // the journal has a record with no receipt
   appender: io.Appender? = none,  // opened by the first change
   lock: io.Lock,                  // held until the Store is dropped
 }
 
 // Makes a store that holds `images`. It appears whole or not at all.
-pub fn create(folder: Path, images: Images) {
-  claim before write_receipt(_, _) { io.save returned _ }
+pub fn create(path: Path, images: Images) {
+  claim before write_receipt(_, _) { io.Folder.save returned _ }
 
-  io.make_folders(folder)
-  _lock = io.lock("{folder}/")
+  folder = io.Folder.open_or_create(path)
+  _lock = folder.lock()
   if has_store(folder) { fail FolderError.has_store }
 
-  pages = io.open_to_write("{folder}/pages")
+  pages = folder.open_to_write("pages")
   header = journal.header(1, 0)
   file = header + journal.replay(header).record_of(images)
-  io.save("{folder}/journal", file)
+  folder.save("journal", file)
   write_receipt(pages, journal.replay(file))
 }
 
@@ -51,17 +50,47 @@ fn write_receipt(pages: io.File, synced: Journal) {
 }
 
 // An empty page file by itself is only what a killed `create` left.
-fn has_store(folder: Path) -> Bool {
-  io.exists("{folder}/journal") or (io.stat("{folder}/pages") is some(stat) and stat.size > 0)
+fn has_store(folder: io.Folder) -> Bool {
+  folder.exists("journal") or (folder.stat("pages") is some(stat) and stat.size > 0)
+}
+
+// Opens the folder of the store that's at `path` now. It stays that store's, whatever its name.
+pub fn find(path: Path) -> io.Folder {
+  folder = io.Folder.open_to_edit(path) catch io.Error { reason: :missing | :not_folder, .. } {
+    fail FolderError.no_store
+  }
+
+  if has_store(folder) { return folder }
+
+  // It may be empty because it was removed just now.
+  if folder.stat() is some(found)
+      and io.Folder.open_to_edit(path).stat() is some(named)
+      and found.is_same_file(named) {
+    fail FolderError.no_store
+  }
+
+  fail io.error(path, :changed)
+}
+
+pub fn open(take folder: io.Folder, access: Access) -> Store {
+  Loaded { pages, replayed, lock, .. } = load_settled(folder, access)
+  Store { folder, pages, journal: replayed, lock }
+}
+
+type Loaded {
+  pages: io.File,
+  replayed: Journal,
+  is_in_doubt: Bool,  // the journal has a record with no receipt
+  lock: io.Lock,
 }
 
 // Nobody may be told of a change, or build on it, while a power cut could still undo it.
-pub fn open(folder: Path, access: Access) -> Store {
+fn load_settled(folder: io.Folder, access: Access) -> Loaded {
   if access is :writing { return load(folder, :writing) }
 
   {
-    store = load(folder, :reading)
-    if not store.is_in_doubt { return store }
+    loaded = load(folder, :reading)
+    if not loaded.is_in_doubt { return loaded }
   }
 
   // Only a writer can settle that. A reader that can't be one still gets an answer.
@@ -70,31 +99,29 @@ pub fn open(folder: Path, access: Access) -> Store {
   }
 }
 
-fn load(folder: Path, access: Access) -> Store {
+fn load(folder: io.Folder, access: Access) -> Loaded {
   // The journal and its name are synced before the journal is read.
-  claim before io.read(read, _) { io.sync(path: read) returned _ }
-  claim before io.read(_, _) { io.sync(path: folder) returned _ }
+  claim before io.Folder.read(_, read, _) { io.Folder.sync(path: read) returned _ }
+  claim before io.Folder.read(_, _, _) { io.Folder.sync(path: "") returned _ }
 
   // A record that was found here is vouched for only once it has been copied.
-  claim before write_receipt(_, _) { io.save returned _ }
-
-  if not has_store(folder) { fail FolderError.no_store }
+  claim before write_receipt(_, _) { io.Folder.save returned _ }
 
   pages = match access {
-    :reading => io.open("{folder}/pages")
-    :writing => io.open_to_write("{folder}/pages", create: false)
+    :reading => folder.open("pages")
+    :writing => folder.open_to_write("pages", create: false)
   }
 
   // The folder's lock lets new readers pass a writer that's waiting, without end. So each run holds
   // the page file's lock while it waits, and those that come later wait for that.
   pages.lock(shared: access is :reading)
-  lock = io.lock("{folder}/", shared: access is :reading)
+  lock = folder.lock(shared: access is :reading)
   pages.unlock()
 
   // A run that was killed may have left a record, or a new journal's name, that it hadn't synced.
-  io.sync("{folder}/journal")
-  io.sync(folder)
-  file = io.read("{folder}/journal")
+  folder.sync("journal")
+  folder.sync()
+  file = folder.read("journal")
   replayed = journal.replay(file)
 
   if u64(pages.size()) < replayed.filed_size { fail Damaged { what: "the page file is cut short" } }
@@ -111,12 +138,12 @@ fn load(folder: Path, access: Access) -> Store {
   // saved it. Only a new copy is sure to be on the disk.
   var is_in_doubt = replayed.next_change > max(unsynced, replayed.first_change)
   if is_in_doubt and access is :writing {
-    io.save("{folder}/journal", file[..replayed.size])
+    folder.save("journal", file[..replayed.size])
     write_receipt(pages, replayed)
     is_in_doubt = false
   }
 
-  Store { folder, pages, journal: replayed, is_in_doubt, lock }
+  Loaded { pages, replayed, is_in_doubt, lock }
 }
 
 // The stamp and the receipt have the first place in the page file to themselves.
@@ -167,7 +194,7 @@ fn Store.take_appender(edit self) -> io.Appender {
 
   if @appender.take() is some(appender) { return appender }
 
-  var appender = io.open_appender("{@folder}/journal")
+  var appender = @folder.open_appender("journal")
   if appender.size != @journal.size {
     appender.cut_to(Size(@journal.size))
     appender.sync()
@@ -183,8 +210,8 @@ pub fn Store.checkpoint_if_due(edit self) {
 // Moves the journal's pages into the page file. What the store holds doesn't change.
 pub fn Store.checkpoint(edit self) {
   // The old journal is given up only after the pages have been written, and then synced.
-  claim before io.save(_, _, _) { write_in_runs returned _ and io.File.sync returned _ }
-  claim before io.save(_, _, _) {
+  claim before io.Folder.save(_, _, _) { write_in_runs returned _ and io.File.sync returned _ }
+  claim before io.Folder.save(_, _, _) {
     after io.File.write_at(_, _, _) returned _ { io.File.sync returned _ }
   }
 
@@ -198,7 +225,7 @@ pub fn Store.checkpoint(edit self) {
   @pages.sync()
 
   header = journal.header(@journal.next_change, u64(@pages.size()))
-  io.save("{@folder}/journal", header)
+  @folder.save("journal", header)
   @journal = journal.replay(header)
 }
 

@@ -9,7 +9,7 @@ fn filled(count: Int, fill: u8) -> Images {
 }
 
 fn holds(images: Images) -> Bool {
-  store = open("yard", :reading)
+  store = open(find("yard"), :reading)
   for id, image in images {
     found = store.read(id) catch Damaged(_) { return false }
     if found != image { return false }
@@ -19,7 +19,7 @@ fn holds(images: Images) -> Bool {
 }
 
 fn change(images: Images, checkpoints: Bool) {
-  var store = open("yard", :writing)
+  var store = open(find("yard"), :writing)
   store.commit(images)
   if checkpoints { store.checkpoint() }
 }
@@ -28,7 +28,7 @@ test "a change is read back, from the journal or from the page file" {
   create("yard", filled(2, 1))
   change(filled(3, 2), each(false, true))
   expect holds(filled(3, 2))
-  expect open("yard", :reading).read(3) fails Damaged { what: "page 3 is missing" }
+  expect open(find("yard"), :reading).read(3) fails Damaged { what: "page 3 is missing" }
 }
 
 test "a checkpoint leaves alone the pages between those that changed" {
@@ -43,7 +43,7 @@ test "a checkpoint leaves alone the pages between those that changed" {
 }
 
 test "a store is never made over another, even one that has lost its journal" {
-  expect open("yard", :reading) fails FolderError.no_store
+  expect find("yard") fails FolderError.no_store
   create("yard", filled(1, 1))
   expect create("yard", filled(1, 2)) fails FolderError.has_store
   change(Map(), true)
@@ -55,7 +55,7 @@ test "a page file that's cut short is damaged" {
   create("yard", filled(2, 1))
   change(Map(), true)
   io.open_to_write("yard/pages").resize(page_size)
-  expect open("yard", :reading) fails Damaged { what: "the page file is cut short" }
+  expect open(find("yard"), :reading) fails Damaged { what: "the page file is cut short" }
 }
 
 test "a power cut at any point leaves the old pages or the new, and the store goes on" {
@@ -65,7 +65,7 @@ test "a power cut at any point leaves the old pages or the new, and the store go
   var is_committed = false
   Disk.power_loss_after = each(0..20)
   {
-    var store = open("yard", :writing)
+    var store = open(find("yard"), :writing)
     store.commit(filled(20, 2))
     is_committed = true
     store.checkpoint()
@@ -83,7 +83,7 @@ test "a checkpoint whose sync failed is made good by the next one" {
   create("yard", filled(4, 1))
   change(Map(), true)
   {
-    var store = open("yard", :writing)
+    var store = open(find("yard"), :writing)
     store.commit(filled(40, 2))
     Disk.failing_syncs = 1
     expect store.checkpoint() fails io.Error { .. }
@@ -103,7 +103,7 @@ test "a file that's put back from before a checkpoint is noticed" {
   if each(false, true) { change(filled(1, 3), false) }
 
   Fs.files[name] = backup
-  expect open("yard", :reading) fails Damaged {
+  expect open(find("yard"), :reading) fails Damaged {
     what: "the page file and the journal don't belong together",
   }
 }
@@ -142,7 +142,7 @@ test "a torn record is gone for good before anything is added in its place" {
   whole = copy Fs.files["yard/journal"]
   add_and_die(next_record(filled(2, 2))[..600])
 
-  var store = open("yard", :writing)
+  var store = open(find("yard"), :writing)
   _ = store.take_appender()
   Disk.restart(each(0..10))
   expect Fs.files["yard/journal"] == whole
@@ -159,7 +159,7 @@ test "a journal that has lost its end is damaged, wherever the loss begins" {
     var file = copy whole[..kept]
     if is_zeroed { file.grow_to(whole.size, 0) }
     Fs.files["yard/journal"] = file
-    expect open("yard", :reading) fails Damaged { .. }
+    expect open(find("yard"), :reading) fails Damaged { .. }
   }
 }
 
@@ -177,7 +177,7 @@ test "a change that's done survives a kill and a failed sync before it, and a po
   if each(false, true) { change(Map(), true) }
   add_and_die(next_record(filled(20, 2)))
   Disk.failing_syncs = 1
-  expect open("yard", each(Access.all)) fails io.Error { .. }
+  expect open(find("yard"), each(Access.all)) fails io.Error { .. }
 
   // The killed writer's record still reads back, but no later sync will save it.
   change(filled(1, 3), false)
@@ -191,7 +191,7 @@ test "a change that's been read survives a kill and a failed sync before, and a 
   create("yard", filled(2, 1))
   add_and_die(next_record(filled(20, 2)))
   Disk.failing_syncs = 1
-  expect open("yard", :reading) fails io.Error { .. }
+  expect open(find("yard"), :reading) fails io.Error { .. }
 
   expect holds(filled(20, 2))
   Disk.restart(each(0..10))
@@ -201,7 +201,7 @@ test "a change that's been read survives a kill and a failed sync before, and a 
 test "a change that couldn't be synced or taken back survives a power cut, once it's been read" {
   create("yard", filled(2, 1))
   {
-    var store = open("yard", :writing)
+    var store = open(find("yard"), :writing)
     Disk.failing_changes = [1, 0]  // The record is added. Its sync fails, and so does the cut.
     expect store.commit(filled(20, 2)) fails io.Error { .. }
   }
@@ -215,7 +215,7 @@ test "the journal is copied only if a record has no receipt, and then only once"
   create("yard", filled(2, 1))
   change(filled(2, 2), each(false, true))
   before = Disk.changes_tried
-  _ = open("yard", :reading)
+  _ = open(find("yard"), :reading)
   without_copy = Disk.changes_tried - before
 
   is_killed = each(false, true)
@@ -223,7 +223,7 @@ test "the journal is copied only if a record has no receipt, and then only once"
 
   for copies in [is_killed, false] {
     earlier = Disk.changes_tried
-    _ = open("yard", each(Access.all))
+    _ = open(find("yard"), each(Access.all))
     expect (Disk.changes_tried - earlier > without_copy) == copies
   }
 }
@@ -236,7 +236,7 @@ test "a reader that has no room or no permission to copy the journal still gets 
     name => file_details.chmod(system.any_path(name), 0o555)
   }
 
-  expect open("yard", :writing) fails io.Error { .. }
+  expect open(find("yard"), :writing) fails io.Error { .. }
   expect holds(filled(2, 2))
 }
 
@@ -250,14 +250,14 @@ test "a page file whose stamp is unreadable is damaged, unless a checkpoint may 
   if has_records {
     expect holds(filled(2, 1))
   } else {
-    expect open("yard", :reading) fails Damaged { .. }
+    expect open(find("yard"), :reading) fails Damaged { .. }
   }
 }
 
 test "a first checkpoint that fails leaves the receipt" {
   create("yard", filled(2, 1))
   receipt = copy Fs.files["yard/pages"][stamp_size..]
-  var store = open("yard", :writing)
+  var store = open(find("yard"), :writing)
   Disk.failing_syncs = 1
   expect store.checkpoint() fails io.Error { .. }
   expect Fs.files["yard/pages"][stamp_size..].starts_with(receipt)
@@ -267,7 +267,7 @@ test "a backup that's restored during a change is left alone, and the change sta
   create("yard", filled(2, 1))
   create("backup", filled(2, 7))
   {
-    var store = open("yard", :writing)
+    var store = open(find("yard"), :writing)
     io.rename("yard", "old")
     io.rename("backup", "yard")
     store.commit(filled(3, 2))

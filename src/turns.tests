@@ -10,7 +10,7 @@ fn keep_asking(start: Duration, hold: Duration) {
   end = Clock.monotonic() + 10s
   _ = tasks.sleep(start)
   while Clock.monotonic() < end {
-    _opened = store.open("yard", :reading)
+    _opened = store.open(store.find("yard"), :reading)
     _ = tasks.sleep(hold)
   }
 }
@@ -18,7 +18,7 @@ fn keep_asking(start: Duration, hold: Duration) {
 fn wait_for_change(start: Duration) -> Duration {
   _ = tasks.sleep(start)
   asked = Clock.monotonic()
-  _opened = store.open("yard", :writing)
+  _opened = store.open(store.find("yard"), :writing)
   Clock.monotonic() - asked
 }
 

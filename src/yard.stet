@@ -1,6 +1,7 @@
 // The engine: a yard of lines, the changes that can be made to it, and what a clerk can ask of it.
 part maneuvers, sorts, outcomes, proofs/maneuvers, proofs/outcomes, proofs/sorts
 
+import io
 import ./audit { Census }
 import ./cars { Car, Measure }
 import ./contents { Contents }
@@ -82,9 +83,11 @@ pub fn Refusal.message(self) -> Text {
 
 pub type Yard { pager: Pager }
 
-pub fn create(folder: Path, fanout: Fanout = max_fanout) { pager.create(folder, fanout) }
+pub fn create(path: Path, fanout: Fanout = max_fanout) { pager.create(path, fanout) }
 
-pub fn open(folder: Path, access: Access) -> Yard { Yard { pager: pager.open(folder, access) } }
+pub fn open(take folder: io.Folder, access: Access) -> Yard {
+  Yard { pager: pager.open(folder, access) }
+}
 
 // Makes a change whole and durable, or not at all.
 pub fn Yard.apply(edit self, change: Change) -> Done {

@@ -8,7 +8,7 @@ with Fs, Disk, FileInfo, FileControl = FakeDisk.new()
 // Track A has cars C0 and up. Train T is empty, and may weigh 303 kg, as C0, C1 and C2 do.
 pub fn yard_with(fanout: Fanout, car_count: Int) -> Yard {
   create("yard", fanout)
-  var yard = open("yard", :writing)
+  var yard = open(store.find("yard"), :writing)
   _ = yard.apply(:add_line(name("A"), :track, Limits {}))
   _ = yard.apply(:add_line(name("T"), :train, Limits { weight: 303, length: 1000 }))
   _ = yard.apply(:arrive(name("A"), numbered(0, car_count)))
@@ -26,7 +26,7 @@ test "cars arrive at the tail, and are there at the next open" {
     _ = yard.apply(:arrive(name("A"), numbered(10, 25)))
   }
 
-  var reopened = open("yard", :reading)
+  var reopened = open(store.find("yard"), :reading)
   expect consist(edit reopened, "A") == numbered(0, 35)
   (line, spot) = reopened.find(name("C20"))
   expect line.name == name("A") and spot.ahead == plain_totals(numbered(0, 20))
