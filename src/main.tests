@@ -609,3 +609,21 @@ test "so does init" with scenarios {
     check_one_yard("y init", "", ["y check"], other_yard(), how, opening: 6)
   })
 }
+
+fn cut_off(row: Int) -> CommandResult {
+  stopped(2, "row {row}: it has no newline and may be cut off")
+}
+
+test "a plan or a manifest that's cut off in its last row changes nothing" with scenarios {
+  scenarios.run(main, autostart: false, () => {
+    expect output("init") == ""
+    expect output("run", "track IN\r\ntrack T1\ntrack T2\n# end\n")
+      == "done: 3 pages written\n".repeat(3)
+    expect output("arrive IN", "C1 40000 1800 to CHI\r\nC2 50000 1700\r\n")
+      == "done: 4 pages written\n"
+
+    expect run_command("y run", input: "reverse IN\nweigh C2 95") == cut_off(2)
+    expect run_command("y arrive IN", input: "N0 70000 1500\n\nN1 82000 18") == cut_off(3)
+    expect output("list IN") == "1 C1 40000 1800 forward to CHI\n2 C2 50000 1700 forward\n"
+  })
+}
