@@ -627,3 +627,35 @@ test "a plan or a manifest that's cut off in its last row changes nothing" with 
     expect output("list IN") == "1 C1 40000 1800 forward to CHI\n2 C2 50000 1700 forward\n"
   })
 }
+
+// Each input has every kind of row and ending, and a byte-order mark.
+table Input | command: Str  | text: Str {
+  plan      | "y run"       | "\u{feff}weigh A 95\r\n# é\r\n\n \t\nmove B C Q --turn\n\r\nbill A CHI\n"
+  manifest  | "y arrive IN" | "\u{feff}F 82 18 to CHI\r\n# é\r\n\n \t\nG 1 10 backward\n\r\nH 1 10\n"
+}
+
+test "wherever input is cut, it's taken only if it ends between rows" with scenarios {
+  input = each(Input.all)
+  with_yard(() => {
+    before = files_in("y")
+    for size in 4..=input.text.size {
+      kept = input.text.bytes[..size]
+      result = run_command(input.command, input: kept)
+      if kept.ends_with("\n") {
+        expect result.exit_code == 0 and files_in("y") != before
+        replacements.put_files("y", before)
+      } else {
+        expect result == cut_off(kept.count(byte => byte == '\n') + 1)
+        expect files_in("y") == before
+      }
+    }
+  })
+}
+
+test "input with no rows is an empty plan, and a manifest with no cars" with scenarios {
+  input = each("", "\u{feff}", "\n", "\u{feff}# none\r\n")
+  with_yard(() => {
+    expect output("run", input) == ""
+    expect run_command("y arrive IN", input: input.bytes) == stopped(2, "the input has no cars")
+  })
+}
