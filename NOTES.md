@@ -26,6 +26,7 @@
 11. Weighing a car changes nothing else about it, and nothing about any other car.
 12. Whatever happens to its folder's name, a command changes at most one yard, answers from just one,
     and leaves every yard sound.
+13. A row with no ending changes nothing.
 
 ## Other rules
 - A train has both limits and can depart. A track has at most a length limit, and stays.
@@ -48,7 +49,8 @@
 - A plan is read whole first, so a mistake in any row changes nothing. Then each row is a change of
   its own, and the plan stops at the first that fails. It can't have `init`, `arrive`, `run` or a
   question.
-- Blank rows, and those that start with `#`, are skipped in manifests and plans.
+- Blank rows, and those that start with `#`, are skipped in manifests and plans. So is a
+  byte-order mark at the start, which isn't a row by itself.
 - A change or a plan has the yard to itself, and other commands wait for it. While it waits for
   questions to end, new ones wait behind it. A plan keeps the yard while its reports wait to be
   read.

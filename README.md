@@ -57,6 +57,10 @@ done: 1 page written
 `cut`, `couple` and `move` couple at the tail, unless given `--head` or `--behind CAR`. With `--turn`
 they turn the block around on the way.
 
+Every row of a plan or a manifest has to end with LF or CR LF, even a comment or a row of spaces. A
+last row without one may have been cut off, so it's a mistake, and nothing is changed. A cut exactly
+between rows can't be seen.
+
 `weigh` is refused if the new weight would put the car's train over its limit, and the car then keeps
 its old one. Move it or another car off the train, and weigh it again.
 
@@ -187,6 +191,7 @@ Only tested:
 - The indexes and the parent links: that every car and line can be found, and that a car or a line
   can't be added under a name that's in use. This is compared with plain lists over random changes,
   and maneuvers, sorts and weighings are also compared in a yard of a million cars.
+- That input that's cut off inside a row changes nothing.
 - Reading a command, and wording its answer, which includes the totals behind a car, the range that
   `ahead` or `list` asks for, and all that `tally`, `lines` and `check` say.
 - That damage is reported, except for a write that the disk confirms and then loses, and for the

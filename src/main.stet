@@ -3,6 +3,7 @@
 // Reads the command and its input, runs it on the yard in FOLDER, and prints the answer.
 import cli
 import io
+import streams
 import system
 import ./cars { Car }
 import ./commands { Command }
@@ -51,6 +52,8 @@ table Exit    | code: u8 {
   bad_storage | 3
   lost_output | 4
 }
+
+const byte_order_mark = "\u{feff}"
 
 data Stop { exit: Exit, message: Text }
 
@@ -202,12 +205,25 @@ fn read_plan() -> List<Step> {
 
 // Passes on each row of standard input with its number, but for blank ones and comments.
 fn each_row(handle: fn(Int, [u8]) fails Stop) {
-  var number = 0
-  io.each_stdin_line(row => {
-    number += 1
-    if not (row.trim().is_empty() or row.trim().starts_with("#")) { handle(number, row) }
-  }) catch io.Error(e) {
-    fail Stop { exit: :bad_input, message: e.unquoted() }
+  var input = streams.LineReader.new(system.no_limit)
+  while next_line(edit input) {
+    line = input.line_with_ending()
+    row = if input.number == 1 { line.strip_prefix(byte_order_mark) else line } else { line }
+    if not (row.is_empty() or row.ends_with("\n")) {
+      fail bad_row(input.number, "it has no newline and may be cut off")
+    }
+
+    words = row.trim()
+    if not (words.is_empty() or words.starts_with("#")) { handle(input.number, words) }
+  }
+}
+
+fn next_line(edit input: streams.LineReader) -> Bool {
+  input.next(() => io.read_stdin_chunk()) catch failure {
+    match failure {
+      io.Error(e) => fail Stop { exit: :bad_input, message: e.unquoted() }
+      streams.LineTooLong(_) => panic("a row has no limit")
+    }
   }
 }
 

@@ -117,6 +117,7 @@ test "weigh replaces a car's weight and nothing else, by hand or in a plan" with
       A2 95000 1700 backward to KC
       A3 60000 2000
       A4 40000 1500
+
       """
     expect output("arrive IN", arriving) == "done: 4 pages written\n"
     make("weigh A1 110000")
@@ -213,6 +214,7 @@ const inbound = """
   D2 60000 1700 backward to DEN
   A4 40000 1400 to CHI
   S1 20000 1600 to SEA
+
   """
 
 test "inbound cars are tallied, tried in a dry run, billed and sorted in a plan" with scenarios {
@@ -223,6 +225,7 @@ test "inbound cars are tallied, tried in a dry run, billed and sorted in a plan"
       track T1 --max-length 5000
       track T2
       train Q1 --max-weight 150000 --max-length 9000
+
       """
     expect output("run", lines) == "done: 3 pages written\n".repeat(4)
     make("arrive IN", inbound)
