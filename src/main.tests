@@ -662,3 +662,16 @@ test "input with no rows is an empty plan, and a manifest with no cars" with sce
     expect run_command("y arrive IN", input: input.bytes) == stopped(2, "the input has no cars")
   })
 }
+
+test "an option that's given twice is a mistake, by hand or in a plan" with scenarios {
+  with_yard(() => {
+    make("run", "track T1\ntrack T2\n")
+    before = files_in("y")
+    expect run_command("y sort IN CHI=T1 --rest NOPE --rest T2")
+      == stopped(2, "--rest was given twice (see --help)")
+
+    plan = "cut B T1\ntrain R --max-weight=5 --max-length 9000 --max-weight 900000\n"
+    expect run_command("y run", input: plan) == stopped(2, "row 2: --max-weight was given twice")
+    expect files_in("y") == before
+  })
+}
