@@ -675,3 +675,66 @@ test "an option that's given twice is a mistake, by hand or in a plan" with scen
     expect files_in("y") == before
   })
 }
+
+// Commands that succeed with all of these options, which are listed apart.
+const commands_with_options: List<(Text, List<Text>)> = [
+  ("train R", ["--max-weight 5", "--max-length 5"]),
+  ("track R", ["--max-length 5"]),
+  ("cut E Q", ["--head", "--turn"]),
+  ("cut E IN", ["--behind A"]),
+  ("couple Q IN", ["--head", "--turn"]),
+  ("couple Q IN", ["--behind A"]),
+  ("move D E Q", ["--head", "--turn"]),
+  ("move D E IN", ["--behind A"]),
+  ("sort IN CHI=Q", ["--rest OUT"]),
+  ("sort IN CHI=Q", ["--rest OUT", "--dry-run"]),
+  ("ahead E", ["-n 2"]),
+  ("list IN", ["--from 2", "-n 2"]),
+]
+
+fn spellings(option: Str) -> List<Text> {
+  (name, some(value)) = option.cut(' ') else return [option]
+  [option, if name.starts_with("--") { "{name}={value}" } else { "{name}{value}" }]
+}
+
+// The first word of each indented row of a help text.
+fn listed_in_help(words: Str) -> List<Text> {
+  rows = output("{words} --help")
+  rows.lines()
+    .filter(row => row.starts_with("  ") and not row.contains("--help"))
+    .map(row => "{row.trim().cut(' ').0}")
+}
+
+test "no option of any command can be repeated, in either spelling" with scenarios {
+  with_yard(() => {
+    make("run", "track OUT\ncut E Q\n")
+    before = files_in("y")
+    var tried = Set<Text>()
+    for (words, options) in commands_with_options {
+      for option in options {
+        name = option.cut(' ').0
+        tried.add("{words.cut(' ').0} {name}")
+        others = options.filter(other => other != option).join(" ")
+        expect run_command("y {words} {option} {others}").exit_code == 0
+        replacements.put_files("y", before)
+
+        for first in spellings(option) {
+          for second in spellings(option) {
+            command = "{words} {first} {others} {second}"
+            expect run_command("y {command}") == stopped(2, "{name} was given twice (see --help)")
+            expect run_command("y run", input: "reverse IN\n{command}\n")
+              == stopped(2, "row 2: {name} was given twice")
+            expect files_in("y") == before
+          }
+        }
+      }
+    }
+
+    // So a new option can't be left out above.
+    for command in listed_in_help("") {
+      for name in listed_in_help(command).filter(word => word.starts_with("-")) {
+        expect tried.has("{command} {name}")
+      }
+    }
+  })
+}
