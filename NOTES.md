@@ -26,7 +26,7 @@
 11. Weighing a car changes nothing else about it, and nothing about any other car.
 12. Whatever happens to its folder's name, a command changes at most one yard, answers from just one,
     and leaves every yard sound.
-13. A row with no ending changes nothing.
+13. A row with no ending, or a repeated option, changes nothing.
 
 ## Other rules
 - A train has both limits and can depart. A track has at most a length limit, and stays.

@@ -55,7 +55,7 @@ done: 1 page written
 | `check` | Reads every page, and checks every link, total and destination |
 
 `cut`, `couple` and `move` couple at the tail, unless given `--head` or `--behind CAR`. With `--turn`
-they turn the block around on the way.
+they turn the block around on the way. Giving any option twice is a mistake, in a plan too.
 
 Every row of a plan or a manifest has to end with LF or CR LF, even a comment or a row of spaces. A
 last row without one may have been cut off, so it's a mistake, and nothing is changed. A cut exactly
@@ -191,7 +191,7 @@ Only tested:
 - The indexes and the parent links: that every car and line can be found, and that a car or a line
   can't be added under a name that's in use. This is compared with plain lists over random changes,
   and maneuvers, sorts and weighings are also compared in a yard of a million cars.
-- That input that's cut off inside a row changes nothing.
+- That input that's cut off inside a row, or an option that's given twice, changes nothing.
 - Reading a command, and wording its answer, which includes the totals behind a car, the range that
   `ahead` or `list` asks for, and all that `tally`, `lines` and `check` say.
 - That damage is reported, except for a write that the disk confirms and then loses, and for the

@@ -157,11 +157,34 @@ pub data BadStep { message: Text }
 // Reads one row of a plan, such as "cut UP123456 Q101 --turn".
 pub fn parse_step(row: [u8]) -> Change {
   text = row.utf8() else fail BadStep { message: "it isn't UTF-8" }
-  command = cli.parse<Command>("yard", text.words().list()) catch e {
-    fail BadStep { message: "{e}" }
+  words = text.words().list()
+  if repeated_option(words) is some(name) { fail BadStep { message: "{name} was given twice" } }
+
+  command = cli.parse<Command>("yard", words) catch e { fail BadStep { message: "{e}" } }
+  command.change() else fail BadStep { message: "a plan can't have that command" }
+}
+
+// Returns the first option that's given again. std/cli would keep its last value, and even its
+// `reject_repeats` lets a flag through.
+pub fn repeated_option(words: [Str]) -> Text? {
+  var given = Set<Text>()
+  for word in words {
+    if word == "--" { break }  // The rest are operands.
+    name = option_name(word) else continue
+    if given.has(name) { return name }
+    given.add(name)
   }
 
-  command.change() else fail BadStep { message: "a plan can't have that command" }
+  none
+}
+
+// A value that looks like an option has to be joined to its own, as in --rest=-x or -n-x.
+fn option_name(word: Str) -> Str? {
+  match word.bytes {
+    ['-', '-', ..] => word.cut('=').0
+    ['-', letter, ..] if letter.is_letter() => word.first_bytes(2)
+    else => none
+  }
 }
 
 fn Coupling.shunt(self, block: Block, line: Name) -> Change {

@@ -60,6 +60,10 @@ data Stop { exit: Exit, message: Text }
 data Step { row: Int, change: Change }
 
 fn main() -> u8 {
+  if commands.repeated_option(Env.args().map(word => word[..])) is some(name) {
+    return cli.report(cli.invalid("yard", "{system.unquoted_line(name)} was given twice"))
+  }
+
   options = cli.read<Options>("yard") catch e { return cli.report(e) }
   explained(() => run(options.folder.path(), options.command)) catch stop {
     return io.report(stop.exit.code, "yard: {system.unquoted_line(stop.message)}")

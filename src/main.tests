@@ -676,6 +676,13 @@ test "an option that's given twice is a mistake, by hand or in a plan" with scen
   })
 }
 
+test "a negative number that's given twice isn't taken for an option" with scenarios {
+  with_yard(() => {
+    expect run_command("y train R --max-weight -5 --max-length -5")
+      == stopped(2, "--max-weight must be at least 1 (see --help)")
+  })
+}
+
 // Commands that succeed with all of these options, which are listed apart.
 const commands_with_options: List<(Text, List<Text>)> = [
   ("train R", ["--max-weight 5", "--max-length 5"]),
@@ -684,8 +691,8 @@ const commands_with_options: List<(Text, List<Text>)> = [
   ("cut E IN", ["--behind A"]),
   ("couple Q IN", ["--head", "--turn"]),
   ("couple Q IN", ["--behind A"]),
-  ("move D E Q", ["--head", "--turn"]),
-  ("move D E IN", ["--behind A"]),
+  ("move C D Q", ["--head", "--turn"]),
+  ("move C D IN", ["--behind A"]),
   ("sort IN CHI=Q", ["--rest OUT"]),
   ("sort IN CHI=Q", ["--rest OUT", "--dry-run"]),
   ("ahead E", ["-n 2"]),
