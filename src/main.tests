@@ -745,3 +745,21 @@ test "no option of any command can be repeated, in either spelling" with scenari
     }
   })
 }
+
+fn mixed_up() -> CommandResult {
+  stopped(3, "the yard is damaged: the page file and the journal don't belong together")
+}
+
+test "another yard's page file is refused, though it has as many pages and changes" with scenarios {
+  scenarios.run(main, autostart: false, () => {
+    for (folder, kg) in [("east", 1), ("west", 2)] {
+      cars = List.filled_by(12_000, at => "C{at} {kg} 1\n").join("")
+      for words in ["init", "track IN", "arrive IN"] {
+        expect run_command("{folder} {words}", input: cars.bytes).exit_code == 0
+      }
+    }
+
+    replacements.put_files("west", Files { pages: files_in("east").pages, journal: none })
+    for words in ["lines", "check"] { expect run_command("west {words}") == mixed_up() }
+  })
+}
