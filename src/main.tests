@@ -763,3 +763,30 @@ test "another yard's page file is refused, though it has as many pages and chang
     for words in ["lines", "check"] { expect run_command("west {words}") == mixed_up() }
   })
 }
+
+// A yard that a build from before ids wrote.
+const old_pages: [u8] = embed "../test/old_yard/pages"
+const old_journal: [u8] = embed "../test/old_yard/journal"
+
+test "every command refuses the files of two yards, even if one is old, and changes neither"
+    with scenarios {
+  with_yard(() => {
+    own = files_in("y")
+    mixed = each(
+      Files { ..own, pages: other_yard().pages },
+      Files { ..own, pages: copy old_pages },
+      Files { ..own, journal: copy old_journal },
+    )
+
+    replacements.put_files("y", mixed)
+    for write in Write.all {
+      expect run_command(write.command, input: write.input.bytes) == mixed_up()
+    }
+
+    for command in reads + ["y init", "y tally IN", "y ahead B", "y sort IN CHI=Q --dry-run"] {
+      expect run_command(command) == mixed_up()
+    }
+
+    expect files_in("y") == mixed
+  })
+}

@@ -279,3 +279,64 @@ test "a backup that's restored during a change is left alone, and the change sta
   io.rename("old", "yard")
   expect holds(filled(3, 2))
 }
+
+// Makes a store as builds did before stores had ids.
+pub fn create_without_id(path: Path, images: Images) {
+  header = journal.header(1, 0)
+  file = header + journal.replay(header).record_of(images)
+  io.make_folders(path)
+  io.save("{path}/journal", file)
+  io.save("{path}/pages", concat([[u8(0); stamp_size], journal.replay(file).receipt()]))
+}
+
+type Event = grow | rewrite | checkpoint | killed_before_receipt | killed_in_record
+
+// Makes the store "yard", moves it to `path`, and returns what it holds.
+fn store_after(events: [Event], has_id: Bool, fill: u8, path: Path) -> Images {
+  var images = filled(1, fill)
+  if has_id { create("yard", images) } else { create_without_id("yard", images) }
+  for event in events {
+    match event {
+      :grow => {
+        images = filled(images.size + 1, fill)
+        change(images, false)
+      }
+      :rewrite => change(filled(1, fill), false)
+      :checkpoint => open(find("yard"), :writing).checkpoint()
+      :killed_before_receipt | :killed_in_record => {
+        _ = open(find("yard"), :writing).take_appender()
+        record = next_record(filled(1, fill))
+        add_and_die(if event is :killed_in_record { record[..100] } else { record[..] })
+      }
+    }
+  }
+
+  io.rename("yard", path)
+  images
+}
+
+test "files from two runs of create never go together, and a store that's copied whole does" (
+  events: List<Event>,
+  other_events: List<Event>?,  // none for the same ones
+) {
+  (has_id, other_has_id) = each((true, true), (true, false), (false, true))
+  images = store_after(events, has_id, 1, "east")
+  _ = store_after(other_events else events, other_has_id, 2, "west")
+
+  io.make_folders("yard")
+  io.copy_file("east/journal", "yard/journal")
+  io.copy_file("west/pages", "yard/pages")
+  before = copy Fs.files
+  for access in Access.all {
+    expect open(find("yard"), access) fails Damaged {
+      what: "the page file and the journal don't belong together",
+    }
+  }
+
+  expect Fs.files == before
+
+  io.copy_file("east/pages", "yard/pages")
+  expect holds(images)
+  change(filled(images.size + 1, 3), true)
+  expect holds(filled(images.size + 1, 3))
+}
