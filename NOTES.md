@@ -70,6 +70,9 @@
   `pages` behind, and the journal's end is damaged before the next command, the changes since the
   receipt are dropped without a report.
 - There's no repair command. Damage to the journal stops every command, and the way on is a backup.
-- A build from before destinations reports a page that has a billed car as damaged.
+- A build from before destinations reports a page that has a billed car as damaged. One from before
+  ids says that it can't read a new yard's journal. A yard from before ids never gets one.
+- `init` reports two yards' files as every command does. For any other damage, it just says that
+  there's already a yard.
 - `pages` and `journal` belong together, so copy them while no change is running. The page file
   never shrinks, but its free pages are used again.

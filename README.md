@@ -89,6 +89,12 @@ damage, and 4 if the output was lost.
 A command keeps to the yard that it began with. If the folder is moved meanwhile, or a link to it is
 pointed elsewhere, it finishes on that yard. If the folder is removed, it finishes or exits with 3.
 
+`init` puts a random id in both of a yard's files, `pages` and `journal`. If they come from different
+runs of `init`, every command says that they don't belong together, exits with 3 and changes neither.
+A yard that's copied whole works as before. Mixed files may go unnoticed if they're from two copies
+of one yard, or from two yards that were both made before there were ids. So may a page file that's
+empty, or whose start is destroyed, since a power cut can leave a yard's own like that.
+
 The yard trusts a write that the disk has confirmed. If the disk then loses it, an earlier page is
 left, with a good checksum. That's reported where it disagrees with a link, a parent or a name.
 Otherwise it's believed, by changes too, and even `check` may not find it.
@@ -170,8 +176,8 @@ Proved without it:
 
 Checked at run time:
 - Each page's checksum and kind.
-- That the journal and the page file agree on how many changes have been made. Another yard's file
-  can pass this check.
+- That the journal and the page file agree on the yard's id, within the limits above, and on how many
+  changes have been made.
 - That each node that a cut, a join, a listing or `where` opens has the totals, parent and height
   that the link to it implies. A line's root and name are checked when it's looked up or listed.
 - That a new page isn't already in use. The proofs rely on this check.
@@ -201,4 +207,5 @@ Only tested:
 - That a command keeps to one open folder, and so leaves alone a yard that takes that folder's name.
 - That trees stay shallow, that a node fits its page, and how many pages a maneuver, a sort or a
   weighing writes.
-- That a yard from before destinations opens, and its cars can be billed, sorted and weighed.
+- That a yard from before destinations opens, and its cars can be billed, sorted and weighed. That
+  one from before ids goes on through checkpoints and faults.

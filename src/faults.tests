@@ -92,6 +92,7 @@ fn run_with_fault(edit disk: FakeDisk, edit rng: Rng, known: Int) -> Int {
 
 test "through any run of faults, what a clerk was told stays so, and the store goes on" (
   seed: u32,
+  has_id: Bool,
   garbles_torn_writes: Bool,
   shows_freed_blocks: Bool,
   truncate_always_writes: Bool,
@@ -101,7 +102,14 @@ test "through any run of faults, what a clerk was told stays so, and the store g
   disk.garbles_torn_writes = garbles_torn_writes
   disk.shows_freed_blocks = shows_freed_blocks
   disk.truncate_always_writes = truncate_always_writes
-  with Fs, Disk, FileInfo, FileControl = edit disk { store.create("yard", written_by(0)) }
+  with Fs, Disk, FileInfo, FileControl = edit disk {
+    if has_id {
+      store.create("yard", written_by(0))
+    } else {
+      store.create_without_id("yard", written_by(0))
+    }
+  }
+
   for _ in 0..40 { known = run_with_fault(edit disk, edit rng, known) }
 
   with Fs, Disk, FileInfo, FileControl = edit disk { expect run(:change, known) > known }

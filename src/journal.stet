@@ -1,15 +1,18 @@
 // The journal's format. A journal is a header, and then one record for each change. A record holds
 // the new image of every page that its change wrote, so replaying it twice does no harm.
 //
-//     header:  magic (8), first change's number (8), the page file's size (8), CRC (4)
+//     header:  magic (8), first change's number (8), the page file's size (8), id (16), CRC (4)
 //     record:  magic (4), change's number (8), count (4), count * (id (4), image), CRC (4)
 //     stamp:   number of the first change that isn't in the page file (8), CRC (4)
 //     receipt: number of the first change that isn't known to be synced (8), CRC (4)
+//     label:   id (16), CRC (4)
 //
-// The page file starts with a stamp, which ties that file to its journal, and then a receipt, which
-// tells a record that was damaged from one that a crash tore.
+// The page file starts with three marks. The stamp says which of its store's journals it goes with,
+// the receipt tells a record that was damaged from one that a crash tore, and the label says which
+// store that is. A store from before ids has another magic in its header, and no id or label.
 //
-// Numbers are little-endian, and each CRC is the CRC-32C of the bytes before it in its part.
+// Numbers are little-endian, and each CRC is the CRC-32C of the bytes before it in its part. A
+// stamp's or a receipt's covers the id first, so it can't be taken for that of a store with none.
 import crc
 
 // Pages are small because a seam rewrites the parent link of each page that it moves, and a larger
@@ -25,29 +28,40 @@ pub type Images = Map<PageId, Image>
 // The files hold something that the engine never writes.
 pub data Damaged { what: Text }
 
-const header_magic: [u8] = ['y', 'a', 'r', 'd', 0, 0, 0, 1]
+// Drawn at random when a store is made. It's empty if that was before stores had ids.
+pub type StoreId = List<u8> where it.size == 0 or it.size == id_size
+
+const header_magic: [u8] = ['y', 'a', 'r', 'd', 0, 0, 0, 2]
+const header_magic_without_id: [u8] = ['y', 'a', 'r', 'd', 0, 0, 0, 1]
 const record_magic: [u8] = [0xc0, 0xff, 'c', 0xfe]
-const header_size = 28
+const id_offset = 24
 const record_head_size = 16
 const frame_size = 4 + page_size
 const crc_size = 4
 pub const stamp_size = 12
 pub const receipt_size = 12
+pub const id_size = 16
+pub const label_size = id_size + crc_size
+
+// What's in the places of a page file's marks, if it's long enough. A power cut can tear them all.
+pub data Marks { stamp: List<u8>?, receipt: List<u8>?, label: List<u8>? }
 
 // What a journal says.
 pub data Journal {
+  id: StoreId,
   first_change: u64,  // Numbers go on from one journal to the next, so a stale record never fits.
   next_change: u64,
-  filed_size: u64,          // the page file's size when this journal began
-  size: Int = header_size,  // where the last whole record ends
-  images: Images = Map(),   // the latest image of each page that the records hold
+  filed_size: u64,         // the page file's size when this journal began
+  size: Int,               // where the last whole record ends
+  images: Images = Map(),  // the latest image of each page that the records hold
 }
 
 // Returns the bytes of a journal with no records.
-pub fn header(first_change: u64, filed_size: u64) -> List<u8> {
-  var out = copy header_magic
+pub fn header(id: StoreId, first_change: u64, filed_size: u64) -> List<u8> {
+  var out = copy if id.is_empty() { header_magic_without_id } else { header_magic }
   out.put_le64(first_change)
   out.put_le64(filed_size)
+  out.extend(id)
   sealed_with_crc(out)
 }
 
@@ -77,13 +91,13 @@ pub fn Journal.apply(edit self, record: [u8]) {
 }
 
 // Returns the stamp for a page file that has all of this journal's changes.
-pub fn Journal.stamp(self) -> List<u8> { sealed_with_crc(copy @next_change.le_bytes()[..]) }
+pub fn Journal.stamp(self) -> List<u8> { sealed_with_crc(copy @next_change.le_bytes()[..], @id) }
 
 // Returns whether a page file with this stamp can be read through this journal. A checkpoint that
 // didn't finish may have left a newer stamp or a torn one, but only a journal with records has one.
 pub fn Journal.follows(self, stamp: [u8]?) -> Bool {
-  if stamp is some(bytes) and has_valid_crc(bytes) {
-    @first_change <= bytes.load_le64(0) <= @next_change
+  if number_in(stamp, @id) is some(number) {
+    @first_change <= number <= @next_change
   } else {
     @first_change < @next_change
   }
@@ -93,21 +107,45 @@ pub fn Journal.follows(self, stamp: [u8]?) -> Bool {
 pub fn Journal.receipt(self) -> List<u8> { @stamp() }
 
 // Returns the number in a receipt. One that's missing or torn vouches for no change.
-pub fn first_unsynced(receipt: [u8]?) -> u64 {
-  if receipt is some(bytes) and has_valid_crc(bytes) { bytes.load_le64(0) } else { 0 }
+pub fn Journal.first_unsynced(self, receipt: [u8]?) -> u64 { number_in(receipt, @id) else 0 }
+
+// Reads a stamp or a receipt, if it's whole and of the store with that id.
+fn number_in(mark: [u8]?, id: [u8]) -> u64? {
+  if mark is some(bytes) and has_valid_crc(bytes, id) { bytes.load_le64(0) } else { none }
+}
+
+pub fn Journal.label(self) -> List<u8> {
+  if @id.is_empty() { [] } else { sealed_with_crc(copy @id) }
+}
+
+// Returns whether these marks show that their page file is another store's.
+pub fn Journal.is_foreign_to(self, marks: Marks) -> Bool {
+  if marks.label is some(label) and has_valid_crc(label) { return label[..id_size] != @id[..] }
+
+  // The label is lost, or the page file is from before ids, as its other marks would show.
+  not @id.is_empty() and (number_in(marks.stamp, []) else number_in(marks.receipt, [])) is not none
 }
 
 // Reads a journal up to its last whole record. A crash can tear only the record that was being
 // written, so a bad record with a later one after it is damage.
 pub fn replay(file: [u8]) -> Journal {
-  if not (file.starts_with(header_magic)
-      and file.size >= header_size
-      and has_valid_crc(file[..header_size])) {
+  has_id = file.starts_with(header_magic)
+  size = id_offset + (if has_id { id_size } else { 0 }) + crc_size
+  if not ((has_id or file.starts_with(header_magic_without_id))
+      and file.size >= size
+      and has_valid_crc(file[..size])) {
     fail Damaged { what: "the journal's header can't be read" }
   }
 
   first_change = file.load_le64(8)
-  var journal = Journal { first_change, next_change: first_change, filed_size: file.load_le64(16) }
+  var journal = Journal {
+    id: copy file[id_offset..size - crc_size],
+    first_change,
+    next_change: first_change,
+    filed_size: file.load_le64(16),
+    size,
+  }
+
   while record_at_start(file[journal.size..]) is some(record)
       and number_of(record) == journal.next_change {
     journal.apply(record)
@@ -152,12 +190,12 @@ fn record_at_start(bytes: [u8]) -> [u8]? {
 
 fn number_of(record: [u8]) -> u64 { record.load_le64(4) }
 
-fn sealed_with_crc(take bytes: List<u8>) -> List<u8> {
-  bytes.put_le32(crc.crc32c(0, bytes))
+fn sealed_with_crc(take bytes: List<u8>, id: [u8] = []) -> List<u8> {
+  bytes.put_le32(crc.crc32c(crc.crc32c(0, id), bytes))
   bytes
 }
 
-fn has_valid_crc(part: [u8]) -> Bool {
+fn has_valid_crc(part: [u8], id: [u8] = []) -> Bool {
   end = part.size - crc_size
-  crc.crc32c(0, part[..end]) == part.load_le32(end)
+  crc.crc32c(crc.crc32c(0, id), part[..end]) == part.load_le32(end)
 }

@@ -1,10 +1,13 @@
+const store_id: StoreId = List.filled(id_size, 9)
+const header_size = 44
+
 fn images_of(pages: [(PageId, u8)]) -> Images {
   Map.of(pages, ((id, fill)) => (id, [fill; page_size]))
 }
 
 // A journal that starts at change 7, with a record for each list of pages.
 fn journal_of(changes: [List<(PageId, u8)>]) -> List<u8> {
-  var file = header(7, 3)
+  var file = header(store_id, 7, 3)
   for pages in changes { file += replay(file).record_of(images_of(pages)) }
   file
 }
@@ -12,8 +15,14 @@ fn journal_of(changes: [List<(PageId, u8)>]) -> List<u8> {
 test "the latest image of each page wins" {
   file = journal_of([[(1, 10), (2, 20)], [(2, 21), (5, 50)]])
   images = images_of([(1, 10), (2, 21), (5, 50)])
-  expect replay(file)
-    == Journal { first_change: 7, next_change: 9, filed_size: 3, size: file.size, images }
+  expect replay(file) == Journal {
+    id: store_id,
+    first_change: 7,
+    next_change: 9,
+    filed_size: 3,
+    size: file.size,
+    images,
+  }
 }
 
 test "a record that's cut short anywhere is left out whole" {
@@ -38,14 +47,16 @@ test "a changed byte is a torn write in the last record, and damage anywhere els
 
 test "records that an earlier journal left on the disk aren't replayed" {
   stale = journal_of([[(1, 10)], [(2, 20)]])[header_size..]
-  expect replay(header(9, 3) + stale) == Journal { first_change: 9, next_change: 9, filed_size: 3 }
+  expect replay(header(store_id, 9, 3) + stale)
+    == Journal { id: store_id, first_change: 9, next_change: 9, filed_size: 3, size: header_size }
 }
 
 test "a file that's too short for a header is damaged" {
-  expect replay(header(1, 0)[..each(0..header_size)]) fails Damaged { .. }
+  whole = header(each(store_id, []), 1, 0)
+  for size in 0..whole.size { expect replay(whole[..size]) fails Damaged { .. } }
 }
 
-fn record_numbered(change: u64) -> List<u8> { replay(header(change, 3)).record_of(Map()) }
+fn record_numbered(change: u64) -> List<u8> { replay(header(store_id, change, 3)).record_of(Map()) }
 
 // A line's limits, from byte 26 of its page, are the only bytes that a clerk can choose freely.
 type PlaceInLimits = Int where 26 <= it <= 38

@@ -3,7 +3,9 @@
 // copies the journal's pages into `pages`, and starts a new journal. Until then the journal's image
 // of a page hides the page file's, so a torn checkpoint is never read.
 import io
-import ./journal { Damaged, Image, Images, Journal, PageId, page_size, receipt_size, stamp_size }
+import ./journal {
+  Damaged, Image, Images, Journal, Marks, PageId, label_size, page_size, receipt_size, stamp_size,
+}
 
 // Every command reads the whole journal, so it's kept short.
 const checkpoint_bytes = 1 << 20
@@ -34,24 +36,49 @@ pub fn create(path: Path, images: Images) {
 
   folder = io.Folder.open_or_create(path)
   _lock = folder.lock()
-  if has_store(folder) { fail FolderError.has_store }
+  if has_store(folder) {
+    if is_mixed(folder) { fail mismatch() }
+    fail FolderError.has_store
+  }
 
   pages = folder.open_to_write("pages")
-  header = journal.header(1, 0)
+  header = journal.header(Random.bytes(journal.id_size), 1, 0)
   file = header + journal.replay(header).record_of(images)
   folder.save("journal", file)
   write_receipt(pages, journal.replay(file))
 }
 
 // Notes that all of the journal's records are synced. A receipt that's out of date only vouches for
-// fewer changes, so it isn't worth a second sync, or failing a change that has been made.
+// fewer changes, so it isn't worth a second sync, or failing a change that has been made. The label
+// goes with it, in case a power cut has torn that.
 fn write_receipt(pages: io.File, synced: Journal) {
-  pages.write_at(stamp_size, synced.receipt()) catch _ {}
+  pages.write_at(stamp_size, synced.receipt() + synced.label()) catch _ {}
 }
 
 // An empty page file by itself is only what a killed `create` left.
 fn has_store(folder: io.Folder) -> Bool {
   folder.exists("journal") or (folder.stat("pages") is some(stat) and stat.size > 0)
+}
+
+// Returns whether the files are two stores'. If they can't be read, nothing shows that they are.
+fn is_mixed(folder: io.Folder) -> Bool {
+  {
+    journal.replay(folder.read("journal")).is_foreign_to(marks_of(folder.open("pages")))
+  } catch _ {
+    false
+  }
+}
+
+fn marks_of(pages: io.File) -> Marks {
+  Marks {
+    stamp: pages.read_exact(0, stamp_size),
+    receipt: pages.read_exact(stamp_size, receipt_size),
+    label: pages.read_exact(stamp_size + receipt_size, label_size),
+  }
+}
+
+fn mismatch() -> Damaged {
+  Damaged { what: "the page file and the journal don't belong together" }
 }
 
 // Opens the folder of the store that's at `path` now. It stays that store's, whatever its name.
@@ -124,12 +151,12 @@ fn load(folder: io.Folder, access: Access) -> Loaded {
   file = folder.read("journal")
   replayed = journal.replay(file)
 
+  marks = marks_of(pages)
+  if replayed.is_foreign_to(marks) { fail mismatch() }
   if u64(pages.size()) < replayed.filed_size { fail Damaged { what: "the page file is cut short" } }
-  if not replayed.follows(pages.read_exact(0, stamp_size)) {
-    fail Damaged { what: "the page file and the journal don't belong together" }
-  }
+  if not replayed.follows(marks.stamp) { fail mismatch() }
 
-  unsynced = journal.first_unsynced(pages.read_exact(stamp_size, receipt_size))
+  unsynced = replayed.first_unsynced(marks.receipt)
   if replayed.next_change < unsynced {
     fail Damaged { what: "change {replayed.next_change} in the journal can't be read" }
   }
@@ -146,7 +173,7 @@ fn load(folder: io.Folder, access: Access) -> Loaded {
   Loaded { pages, replayed, is_in_doubt, lock }
 }
 
-// The stamp and the receipt have the first place in the page file to themselves.
+// The marks have the first place in the page file to themselves.
 fn offset_of(id: PageId) -> Int { (Int(id) + 1) * page_size }
 
 pub fn Store.has(self, id: PageId) -> Bool {
@@ -220,11 +247,11 @@ pub fn Store.checkpoint(edit self) {
   // Blocks that a failed checkpoint added may never reach the disk, even if they're written again.
   // So they're cut off first. The journal still has every page that they held.
   @pages.resize(Int(@journal.filed_size))
-  @pages.write_at(0, @journal.stamp() + @journal.receipt())
+  @pages.write_at(0, @journal.stamp() + @journal.receipt() + @journal.label())
   write_in_runs(@pages, @journal.images)
   @pages.sync()
 
-  header = journal.header(@journal.next_change, u64(@pages.size()))
+  header = journal.header(@journal.id, @journal.next_change, u64(@pages.size()))
   @folder.save("journal", header)
   @journal = journal.replay(header)
 }

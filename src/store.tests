@@ -110,7 +110,7 @@ test "a file that's put back from before a checkpoint is noticed" {
 
 test "a journal that a killed run had just named survives a power cut, once it's been read" {
   create("yard", filled(2, 1))
-  header = journal.header(1, 0)
+  header = journal.header(journal.replay(io.read("yard/journal")).id, 1, 0)
   io.save("yard/next", header + journal.replay(header).record_of(filled(2, 2)))
   io.rename("yard/next", "yard/journal", durable: false)
 
@@ -155,7 +155,7 @@ test "a journal that has lost its end is damaged, wherever the loss begins" {
 
   whole = copy Fs.files["yard/journal"]
   is_zeroed = each(false, true)
-  for kept in journal.header(1, 0).size..whole.size {
+  for kept in journal.header(journal.replay(whole).id, 1, 0).size..whole.size {
     var file = copy whole[..kept]
     if is_zeroed { file.grow_to(whole.size, 0) }
     Fs.files["yard/journal"] = file
@@ -282,7 +282,7 @@ test "a backup that's restored during a change is left alone, and the change sta
 
 // Makes a store as builds did before stores had ids.
 pub fn create_without_id(path: Path, images: Images) {
-  header = journal.header(1, 0)
+  header = journal.header([], 1, 0)
   file = header + journal.replay(header).record_of(images)
   io.make_folders(path)
   io.save("{path}/journal", file)
@@ -339,4 +339,30 @@ test "files from two runs of create never go together, and a store that's copied
   expect holds(images)
   change(filled(images.size + 1, 3), true)
   expect holds(filled(images.size + 1, 3))
+}
+
+test "a store whose marks a power cut has torn goes on, and its next change labels it again" {
+  create("yard", filled(2, 1))
+  if each(false, true) { change(Map(), true) }
+  change(filled(1, 1), false)
+  label_at = stamp_size + receipt_size
+  label = copy Fs.files["yard/pages"][label_at..label_at + label_size]
+
+  start = each(0, stamp_size, label_at, label_at + 5)
+  torn = List.filled(label_at + label_size - start, each(u8(0), 0xff))
+  io.open_to_write("yard/pages").write_at(start, torn)
+  expect holds(filled(2, 1))
+  change(filled(2, 2), each(false, true))
+  expect holds(filled(2, 2)) and Fs.files["yard/pages"][label_at..].starts_with(label)
+}
+
+test "another store's page file is refused with its stamp or its receipt torn" {
+  events: List<Event> = [:grow, :checkpoint, :rewrite]
+  _ = store_after(events, each(true, false), 2, "west")
+  _ = store_after(events, true, 1, "east")
+  io.copy_file("west/pages", "east/pages")
+  io.open_to_write("east/pages").write_at(each(0, stamp_size), [0; stamp_size])
+  expect open(find("east"), :reading) fails Damaged {
+    what: "the page file and the journal don't belong together",
+  }
 }
