@@ -1,5 +1,5 @@
 import file_details
-import system { FakeDisk }
+import system { FakeDisk, FsError }
 
 with Fs, Disk, FileInfo, FileControl = FakeDisk.new()
 
@@ -365,4 +365,26 @@ test "another store's page file is refused with its stamp or its receipt torn" {
   expect open(find("east"), :reading) fails Damaged {
     what: "the page file and the journal don't belong together",
   }
+}
+
+test "only a reader goes on without a sync, and only if the disk has none or is read-only" (
+  events: List<Event>,
+) {
+  images = store_after(events, true, 1, "sound")
+  io.rename("sound", "yard")
+  before = copy Fs.files
+  reason = each(FsError.all)
+  for _ in 0..20 {
+    Disk.sync.answer_next(:failed(reason))
+    Disk.sync_yielding.answer_next(:failed(reason))
+  }
+
+  expect open(find("yard"), :writing) fails io.Error { .. }
+  if reason is :invalid | :read_only {
+    expect holds(images)
+  } else {
+    expect open(find("yard"), :reading) fails io.Error { .. }
+  }
+
+  expect Fs.files == before
 }
