@@ -27,6 +27,7 @@
 12. Whatever happens to its folder's name, a command changes at most one yard, answers from just one,
     and leaves every yard sound.
 13. A row with no ending, or a repeated option, changes nothing.
+14. A sound yard on a read-only disk answers every question.
 
 ## Other rules
 - A train has both limits and can depart. A track has at most a length limit, and stays.
@@ -61,8 +62,8 @@
   before repeating it, since a second `reverse` undoes the first.
 - The first command after a crash or a disk error may copy the journal, even if it's a question. A
   change needs room for that. A question is answered without it, so a full disk or a read-only
-  backup can be read. If a sync has failed too, it can then show a change, never reported as done,
-  that a power cut undoes.
+  backup can be read. If a sync has failed or been refused too, it can then show a change, never
+  reported as done, that a power cut undoes.
 - If the journal can't be emptied after a change, the command warns and succeeds. Further changes
   then fail until it can be.
 - A journal that's damaged or cut short is reported, even if only its last change is lost. A change

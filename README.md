@@ -95,6 +95,9 @@ A yard that's copied whole works as before. Mixed files may go unnoticed if they
 of one yard, or from two yards that were both made before there were ids. So may a page file that's
 empty, or whose start is destroyed, since a power cut can leave a yard's own like that.
 
+Questions and dry runs are answered on a read-only disk that refuses every sync as invalid or
+read-only, such as an ISO image. Changes fail there, with exit code 3.
+
 The yard trusts a write that the disk has confirmed. If the disk then loses it, an earlier page is
 left, with a good checksum. That's reported where it disagrees with a link, a parent or a name.
 Otherwise it's believed, by changes too, and even `check` may not find it.
@@ -167,8 +170,9 @@ Proved without it:
   only after that record has been synced.
 - The page file's *receipt*, which says how many changes are safely on the disk, is written for a
   change only after its record has been synced, or the whole journal saved.
-- The journal and its folder are synced before the journal is read. If a half-written record is cut
-  off, that's synced too.
+- The journal and its folder are synced before the journal is read. Only opening the yard to read it
+  can go without, and only if the disk refuses as invalid or read-only. If a half-written record is
+  cut off, that's synced too.
 - A *checkpoint*, which copies the journal into the page file, syncs that file after its last write
   and before it empties the journal.
 - Every file is reached through an open folder, and never by a path.
@@ -205,6 +209,8 @@ Only tested:
 - That commands that run at once act as if one went first, and that questions can't keep a change
   waiting without end.
 - That a command keeps to one open folder, and so leaves alone a yard that takes that folder's name.
+- That a disk with no sync gives every answer that another would. Its errors are injected, and no
+  such disk is mounted.
 - That trees stay shallow, that a node fits its page, and how many pages a maneuver, a sort or a
   weighing writes.
 - That a yard from before destinations opens, and its cars can be billed, sorted and weighed. That

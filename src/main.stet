@@ -36,9 +36,11 @@ claim never uses files except [
   io.File.write_at,
   io.File.resize,
   io.File.sync,
+  io.File.close,
   io.Appender.add,
   io.Appender.sync,
   io.Appender.cut_to,
+  system.Disk.close,
 ]
 
 // Keeps a freight yard's trains and tracks in a folder. A line is a train or a track.

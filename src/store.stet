@@ -3,6 +3,7 @@
 // copies the journal's pages into `pages`, and starts a new journal. Until then the journal's image
 // of a page hides the page file's, so a torn checkpoint is never read.
 import io
+import system { Disk }
 import ./journal {
   Damaged, Image, Images, Journal, Marks, PageId, label_size, page_size, receipt_size, stamp_size,
 }
@@ -101,6 +102,9 @@ pub fn find(path: Path) -> io.Folder {
 
 pub fn open(take folder: io.Folder, access: Access) -> Store {
   Loaded { pages, replayed, lock, .. } = load_settled(folder, access)
+
+  // A reader has no more use for the folder. If its sync was refused, dropping it would warn.
+  if access is :reading { _ = Disk.close(folder.handle) }
   Store { folder, pages, journal: replayed, lock }
 }
 
@@ -121,15 +125,19 @@ fn load_settled(folder: io.Folder, access: Access) -> Loaded {
   }
 
   // Only a writer can settle that. A reader that can't be one still gets an answer.
-  load(folder, :writing) catch io.Error { reason: :denied | :read_only | :full, .. } {
+  load(folder, :writing) catch io.Error { reason: :denied | :read_only | :invalid | :full, .. } {
     load(folder, :reading)
   }
 }
 
 fn load(folder: io.Folder, access: Access) -> Loaded {
-  // The journal and its name are synced before the journal is read.
-  claim before io.Folder.read(_, read, _) { io.Folder.sync(path: read) returned _ }
-  claim before io.Folder.read(_, _, _) { io.Folder.sync(path: "") returned _ }
+  // The journal and its name are synced before the journal is read, if the disk has a sync.
+  claim before io.Folder.read(_, read, _) { sync_file(name: read, access: access) returned _ }
+  claim before io.Folder.read(_, _, _) {
+    io.Folder.sync(path: "") returned _
+      or (access is :reading
+        and io.Folder.sync(path: "") failed io.Error { reason: :invalid | :read_only, .. })
+  }
 
   // A record that was found here is vouched for only once it has been copied.
   claim before write_receipt(_, _) { io.Folder.save returned _ }
@@ -146,8 +154,11 @@ fn load(folder: io.Folder, access: Access) -> Loaded {
   pages.unlock()
 
   // A run that was killed may have left a record, or a new journal's name, that it hadn't synced.
-  folder.sync("journal")
-  folder.sync()
+  sync_file(folder, "journal", access)
+  folder.sync() catch e {
+    if not can_skip_sync(access, e) { fail e }
+  }
+
   file = folder.read("journal")
   replayed = journal.replay(file)
 
@@ -171,6 +182,26 @@ fn load(folder: io.Folder, access: Access) -> Loaded {
   }
 
   Loaded { pages, replayed, is_in_doubt, lock }
+}
+
+fn sync_file(folder: io.Folder, name: Str, access: Access) {
+  claim before io.Folder.open(_, opened) { opened == name }
+  claim if succeeds {
+    io.File.sync returned _
+      or (access is :reading and io.File.sync failed io.Error { reason: :invalid | :read_only, .. })
+  }
+
+  file = folder.open(name)
+  file.sync() catch e {
+    // Closing it only repeats that failure, and dropping it would warn of lost writes.
+    file.close() catch _ {}
+    if not can_skip_sync(access, e) { fail e }
+  }
+}
+
+// A read-only disk may have no sync, and can still be read.
+fn can_skip_sync(access: Access, refusal: io.Error) -> Bool {
+  access is :reading and refusal.reason is :invalid | :read_only
 }
 
 // The marks have the first place in the page file to themselves.
