@@ -1,11 +1,7 @@
 # Notes
 
 ## Open questions
-- Should `weigh` record a weight that puts a train over its limit? Its ticket takes the scale's
-  figure "heavier or lighter, on whichever train or track it stands", and doesn't speak of limits.
-  Rule 4 is kept, so that weighing is refused, and the car keeps its old weight until a clerk makes
-  room or moves it, and weighs it again. Recording it would need rules for an overweight train, such
-  as whether it can depart, or be turned.
+None.
 
 ## Rules that must always hold
 1. Every car is in exactly one train or track, even after a kill or a power cut.
