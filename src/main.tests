@@ -683,7 +683,7 @@ test "a negative number that's given twice isn't taken for an option" with scena
   })
 }
 
-// Commands that succeed with all of these options, which are listed apart.
+// Commands, each with options that it can take all at once.
 const commands_with_options: List<(Text, List<Text>)> = [
   ("train R", ["--max-weight 5", "--max-length 5"]),
   ("track R", ["--max-length 5"]),

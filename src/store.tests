@@ -374,6 +374,8 @@ test "only a reader goes on without a sync, and only if the disk has none or is 
   io.rename("sound", "yard")
   before = copy Fs.files
   reason = each(FsError.all)
+
+  // The fake disk can't refuse every sync, so these are more refusals than the test can use.
   for _ in 0..20 {
     Disk.sync.answer_next(:failed(reason))
     Disk.sync_yielding.answer_next(:failed(reason))

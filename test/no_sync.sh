@@ -14,7 +14,8 @@ refusing() {
   error=$1
   shift
   code=0
-  strace -f -o /dev/null -e inject=fsync,fdatasync:error="$error" "$PROGRAM" depot "$@" 2>&1 || code=$?
+  strace -f -o /dev/null -e inject=fsync,fdatasync:error="$error" "$PROGRAM" depot "$@" 2>&1 ||
+    code=$?
   echo "exit $code"
 }
 
