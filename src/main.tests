@@ -61,6 +61,63 @@ test "each maneuver" with scenarios {
   })
 }
 
+test "a plan takes every maneuver, and can fill a train right up to both limits" with scenarios {
+  scenarios.run(main, autostart: false, () => {
+    expect output("init") == ""
+    lines = """
+      track IN
+      track T1 --max-length 3000
+      train Q1 --max-weight 200000 --max-length 6500
+      train Q2 --max-weight 90000 --max-length 9000
+
+      """
+    expect output("run", lines) == "done: 3 pages written\n".repeat(4)
+    arriving = """
+      A 30000 1500
+      B 40000 1600 backward to KC
+      C 50000 1700
+      D 80000 1700 to CHI
+      E 20000 1400
+      F 10000 1300
+
+      """
+    expect output("arrive IN", arriving) == "done: 4 pages written\n"
+
+    plan = """
+      cut E T1
+      move B A Q1
+      couple IN Q1 --behind A --turn
+      turn B C
+      reverse Q1
+      move F F T1 --head
+      cut E Q2
+      depart Q2
+      remove IN
+
+      """
+    expect output("run", plan).lines() == [
+      "done: 6 pages written",
+      "done: 6 pages written",
+      "done: 7 pages written",
+      "done: 5 pages written",
+      "done: 1 page written",
+      "done: 5 pages written",
+      "done: 6 pages written",
+      "done: 5 pages written",
+      "done: 3 pages written",
+    ]
+    expect run_command("y couple T1 Q1 --head")
+      == stopped(1, "Q1 would be 210000 kg, over its weight limit of 200000 kg")
+    expect output("ahead A -n 2")
+      == "2 B 40000 1600 backward to KC\n3 D 80000 1700 forward to CHI\n"
+    expect output("lines").lines() == [
+      "train Q1: 4 cars, 200000 of 200000 kg, 6500 of 6500 cm",
+      "track T1: 1 car, 10000 kg, 1300 of 3000 cm",
+    ]
+    expect run_command("y where E") == stopped(1, "there's no car E")
+  })
+}
+
 test "each question" with scenarios {
   with_yard(() => {
     expect output("where B").lines() == [
