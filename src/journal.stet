@@ -28,8 +28,19 @@ pub type Images = Map<PageId, Image>
 // The files hold something that the engine never writes.
 pub data Damaged { what: Text }
 
-// Drawn at random when a store is made. It's empty if that was before stores had ids.
-pub type StoreId = List<u8> where it.size == 0 or it.size == id_size
+// Drawn at random when a store is made.
+pub type StoreId = List<u8> where it.size == id_size
+
+// Which store a file belongs to. Those that were made before stores had ids can't be told apart.
+pub type Identity = id(StoreId) | before_ids
+
+// What it adds to a header, and to the checksum of a stamp or a receipt.
+fn Identity.bytes(self) -> List<u8> {
+  match self {
+    :id(id) => id
+    :before_ids => []
+  }
+}
 
 const header_magic: [u8] = ['y', 'a', 'r', 'd', 0, 0, 0, 2]
 const header_magic_without_id: [u8] = ['y', 'a', 'r', 'd', 0, 0, 0, 1]
@@ -48,7 +59,7 @@ pub data Marks { stamp: List<u8>?, receipt: List<u8>?, label: List<u8>? }
 
 // What a journal says.
 pub data Journal {
-  id: StoreId,
+  identity: Identity,
   first_change: u64,  // Numbers go on from one journal to the next, so a stale record never fits.
   next_change: u64,
   filed_size: u64,         // the page file's size when this journal began
@@ -57,11 +68,11 @@ pub data Journal {
 }
 
 // Returns the bytes of a journal with no records.
-pub fn header(id: StoreId, first_change: u64, filed_size: u64) -> List<u8> {
-  var out = copy if id.is_empty() { header_magic_without_id } else { header_magic }
+pub fn header(identity: Identity, first_change: u64, filed_size: u64) -> List<u8> {
+  var out = copy if identity is :before_ids { header_magic_without_id } else { header_magic }
   out.put_le64(first_change)
   out.put_le64(filed_size)
-  out.extend(id)
+  out.extend(identity.bytes())
   sealed_with_crc(out)
 }
 
@@ -91,12 +102,12 @@ pub fn Journal.apply(edit self, record: [u8]) {
 }
 
 // Returns the stamp for a page file that has all of this journal's changes.
-pub fn Journal.stamp(self) -> List<u8> { sealed_with_crc(copy @next_change.le_bytes()[..], @id) }
+pub fn Journal.stamp(self) -> List<u8> { numbered_mark(@next_change, @identity) }
 
 // Returns whether a page file with this stamp can be read through this journal. A checkpoint that
 // didn't finish may have left a newer stamp or a torn one, but only a journal with records has one.
 pub fn Journal.follows(self, stamp: [u8]?) -> Bool {
-  if number_in(stamp, @id) is some(number) {
+  if number_in(stamp, @identity) is some(number) {
     @first_change <= number <= @next_change
   } else {
     @first_change < @next_change
@@ -107,23 +118,39 @@ pub fn Journal.follows(self, stamp: [u8]?) -> Bool {
 pub fn Journal.receipt(self) -> List<u8> { @stamp() }
 
 // Returns the number in a receipt. One that's missing or torn vouches for no change.
-pub fn Journal.first_unsynced(self, receipt: [u8]?) -> u64 { number_in(receipt, @id) else 0 }
+pub fn Journal.first_unsynced(self, receipt: [u8]?) -> u64 { number_in(receipt, @identity) else 0 }
 
-// Reads a stamp or a receipt, if it's whole and of the store with that id.
-fn number_in(mark: [u8]?, id: [u8]) -> u64? {
-  if mark is some(bytes) and has_valid_crc(bytes, id) { bytes.load_le64(0) } else { none }
+// Returns a stamp or a receipt. Its checksum covers the store's id, which it doesn't hold.
+fn numbered_mark(number: u64, identity: Identity) -> List<u8> {
+  id = identity.bytes()
+  copy sealed_with_crc(id + number.le_bytes())[id.size..]
+}
+
+// Reads a stamp or a receipt, if it's whole and is that store's.
+fn number_in(mark: [u8]?, identity: Identity) -> u64? {
+  bytes = try mark
+  if has_valid_crc(identity.bytes() + bytes) { bytes.load_le64(0) } else { none }
 }
 
 pub fn Journal.label(self) -> List<u8> {
-  if @id.is_empty() { [] } else { sealed_with_crc(copy @id) }
+  match @identity {
+    :id(id) => sealed_with_crc(id)
+    :before_ids => []
+  }
 }
 
 // Returns whether these marks show that their page file is another store's.
 pub fn Journal.is_foreign_to(self, marks: Marks) -> Bool {
-  if marks.label is some(label) and has_valid_crc(label) { return label[..id_size] != @id[..] }
+  marks.identity() is some(identity) and identity != @identity
+}
 
-  // The label is lost, or the page file is from before ids, as its other marks would show.
-  not @id.is_empty() and (number_in(marks.stamp, []) else number_in(marks.receipt, [])) is not none
+// Returns none if the marks are too torn to say whose they are.
+fn Marks.identity(self) -> Identity? {
+  if @label is some(label) and has_valid_crc(label) { return :id(copy label[..id_size]) }
+
+  // The label is lost, unless another mark shows that the store never had one.
+  number = number_in(@stamp, :before_ids) else number_in(@receipt, :before_ids)
+  if number is none { none } else { :before_ids }
 }
 
 // Reads a journal up to its last whole record. A crash can tear only the record that was being
@@ -139,7 +166,7 @@ pub fn replay(file: [u8]) -> Journal {
 
   first_change = file.load_le64(8)
   var journal = Journal {
-    id: copy file[id_offset..size - crc_size],
+    identity: if has_id { :id(copy file[id_offset..id_offset + id_size]) } else { :before_ids },
     first_change,
     next_change: first_change,
     filed_size: file.load_le64(16),
@@ -190,12 +217,12 @@ fn record_at_start(bytes: [u8]) -> [u8]? {
 
 fn number_of(record: [u8]) -> u64 { record.load_le64(4) }
 
-fn sealed_with_crc(take bytes: List<u8>, id: [u8] = []) -> List<u8> {
-  bytes.put_le32(crc.crc32c(crc.crc32c(0, id), bytes))
+fn sealed_with_crc(take bytes: List<u8>) -> List<u8> {
+  bytes.put_le32(crc.crc32c(0, bytes))
   bytes
 }
 
-fn has_valid_crc(part: [u8], id: [u8] = []) -> Bool {
+fn has_valid_crc(part: [u8]) -> Bool {
   end = part.size - crc_size
-  crc.crc32c(crc.crc32c(0, id), part[..end]) == part.load_le32(end)
+  crc.crc32c(0, part[..end]) == part.load_le32(end)
 }

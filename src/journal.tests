@@ -1,4 +1,4 @@
-const store_id: StoreId = List.filled(id_size, 9)
+const store_id: Identity = :id(List.filled(id_size, 9))
 const header_size = 44
 
 fn images_of(pages: [(PageId, u8)]) -> Images {
@@ -16,7 +16,7 @@ test "the latest image of each page wins" {
   file = journal_of([[(1, 10), (2, 20)], [(2, 21), (5, 50)]])
   images = images_of([(1, 10), (2, 21), (5, 50)])
   expect replay(file) == Journal {
-    id: store_id,
+    identity: store_id,
     first_change: 7,
     next_change: 9,
     filed_size: 3,
@@ -47,12 +47,17 @@ test "a changed byte is a torn write in the last record, and damage anywhere els
 
 test "records that an earlier journal left on the disk aren't replayed" {
   stale = journal_of([[(1, 10)], [(2, 20)]])[header_size..]
-  expect replay(header(store_id, 9, 3) + stale)
-    == Journal { id: store_id, first_change: 9, next_change: 9, filed_size: 3, size: header_size }
+  expect replay(header(store_id, 9, 3) + stale) == Journal {
+    identity: store_id,
+    first_change: 9,
+    next_change: 9,
+    filed_size: 3,
+    size: header_size,
+  }
 }
 
 test "a file that's too short for a header is damaged" {
-  whole = header(each(store_id, []), 1, 0)
+  whole = header(each(store_id, :before_ids), 1, 0)
   for size in 0..whole.size { expect replay(whole[..size]) fails Damaged { .. } }
 }
 

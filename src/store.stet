@@ -43,7 +43,7 @@ pub fn create(path: Path, images: Images) {
   }
 
   pages = folder.open_to_write("pages")
-  header = journal.header(Random.bytes(journal.id_size), 1, 0)
+  header = journal.header(:id(Random.bytes(journal.id_size)), 1, 0)
   file = header + journal.replay(header).record_of(images)
   folder.save("journal", file)
   write_receipt(pages, journal.replay(file))
@@ -282,7 +282,7 @@ pub fn Store.checkpoint(edit self) {
   write_in_runs(@pages, @journal.images)
   @pages.sync()
 
-  header = journal.header(@journal.id, @journal.next_change, u64(@pages.size()))
+  header = journal.header(@journal.identity, @journal.next_change, u64(@pages.size()))
   @folder.save("journal", header)
   @journal = journal.replay(header)
 }

@@ -110,7 +110,7 @@ test "a file that's put back from before a checkpoint is noticed" {
 
 test "a journal that a killed run had just named survives a power cut, once it's been read" {
   create("yard", filled(2, 1))
-  header = journal.header(journal.replay(io.read("yard/journal")).id, 1, 0)
+  header = journal.header(journal.replay(io.read("yard/journal")).identity, 1, 0)
   io.save("yard/next", header + journal.replay(header).record_of(filled(2, 2)))
   io.rename("yard/next", "yard/journal", durable: false)
 
@@ -155,7 +155,7 @@ test "a journal that has lost its end is damaged, wherever the loss begins" {
 
   whole = copy Fs.files["yard/journal"]
   is_zeroed = each(false, true)
-  for kept in journal.header(journal.replay(whole).id, 1, 0).size..whole.size {
+  for kept in journal.header(journal.replay(whole).identity, 1, 0).size..whole.size {
     var file = copy whole[..kept]
     if is_zeroed { file.grow_to(whole.size, 0) }
     Fs.files["yard/journal"] = file
@@ -282,7 +282,7 @@ test "a backup that's restored during a change is left alone, and the change sta
 
 // Makes a store as builds did before stores had ids.
 pub fn create_without_id(path: Path, images: Images) {
-  header = journal.header([], 1, 0)
+  header = journal.header(:before_ids, 1, 0)
   file = header + journal.replay(header).record_of(images)
   io.make_folders(path)
   io.save("{path}/journal", file)
