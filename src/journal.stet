@@ -49,13 +49,22 @@ const id_offset = 24
 const record_head_size = 16
 const frame_size = 4 + page_size
 const crc_size = 4
-pub const stamp_size = 12
-pub const receipt_size = 12
 pub const id_size = 16
-pub const label_size = id_size + crc_size
 
-// What's in the places of a page file's marks, if it's long enough. A power cut can tear them all.
-pub data Marks { stamp: List<u8>?, receipt: List<u8>?, label: List<u8>? }
+// Where each mark lies in the page file.
+pub table Mark | start: Int | end: Int {
+  stamp        | 0          | 12
+  receipt      | 12         | 24
+  label        | 24         | 44
+}
+
+pub const marks_size = Mark.label.end
+
+// A page file's first `marks_size` bytes, or as many as it has. A power cut can tear them all.
+pub data Marks { bytes: List<u8> }
+
+// Some marks, and where they have to be written in the page file.
+pub data NewMarks { at: Int, bytes: List<u8> }
 
 // What a journal says.
 pub data Journal {
@@ -101,38 +110,19 @@ pub fn Journal.apply(edit self, record: [u8]) {
   @size += record.size
 }
 
-// Returns the stamp for a page file that has all of this journal's changes.
-pub fn Journal.stamp(self) -> List<u8> { numbered_mark(@next_change, @identity) }
-
-// Returns whether a page file with this stamp can be read through this journal. A checkpoint that
-// didn't finish may have left a newer stamp or a torn one, but only a journal with records has one.
-pub fn Journal.follows(self, stamp: [u8]?) -> Bool {
-  if number_in(stamp, @identity) is some(number) {
-    @first_change <= number <= @next_change
-  } else {
-    @first_change < @next_change
-  }
+// Returns the receipt for a journal whose records are all synced. The label goes with it, in case a
+// power cut has torn that.
+pub fn Journal.marks_after_sync(self) -> NewMarks {
+  NewMarks { at: Mark.receipt.start, bytes: numbered_mark(@next_change, @identity) + @label() }
 }
 
-// Returns the receipt for a journal whose records are all synced.
-pub fn Journal.receipt(self) -> List<u8> { @stamp() }
-
-// Returns the number in a receipt. One that's missing or torn vouches for no change.
-pub fn Journal.first_unsynced(self, receipt: [u8]?) -> u64 { number_in(receipt, @identity) else 0 }
-
-// Returns a stamp or a receipt. Its checksum covers the store's id, which it doesn't hold.
-fn numbered_mark(number: u64, identity: Identity) -> List<u8> {
-  id = identity.bytes()
-  copy sealed_with_crc(id + number.le_bytes())[id.size..]
+// Returns all three marks, for a page file that's to have all of this journal's changes.
+pub fn Journal.marks_for_checkpoint(self) -> NewMarks {
+  stamp = numbered_mark(@next_change, @identity)
+  NewMarks { at: Mark.stamp.start, bytes: stamp + @marks_after_sync().bytes }
 }
 
-// Reads a stamp or a receipt, if it's whole and is that store's.
-fn number_in(mark: [u8]?, identity: Identity) -> u64? {
-  bytes = try mark
-  if has_valid_crc(identity.bytes() + bytes) { bytes.load_le64(0) } else { none }
-}
-
-pub fn Journal.label(self) -> List<u8> {
+fn Journal.label(self) -> List<u8> {
   match @identity {
     :id(id) => sealed_with_crc(id)
     :before_ids => []
@@ -144,14 +134,44 @@ pub fn Journal.is_foreign_to(self, marks: Marks) -> Bool {
   marks.identity() is some(identity) and identity != @identity
 }
 
+// Returns whether a page file with these marks can be read through this journal. A checkpoint that
+// didn't finish may have left a newer stamp or a torn one, but only a journal with records has one.
+pub fn Journal.follows(self, marks: Marks) -> Bool {
+  if marks.number_in(:stamp, @identity) is some(number) {
+    @first_change <= number <= @next_change
+  } else {
+    @first_change < @next_change
+  }
+}
+
+// Returns the number in the receipt. One that's missing or torn vouches for no change.
+pub fn Journal.first_unsynced(self, marks: Marks) -> u64 {
+  marks.number_in(:receipt, @identity) else 0
+}
+
+// Returns a stamp or a receipt. Its checksum covers the store's id, which it doesn't hold.
+fn numbered_mark(number: u64, identity: Identity) -> List<u8> {
+  id = identity.bytes()
+  copy sealed_with_crc(id + number.le_bytes())[id.size..]
+}
+
+// Reads the stamp or the receipt, if it's whole and is that store's.
+fn Marks.number_in(self, mark: Mark, identity: Identity) -> u64? {
+  bytes = try @get(mark)
+  if has_valid_crc(identity.bytes() + bytes) { bytes.load_le64(0) } else { none }
+}
+
 // Returns none if the marks are too torn to say whose they are.
 fn Marks.identity(self) -> Identity? {
-  if @label is some(label) and has_valid_crc(label) { return :id(copy label[..id_size]) }
+  if @get(:label) is some(label) and has_valid_crc(label) { return :id(copy label[..id_size]) }
 
   // The label is lost, unless another mark shows that the store never had one.
-  number = number_in(@stamp, :before_ids) else number_in(@receipt, :before_ids)
+  number = @number_in(:stamp, :before_ids) else @number_in(:receipt, :before_ids)
   if number is none { none } else { :before_ids }
 }
+
+// Returns none if the page file ends before the mark does.
+fn Marks.get(self, mark: Mark) -> [u8]? { @bytes.slice(mark.start, mark.end) }
 
 // Reads a journal up to its last whole record. A crash can tear only the record that was being
 // written, so a bad record with a later one after it is damage.

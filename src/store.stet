@@ -4,9 +4,7 @@
 // of a page hides the page file's, so a torn checkpoint is never read.
 import io
 import system { Disk }
-import ./journal {
-  Damaged, Image, Images, Journal, Marks, PageId, label_size, page_size, receipt_size, stamp_size,
-}
+import ./journal { Damaged, Image, Images, Journal, Marks, NewMarks, PageId, page_size }
 
 // Every command reads the whole journal, so it's kept short.
 const checkpoint_bytes = 1 << 20
@@ -49,13 +47,6 @@ pub fn create(path: Path, images: Images) {
   write_receipt(pages, journal.replay(file))
 }
 
-// Notes that all of the journal's records are synced. A receipt that's out of date only vouches for
-// fewer changes, so it isn't worth a second sync, or failing a change that has been made. The label
-// goes with it, in case a power cut has torn that.
-fn write_receipt(pages: io.File, synced: Journal) {
-  pages.write_at(stamp_size, synced.receipt() + synced.label()) catch _ {}
-}
-
 // An empty page file by itself is only what a killed `create` left.
 fn has_store(folder: io.Folder) -> Bool {
   folder.exists("journal") or (folder.stat("pages") is some(stat) and stat.size > 0)
@@ -64,18 +55,25 @@ fn has_store(folder: io.Folder) -> Bool {
 // Returns whether the files are two stores'. If they can't be read, nothing shows that they are.
 fn is_mixed(folder: io.Folder) -> Bool {
   {
-    journal.replay(folder.read("journal")).is_foreign_to(marks_of(folder.open("pages")))
+    journal.replay(folder.read("journal")).is_foreign_to(read_marks(folder.open("pages")))
   } catch _ {
     false
   }
 }
 
-fn marks_of(pages: io.File) -> Marks {
-  Marks {
-    stamp: pages.read_exact(0, stamp_size),
-    receipt: pages.read_exact(stamp_size, receipt_size),
-    label: pages.read_exact(stamp_size + receipt_size, label_size),
-  }
+fn read_marks(pages: io.File) -> Marks {
+  var bytes = List.filled(journal.marks_size, u8(0))
+  size = pages.read_at(0, edit bytes)
+  bytes.truncate(size)
+  Marks { bytes }
+}
+
+fn write_marks(pages: io.File, marks: NewMarks) { pages.write_at(marks.at, marks.bytes) }
+
+// Notes that all of the journal's records are synced. A receipt that's out of date only vouches for
+// fewer changes, so it isn't worth a second sync, or failing a change that has been made.
+fn write_receipt(pages: io.File, synced: Journal) {
+  write_marks(pages, synced.marks_after_sync()) catch _ {}
 }
 
 fn mismatch() -> Damaged {
@@ -162,12 +160,12 @@ fn load(folder: io.Folder, access: Access) -> Loaded {
   file = folder.read("journal")
   replayed = journal.replay(file)
 
-  marks = marks_of(pages)
+  marks = read_marks(pages)
   if replayed.is_foreign_to(marks) { fail mismatch() }
   if u64(pages.size()) < replayed.filed_size { fail Damaged { what: "the page file is cut short" } }
-  if not replayed.follows(marks.stamp) { fail mismatch() }
+  if not replayed.follows(marks) { fail mismatch() }
 
-  unsynced = replayed.first_unsynced(marks.receipt)
+  unsynced = replayed.first_unsynced(marks)
   if replayed.next_change < unsynced {
     fail Damaged { what: "change {replayed.next_change} in the journal can't be read" }
   }
@@ -278,7 +276,7 @@ pub fn Store.checkpoint(edit self) {
   // Blocks that a failed checkpoint added may never reach the disk, even if they're written again.
   // So they're cut off first. The journal still has every page that they held.
   @pages.resize(Int(@journal.filed_size))
-  @pages.write_at(0, @journal.stamp() + @journal.receipt() + @journal.label())
+  write_marks(@pages, @journal.marks_for_checkpoint())
   write_in_runs(@pages, @journal.images)
   @pages.sync()
 

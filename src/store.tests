@@ -1,5 +1,6 @@
 import file_details
 import system { FakeDisk, FsError }
+import ./journal { Mark }
 
 with Fs, Disk, FileInfo, FileControl = FakeDisk.new()
 
@@ -22,6 +23,11 @@ fn change(images: Images, checkpoints: Bool) {
   var store = open(find("yard"), :writing)
   store.commit(images)
   if checkpoints { store.checkpoint() }
+}
+
+// Overwrites one of the marks in a page file, as a power cut can.
+fn tear(pages: Path, mark: Mark, fill: u8) {
+  io.open_to_write(pages).write_at(mark.start, List.filled(mark.end - mark.start, fill))
 }
 
 test "a change is read back, from the journal or from the page file" {
@@ -166,7 +172,7 @@ test "a journal that has lost its end is damaged, wherever the loss begins" {
 test "a yard whose receipt is torn, or that's older than receipts, goes on" {
   create("yard", filled(1, 1))
   change(filled(1, 2), each(false, true))
-  io.open_to_write("yard/pages").write_at(stamp_size, [each(u8(0), 0xff); receipt_size])
+  tear("yard/pages", :receipt, each(u8(0), 0xff))
   expect holds(filled(1, 2))
   change(filled(1, 3), false)
   expect holds(filled(1, 3))
@@ -246,7 +252,7 @@ test "a page file whose stamp is unreadable is damaged, unless a checkpoint may 
   has_records = each(false, true)
   if has_records { change(filled(1, 1), false) }
 
-  io.open_to_write("yard/pages").write_at(0, [0; stamp_size])
+  tear("yard/pages", :stamp, 0)
   if has_records {
     expect holds(filled(2, 1))
   } else {
@@ -256,11 +262,11 @@ test "a page file whose stamp is unreadable is damaged, unless a checkpoint may 
 
 test "a first checkpoint that fails leaves the receipt" {
   create("yard", filled(2, 1))
-  receipt = copy Fs.files["yard/pages"][stamp_size..]
+  receipt = copy Fs.files["yard/pages"][Mark.receipt.start..]
   var store = open(find("yard"), :writing)
   Disk.failing_syncs = 1
   expect store.checkpoint() fails io.Error { .. }
-  expect Fs.files["yard/pages"][stamp_size..].starts_with(receipt)
+  expect Fs.files["yard/pages"][Mark.receipt.start..].starts_with(receipt)
 }
 
 test "a backup that's restored during a change is left alone, and the change stays in its own store" {
@@ -286,7 +292,8 @@ pub fn create_without_id(path: Path, images: Images) {
   file = header + journal.replay(header).record_of(images)
   io.make_folders(path)
   io.save("{path}/journal", file)
-  io.save("{path}/pages", concat([[u8(0); stamp_size], journal.replay(file).receipt()]))
+  receipt = journal.replay(file).marks_after_sync()
+  io.save("{path}/pages", List.filled(receipt.at, u8(0)) + receipt.bytes)
 }
 
 type Event = grow | rewrite | checkpoint | killed_before_receipt | killed_in_record
@@ -345,11 +352,11 @@ test "a store whose marks a power cut has torn goes on, and its next change labe
   create("yard", filled(2, 1))
   if each(false, true) { change(Map(), true) }
   change(filled(1, 1), false)
-  label_at = stamp_size + receipt_size
-  label = copy Fs.files["yard/pages"][label_at..label_at + label_size]
+  label_at = Mark.label.start
+  label = copy Fs.files["yard/pages"][label_at..Mark.label.end]
 
-  start = each(0, stamp_size, label_at, label_at + 5)
-  torn = List.filled(label_at + label_size - start, each(u8(0), 0xff))
+  start = each(Mark.stamp.start, Mark.receipt.start, label_at, label_at + 5)
+  torn = List.filled(Mark.label.end - start, each(u8(0), 0xff))
   io.open_to_write("yard/pages").write_at(start, torn)
   expect holds(filled(2, 1))
   change(filled(2, 2), each(false, true))
@@ -361,7 +368,7 @@ test "another store's page file is refused with its stamp or its receipt torn" {
   _ = store_after(events, each(true, false), 2, "west")
   _ = store_after(events, true, 1, "east")
   io.copy_file("west/pages", "east/pages")
-  io.open_to_write("east/pages").write_at(each(0, stamp_size), [0; stamp_size])
+  tear("east/pages", each(Mark.stamp, :receipt), 0)
   expect open(find("east"), :reading) fails Damaged {
     what: "the page file and the journal don't belong together",
   }
