@@ -144,10 +144,17 @@ pub fn Journal.follows(self, marks: Marks) -> Bool {
   }
 }
 
-// Returns the number in the receipt. One that's missing or torn vouches for no change.
-pub fn Journal.first_unsynced(self, marks: Marks) -> u64 {
-  marks.number_in(:receipt, @identity) else 0
+// Returns whether the receipt vouches for a change that this journal doesn't reach.
+pub fn Journal.lacks_synced_record(self, marks: Marks) -> Bool {
+  @next_change < @first_unsynced(marks)
 }
+
+pub fn Journal.has_record_without_receipt(self, marks: Marks) -> Bool {
+  @next_change > max(@first_unsynced(marks), @first_change)
+}
+
+// Returns the number in the receipt. One that's missing or torn vouches for no change.
+fn Journal.first_unsynced(self, marks: Marks) -> u64 { marks.number_in(:receipt, @identity) else 0 }
 
 // Returns a stamp or a receipt. Its checksum covers the store's id, which it doesn't hold.
 fn numbered_mark(number: u64, identity: Identity) -> List<u8> {

@@ -43,8 +43,7 @@ pub fn create(path: Path, images: Images) {
   pages = folder.open_to_write("pages")
   header = journal.header(:id(Random.bytes(journal.id_size)), 1, 0)
   file = header + journal.replay(header).record_of(images)
-  folder.save("journal", file)
-  write_receipt(pages, journal.replay(file))
+  save_with_receipt(folder, pages, file, journal.replay(file))
 }
 
 // An empty page file by itself is only what a killed `create` left.
@@ -59,25 +58,6 @@ fn is_mixed(folder: io.Folder) -> Bool {
   } catch _ {
     false
   }
-}
-
-fn read_marks(pages: io.File) -> Marks {
-  var bytes = List.filled(journal.marks_size, u8(0))
-  size = pages.read_at(0, edit bytes)
-  bytes.truncate(size)
-  Marks { bytes }
-}
-
-fn write_marks(pages: io.File, marks: NewMarks) { pages.write_at(marks.at, marks.bytes) }
-
-// Notes that all of the journal's records are synced. A receipt that's out of date only vouches for
-// fewer changes, so it isn't worth a second sync, or failing a change that has been made.
-fn write_receipt(pages: io.File, synced: Journal) {
-  write_marks(pages, synced.marks_after_sync()) catch _ {}
-}
-
-fn mismatch() -> Damaged {
-  Damaged { what: "the page file and the journal don't belong together" }
 }
 
 // Opens the folder of the store that's at `path` now. It stays that store's, whatever its name.
@@ -145,41 +125,40 @@ fn load(folder: io.Folder, access: Access) -> Loaded {
     :writing => folder.open_to_write("pages", create: false)
   }
 
-  // The folder's lock lets new readers pass a writer that's waiting, without end. So each run holds
-  // the page file's lock while it waits, and those that come later wait for that.
+  lock = wait_for_turn(folder, pages, access)
+  file = read_synced_journal(folder, access)
+  replayed = journal.replay(file)
+  marks = read_marks(pages)
+  check_files_agree(replayed, marks, pages)
+
+  // If another run's sync of a record failed, it still reads back, but syncing it again hasn't
+  // saved it. Only a new copy is sure to be on the disk.
+  var is_in_doubt = replayed.has_record_without_receipt(marks)
+  if is_in_doubt and access is :writing {
+    save_with_receipt(folder, pages, file[..replayed.size], replayed)
+    is_in_doubt = false
+  }
+
+  Loaded { pages, replayed, is_in_doubt, lock }
+}
+
+// The folder's lock lets new readers pass a writer that's waiting, without end. So each run holds
+// the page file's lock while it waits, and those that come later wait for that.
+fn wait_for_turn(folder: io.Folder, pages: io.File, access: Access) -> io.Lock {
   pages.lock(shared: access is :reading)
   lock = folder.lock(shared: access is :reading)
   pages.unlock()
+  lock
+}
 
-  // A run that was killed may have left a record, or a new journal's name, that it hadn't synced.
+// A run that was killed may have left a record, or a new journal's name, that it hadn't synced.
+fn read_synced_journal(folder: io.Folder, access: Access) -> List<u8> {
   sync_file(folder, "journal", access)
   folder.sync() catch e {
     if not can_skip_sync(access, e) { fail e }
   }
 
-  file = folder.read("journal")
-  replayed = journal.replay(file)
-
-  marks = read_marks(pages)
-  if replayed.is_foreign_to(marks) { fail mismatch() }
-  if u64(pages.size()) < replayed.filed_size { fail Damaged { what: "the page file is cut short" } }
-  if not replayed.follows(marks) { fail mismatch() }
-
-  unsynced = replayed.first_unsynced(marks)
-  if replayed.next_change < unsynced {
-    fail Damaged { what: "change {replayed.next_change} in the journal can't be read" }
-  }
-
-  // If another run's sync of such a record failed, it still reads back, but the sync above hasn't
-  // saved it. Only a new copy is sure to be on the disk.
-  var is_in_doubt = replayed.next_change > max(unsynced, replayed.first_change)
-  if is_in_doubt and access is :writing {
-    folder.save("journal", file[..replayed.size])
-    write_receipt(pages, replayed)
-    is_in_doubt = false
-  }
-
-  Loaded { pages, replayed, is_in_doubt, lock }
+  folder.read("journal")
 }
 
 fn sync_file(folder: io.Folder, name: Str, access: Access) {
@@ -200,6 +179,41 @@ fn sync_file(folder: io.Folder, name: Str, access: Access) {
 // A read-only disk may have no sync, and can still be read.
 fn can_skip_sync(access: Access, refusal: io.Error) -> Bool {
   access is :reading and refusal.reason is :invalid | :read_only
+}
+
+// The page file has to be this journal's, and neither may lack what the other says that it has.
+fn check_files_agree(replayed: Journal, marks: Marks, pages: io.File) {
+  if replayed.is_foreign_to(marks) { fail mismatch() }
+  if u64(pages.size()) < replayed.filed_size { fail Damaged { what: "the page file is cut short" } }
+  if not replayed.follows(marks) { fail mismatch() }
+  if replayed.lacks_synced_record(marks) {
+    fail Damaged { what: "change {replayed.next_change} in the journal can't be read" }
+  }
+}
+
+fn mismatch() -> Damaged {
+  Damaged { what: "the page file and the journal don't belong together" }
+}
+
+// Replaces the whole journal with `file`, and only then vouches for its records.
+fn save_with_receipt(folder: io.Folder, pages: io.File, file: [u8], replayed: Journal) {
+  folder.save("journal", file)
+  write_receipt(pages, replayed)
+}
+
+fn read_marks(pages: io.File) -> Marks {
+  var bytes = List.filled(journal.marks_size, u8(0))
+  size = pages.read_at(0, edit bytes)
+  bytes.truncate(size)
+  Marks { bytes }
+}
+
+fn write_marks(pages: io.File, marks: NewMarks) { pages.write_at(marks.at, marks.bytes) }
+
+// Notes that all of the journal's records are synced. A receipt that's out of date only vouches for
+// fewer changes, so it isn't worth a second sync, or failing a change that has been made.
+fn write_receipt(pages: io.File, synced: Journal) {
+  write_marks(pages, synced.marks_after_sync()) catch _ {}
 }
 
 // The marks have the first place in the page file to themselves.
