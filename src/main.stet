@@ -1,18 +1,15 @@
 // yard FOLDER COMMAND
 //
-// Reads the command and its input, runs it on the yard in FOLDER, and prints the answer.
+// Runs the command on the yard in FOLDER, and prints the answer.
 import cli
 import io
-import streams
 import system
-import ./cars { Car }
 import ./commands { Command }
-import ./journal { Damaged }
-import ./lines { OverLimit }
-import ./pager
+import ./failures { Stop, explained }
+import ./input { Step, read_manifest, read_plan }
 import ./reports
 import ./store { FolderError }
-import ./yard { Change, Refusal, Yard }
+import ./yard { Change, Yard }
 
 // A path can come to name another yard at any time. So it's only used to open the folder, and each
 // file is reached through that.
@@ -47,19 +44,6 @@ claim never uses files except [
 data Options { folder: cli.File, command: Command }
 
 Options is cli.Cli { folder as "FOLDER", command as "COMMAND" }
-
-table Exit    | code: u8 {
-  refused     | 1
-  bad_input   | 2
-  bad_storage | 3
-  lost_output | 4
-}
-
-const byte_order_mark = "\u{feff}"
-
-data Stop { exit: Exit, message: Text }
-
-data Step { row: Int, change: Change }
 
 fn main() -> u8 {
   if commands.repeated_option(Env.args().map(word => word[..])) is some(name) {
@@ -120,17 +104,17 @@ fn answer<E>(path: Path, question: fn(edit Yard) -> Text fails E) {
     question(edit engine)
   }
 
-  print(text, "the answer")
+  io.write_stdout(text) catch e { fail failures.lost_answer(e) }
 }
 
 // The yard is closed first here too, since a sort's report can be long.
 fn make_change(take folder: io.Folder, change: Change) {
-  claim before print(_, _) { apply returned _ }
+  claim before io.write_stdout(_) { apply returned _ }
 
   report = {
     var engine = yard.open(folder, :writing)
     text = apply(edit engine, change)
-    tidy_up(edit engine)
+    checkpoint_or_warn(edit engine)
     text
   }
 
@@ -139,20 +123,20 @@ fn make_change(take folder: io.Folder, change: Change) {
 
 // Each step is a change of its own, so those before one that fails stay made.
 fn run_plan(take folder: io.Folder, plan: [Step]) {
-  claim before print(_, _) { last apply returned _ }
+  claim before io.write_stdout(_) { last apply returned _ }
 
   var engine = yard.open(folder, :writing)
   for step in plan {
     explained(() => print_report(apply(edit engine, step.change))) catch stop {
-      fail Stop { ..stop, message: "row {step.row}: {stop.message}" }
+      fail stop.in_row(step.row)
     }
   }
 
-  tidy_up(edit engine)
+  checkpoint_or_warn(edit engine)
 }
 
 // The changes are safe in the journal, so the command has succeeded even if this fails.
-fn tidy_up(edit engine: Yard) {
+fn checkpoint_or_warn(edit engine: Yard) {
   explained(() => engine.checkpoint_if_due()) catch stop {
     io.print_error("yard: the journal couldn't be emptied, but nothing is lost: {stop.message}")
   }
@@ -167,89 +151,10 @@ fn apply(edit engine: Yard, change: Change) -> Text {
   claim Yard.apply.calls.size <= 1
 
   engine.checkpoint_if_due()
-  done = engine.apply(change) catch io.Error(e) {
-    fail Stop {
-      exit: :bad_storage,
-      message: "{e.unquoted()}, so the change may not have been made",
-    }
-  }
-
+  done = engine.apply(change) catch io.Error(e) { fail failures.change_in_doubt(e) }
   "{reports.switch_list(done.switch_list)}done: {reports.counted(done.pages, "page")} written\n"
 }
 
-fn print_report(report: Str) { print(report, "the change was made, but its report") }
-
-fn print(text: Str, what: Str) {
-  io.write_stdout(text) catch e {
-    fail Stop { exit: :lost_output, message: "{what} was lost: {e.unquoted()}" }
-  }
-}
-
-fn read_manifest() -> List<Car> {
-  var manifest = List<Car>()
-  each_row((number, row) => {
-    manifest.push(cars.parse_row(row) catch problem { fail bad_row(number, "{problem.message}") })
-  })
-
-  if manifest.is_empty() {
-    fail Stop { exit: :bad_input, message: "the input has no cars" }
-  }
-
-  manifest
-}
-
-// The whole plan is read before the yard is opened, so a typing mistake changes nothing.
-fn read_plan() -> List<Step> {
-  var plan = List<Step>()
-  each_row((number, row) => {
-    change = commands.parse_step(row) catch bad { fail bad_row(number, bad.message) }
-    plan.push(Step { row: number, change })
-  })
-
-  plan
-}
-
-// Passes on each row of standard input with its number, but for blank ones and comments.
-fn each_row(handle: fn(Int, [u8]) fails Stop) {
-  var input = streams.LineReader.new(system.no_limit)
-  while next_line(edit input) {
-    line = input.line_with_ending()
-    row = if input.number == 1 { line.strip_prefix(byte_order_mark) else line } else { line }
-    if not (row.is_empty() or row.ends_with("\n")) {
-      fail bad_row(input.number, "it has no newline and may be cut off")
-    }
-
-    words = row.trim()
-    if not (words.is_empty() or words.starts_with("#")) { handle(input.number, words) }
-  }
-}
-
-fn next_line(edit input: streams.LineReader) -> Bool {
-  input.next(() => io.read_stdin_chunk()) catch failure {
-    match failure {
-      io.Error(e) => fail Stop { exit: :bad_input, message: e.unquoted() }
-      streams.LineTooLong(_) => panic("a row has no limit")
-    }
-  }
-}
-
-fn bad_row(number: Int, message: Str) -> Stop {
-  Stop { exit: :bad_input, message: "row {number}: {message}" }
-}
-
-// Gives each way that the work can fail its exit code and its message.
-fn explained(
-  work: fn() fails Stop | Refusal | OverLimit | FolderError | Damaged | pager.Full | io.Error,
-) {
-  work() catch failure {
-    fail match failure {
-      Stop(stop) => stop
-      Refusal(refusal) => Stop { exit: :refused, message: refusal.message() }
-      OverLimit(over) => Stop { exit: :refused, message: over.message() }
-      FolderError(problem) => Stop { exit: :refused, message: "{problem.message}" }
-      Damaged(damage) => Stop { exit: :bad_storage, message: "the yard is damaged: {damage.what}" }
-      pager.Full(_) => Stop { exit: :bad_storage, message: "the yard has no page numbers left" }
-      io.Error(e) => Stop { exit: :bad_storage, message: e.unquoted() }
-    }
-  }
+fn print_report(report: Str) {
+  io.write_stdout(report) catch e { fail failures.lost_report(e) }
 }
