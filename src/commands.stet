@@ -1,4 +1,4 @@
-// The commands that a clerk can give, and the change that each one asks for.
+// The commands that a clerk can give, and what each one asks for.
 import cli
 import ./cars { Measure }
 import ./lines { Limit, Limits }
@@ -122,32 +122,53 @@ pub data Range {
 
 Range is cli.Cli { start as "--from POSITION", count as "-n N" }
 
-// Returns none unless the command's own words describe a change.
-pub fn Command.change(self) -> Change? {
-  claim if self is :sort(_, _, options) and options.dry_run { result is none }
+// What a command asks for. An arrival's cars and a plan's changes come from standard input.
+pub type Action = init | arrival(line: Name) | plan | change(Change) | question(Question)
+
+// What can be asked without changing the yard.
+pub type Question =
+  | locate(car: Name)
+  | ahead(car: Name, nearest: Count?)
+  | list(line: Name, Range)
+  | tally(line: Name)
+  | dry_run(Order)
+  | lines
+  | check
+
+pub fn Command.action(self) -> Action {
+  claim if self is :sort(_, _, options) and options.dry_run { result is :question(_) }
 
   match self {
-    :train(name, limits) => {
-      :add_line(name, :train, Limits { weight: limits.max_weight, length: limits.max_length })
+    :init => :init
+    :arrive(line) => :arrival(line)
+    :run => :plan
+    :train(name, given) => {
+      :change(:add_line(name, :train, Limits {
+        weight: given.max_weight,
+        length: given.max_length,
+      }))
     }
-    :track(name, limits) => :add_line(name, :track, Limits { length: limits.max_length })
-    :cut(car, to, coupling) => coupling.shunt(:to_tail(car), to)
-    :couple(line, to, coupling) => coupling.shunt(:whole(line), to)
-    :move(first, last, to, coupling) => coupling.shunt(:between(first, last), to)
-    :reverse(line) => :reverse(:whole(line))
-    :turn(first, last) => :reverse(:between(first, last))
-    :bill(car, destination) => :bill(car, destination)
-    :unbill(car) => :bill(car, none)
-    :weigh(car, weight) => :weigh(car, weight.kilograms)
-    :sort(line, routes, options) => if options.dry_run {
-      none
-    } else {
-      :sort(options.order(line, routes))
+    :track(name, given) => :change(:add_line(name, :track, Limits { length: given.max_length }))
+    :cut(car, to, coupling) => :change(coupling.shunt(:to_tail(car), to))
+    :couple(line, to, coupling) => :change(coupling.shunt(:whole(line), to))
+    :move(first, last, to, coupling) => :change(coupling.shunt(:between(first, last), to))
+    :reverse(line) => :change(:reverse(:whole(line)))
+    :turn(first, last) => :change(:reverse(:between(first, last)))
+    :bill(car, destination) => :change(:bill(car, destination))
+    :unbill(car) => :change(:bill(car, none))
+    :weigh(car, weight) => :change(:weigh(car, weight.kilograms))
+    :depart(train) => :change(:depart(train))
+    :remove(line) => :change(:remove_line(line))
+    :sort(line, routes, options) => {
+      order = options.order(line, routes)
+      if options.dry_run { :question(:dry_run(order)) } else { :change(:sort(order)) }
     }
-    :depart(train) => :depart(train)
-    :remove(line) => :remove_line(line)
-    :init | :arrive(_) | :run => none
-    :locate(_) | :ahead(_, _) | :list(_, _) | :tally(_) | :lines | :check => none
+    :locate(car) => :question(:locate(car))
+    :ahead(car, nearest) => :question(:ahead(car, nearest.count))
+    :list(line, range) => :question(:list(line, range))
+    :tally(line) => :question(:tally(line))
+    :lines => :question(:lines)
+    :check => :question(:check)
   }
 }
 
@@ -161,7 +182,8 @@ pub fn parse_step(row: [u8]) -> Change {
   if repeated_option(words) is some(name) { fail BadStep { message: "{name} was given twice" } }
 
   command = cli.parse<Command>("yard", words) catch e { fail BadStep { message: "{e}" } }
-  command.change() else fail BadStep { message: "a plan can't have that command" }
+  :change(change) = command.action() else fail BadStep { message: "a plan can't have that command" }
+  change
 }
 
 // Returns the first option that's given again. std/cli would keep its last value, and even its

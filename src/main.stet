@@ -4,7 +4,7 @@
 import cli
 import io
 import system
-import ./commands { Command }
+import ./commands { Action, Command, Question }
 import ./failures { Stop, explained }
 import ./input { Step, read_manifest, read_plan }
 import ./reports
@@ -51,38 +51,26 @@ fn main() -> u8 {
   }
 
   options = cli.read<Options>("yard") catch e { return cli.report(e) }
-  explained(() => run(options.folder.path(), options.command)) catch stop {
+  explained(() => run(options.folder.path(), options.command.action())) catch stop {
     return io.report(stop.exit.code, "yard: {system.unquoted_line(stop.message)}")
   }
 
   0
 }
 
-fn run(path: Path, command: Command) {
-  match command {
+fn run(path: Path, action: Action) {
+  match action {
     :init => yard.create(path)
-    :arrive(line) => {
+    :arrival(line) => {
       (folder, manifest) = folder_and_input(path, read_manifest)
       make_change(folder, :arrive(line, manifest))
     }
-    :run => {
+    :plan => {
       (folder, plan) = folder_and_input(path, read_plan)
       run_plan(folder, plan)
     }
-    :locate(car) => answer(path, (edit engine) => reports.location(edit engine, car))
-    :ahead(car, nearest) => {
-      answer(path, (edit engine) => reports.cars_ahead(edit engine, car, nearest.count))
-    }
-    :list(line, range) => answer(path, (edit engine) => reports.car_list(edit engine, line, range))
-    :tally(line) => answer(path, (edit engine) => reports.tally(edit engine, line))
-    :sort(line, routes, options) if options.dry_run => {
-      order = options.order(line, routes)
-      answer(path, (edit engine) => reports.switch_list(engine.switch_list(order)))
-    }
-    :lines => answer(path, reports.line_list)
-    :check => answer(path, reports.audit)
-    else =>
-      make_change(store.find(path), command.change() else panic("every other command is a change"))
+    :change(change) => make_change(store.find(path), change)
+    :question(question) => answer(store.find(path), question)
   }
 }
 
@@ -98,10 +86,10 @@ fn folder_and_input<T: Owned>(path: Path, read_input: fn() -> T fails Stop) -> (
 }
 
 // The yard is closed before the answer is printed, so that a slow reader holds nobody up.
-fn answer<E>(path: Path, question: fn(edit Yard) -> Text fails E) {
+fn answer(take folder: io.Folder, question: Question) {
   text = {
-    var engine = yard.open(store.find(path), :reading)
-    question(edit engine)
+    var engine = yard.open(folder, :reading)
+    reports.answer(edit engine, question)
   }
 
   io.write_stdout(text) catch e { fail failures.lost_answer(e) }

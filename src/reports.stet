@@ -1,12 +1,24 @@
 // The answers to a clerk's questions, as text. Positions here count from 1 at a line's head.
 import ./cars { Car, Totals }
-import ./commands { Count, Range }
+import ./commands { Count, Question, Range }
 import ./lines { Limit, Line }
 import ./names { Name }
 import ./sorting { Move }
 import ./yard { Yard }
 
-pub fn location(edit yard: Yard, name: Name) -> Text {
+pub fn answer(edit yard: Yard, question: Question) -> Text {
+  match question {
+    :locate(car) => location(edit yard, car)
+    :ahead(car, nearest) => cars_ahead(edit yard, car, nearest)
+    :list(line, range) => car_list(edit yard, line, range)
+    :tally(line) => tally(edit yard, line)
+    :dry_run(order) => switch_list(yard.switch_list(order))
+    :lines => line_list(edit yard)
+    :check => audit(edit yard)
+  }
+}
+
+fn location(edit yard: Yard, name: Name) -> Text {
   (line, spot) = yard.find(name)
   behind = line.totals().minus(spot.ahead).minus(spot.car.totals())
   position = "car {spot.ahead.cars + 1} of {line.totals().cars}"
@@ -19,13 +31,13 @@ pub fn location(edit yard: Yard, name: Name) -> Text {
     """
 }
 
-pub fn cars_ahead(edit yard: Yard, name: Name, nearest: Count?) -> Text {
+fn cars_ahead(edit yard: Yard, name: Name, nearest: Count?) -> Text {
   (line, spot) = yard.find(name)
   end = spot.ahead.cars
   rows(edit yard, line, if nearest is some(count) { max(end - count, 0) } else { 0 }, end)
 }
 
-pub fn car_list(edit yard: Yard, name: Name, range: Range) -> Text {
+fn car_list(edit yard: Yard, name: Name, range: Range) -> Text {
   line = yard.line(name)
   start = min(range.start - 1, line.totals().cars)
   left = line.totals().cars - start
@@ -44,7 +56,7 @@ fn rows(edit yard: Yard, line: Line, start: Int, end: Int) -> Text {
   text
 }
 
-pub fn tally(edit yard: Yard, name: Name) -> Text {
+fn tally(edit yard: Yard, name: Name) -> Text {
   line = yard.line(name)
   var billed = Map<Name, Totals>(), unbilled = Totals {}
   for car in yard.cars_in(line, 0, line.totals().cars) {
@@ -70,7 +82,7 @@ pub fn switch_list(moves: [Move]) -> Text {
   text
 }
 
-pub fn line_list(edit yard: Yard) -> Text {
+fn line_list(edit yard: Yard) -> Text {
   var text = ""
   for line in yard.lines() {
     totals = line.totals()
@@ -83,7 +95,7 @@ pub fn line_list(edit yard: Yard) -> Text {
   text
 }
 
-pub fn audit(edit yard: Yard) -> Text {
+fn audit(edit yard: Yard) -> Text {
   census = yard.check()
   contents = "{counted(census.lines, "line")}, {counted(census.cars, "car")}"
   "sound: {contents}, {census.pages} pages ({census.free_pages} free)\n"
