@@ -172,32 +172,31 @@ pub fn Command.action(self) -> Action {
   }
 }
 
-// Why a row of a plan isn't a change.
-pub data BadStep { message: Text }
+// What's wrong with a command's words.
+pub data BadCommand { message: Text }
 
 // Reads one row of a plan, such as "cut UP123456 Q101 --turn".
 pub fn parse_step(row: [u8]) -> Change {
-  text = row.utf8() else fail BadStep { message: "it isn't UTF-8" }
+  text = row.utf8() else fail BadCommand { message: "it isn't UTF-8" }
   words = text.words().list()
-  if repeated_option(words) is some(name) { fail BadStep { message: "{name} was given twice" } }
+  refuse_repeats(words)
 
-  command = cli.parse<Command>("yard", words) catch e { fail BadStep { message: "{e}" } }
-  :change(change) = command.action() else fail BadStep { message: "a plan can't have that command" }
+  command = cli.parse<Command>("yard", words) catch e { fail BadCommand { message: "{e}" } }
+  :change(change) = command.action()
+    else fail BadCommand { message: "a plan can't have that command" }
   change
 }
 
-// Returns the first option that's given again. std/cli would keep its last value, and even its
+// Fails at the first option that's given again. std/cli would keep its last value, and even its
 // `reject_repeats` lets a flag through.
-pub fn repeated_option(words: [Str]) -> Text? {
+pub fn refuse_repeats(words: [Str]) {
   var given = Set<Text>()
   for word in words {
     if word == "--" { break }  // The rest are operands.
     name = option_name(word) else continue
-    if given.has(name) { return name }
+    if given.has(name) { fail BadCommand { message: "{name} was given twice" } }
     given.add(name)
   }
-
-  none
 }
 
 // A value that looks like an option has to be joined to its own, as in --rest=-x or -n-x.

@@ -46,8 +46,8 @@ data Options { folder: cli.File, command: Command }
 Options is cli.Cli { folder as "FOLDER", command as "COMMAND" }
 
 fn main() -> u8 {
-  if commands.repeated_option(Env.args().map(word => word[..])) is some(name) {
-    return cli.report(cli.invalid("yard", "{system.unquoted_line(name)} was given twice"))
+  commands.refuse_repeats(Env.args().map(word => word[..])) catch repeated {
+    return cli.report(cli.invalid("yard", system.unquoted_line(repeated.message)))
   }
 
   options = cli.read<Options>("yard") catch e { return cli.report(e) }
