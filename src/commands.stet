@@ -4,7 +4,7 @@ import ./cars { Measure }
 import ./lines { Limit, Limits }
 import ./names { Name }
 import ./sorting { Order }
-import ./yard { Block, Change, Destination, Place }
+import ./yard { Block, Change, Placement, Place }
 
 pub type Command =
   | init  // make an empty yard in the folder
@@ -210,5 +210,5 @@ fn option_name(word: Str) -> Str? {
 
 fn Coupling.shunt(self, block: Block, line: Name) -> Change {
   place: Place = if @behind is some(car) { :behind(car) } else if @head { :head } else { :tail }
-  :shunt(block, Destination { line, place, turns: @turn })
+  :shunt(block, Placement { line, place, turns: @turn })
 }

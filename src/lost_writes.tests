@@ -9,7 +9,7 @@ import ./names { name }
 import ./pages { Fanout }
 import ./store
 import ./tree { Spot }
-import ./yard { Block, Change, Destination }
+import ./yard { Block, Change, Placement }
 
 with Fs, Disk, FileInfo, FileControl = FakeDisk.new()
 
@@ -34,7 +34,7 @@ fn two_tracks(car_count: Int) -> List<Change> {
   ]
 }
 
-fn shunt(block: Block, line: Str) -> Change { :shunt(block, Destination { line: name(line) }) }
+fn shunt(block: Block, line: Str) -> Change { :shunt(block, Placement { line: name(line) }) }
 
 fn between(one: Int, other: Int) -> Block { :between(name("C{one}"), name("C{other}")) }
 

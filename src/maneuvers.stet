@@ -28,7 +28,7 @@ fn Yard.reverse(edit self, block: Block) {
   spec before = old @pager.contents
   claim if succeeds { @pager.follows(old @pager) }
   claim if succeeds and @pager.is_faithful and is_sound(before) {
-    is_sound(@pager.contents) and is_reversed(before, @pager.contents, block)
+    is_sound(@pager.contents) and is_reversal(before, @pager.contents, block)
   }
 
   span = @span_of(block)
@@ -38,20 +38,20 @@ fn Yard.reverse(edit self, block: Block) {
   proof reversing(before, span, pieces, middle, @pager.contents)
 }
 
-fn Yard.shunt(edit self, block: Block, destination: Destination) {
+fn Yard.shunt(edit self, block: Block, placement: Placement) {
   spec before = old @pager.contents
   claim if succeeds { @pager.follows(old @pager) }
   claim if succeeds and @pager.is_faithful and is_sound(before) {
-    is_sound(@pager.contents) and is_shunted(before, @pager.contents, block, destination)
+    is_sound(@pager.contents) and is_shunt(before, @pager.contents, block, placement)
   }
 
   span = @span_of(block)
-  target = @page_of(destination.line)
+  target = @page_of(placement.line)
   if target == span.line and block is :whole(line) { fail Refusal.onto_itself(line) }
 
-  at = @position_of(destination, target, span)
+  at = @position_of(placement, target, span)
   middle = @uncouple(span)
-  moving = if destination.turns { middle.turned() } else { middle }
+  moving = if placement.turns { middle.turned() } else { middle }
   proof forests.turning(@pager.contents, middle)
   proof layouts.reworking(
     forest(@pager.contents, listed(middle)),
@@ -61,7 +61,7 @@ fn Yard.shunt(edit self, block: Block, destination: Destination) {
   @couple(moving, target, at)
   prove if @pager.is_faithful and is_sound(before) {
     span.is_block(before, block)
-      and has_shunted(before, @pager.contents, span, destination, target, at)
+      and has_shunted(before, @pager.contents, span, placement, target, at)
   }
 }
 
@@ -129,16 +129,16 @@ fn Yard.span_of(edit self, block: Block) -> Span {
 }
 
 // Returns how many cars of the target will be ahead of the block. It may be the block's own line.
-fn Yard.position_of(edit self, destination: Destination, target: PageId, span: Span) -> Int {
+fn Yard.position_of(edit self, placement: Placement, target: PageId, span: Span) -> Int {
   spec pages = old @pager.contents
   claim @pager.is_as(old @pager)
   claim if succeeds and @pager.is_faithful and is_sound(pages) and span.is_in(pages) {
-    destination.place.is_at(span.replaced(pages, target, []), result)
+    placement.place.is_at(span.replaced(pages, target, []), result)
   }
 
   proof layouts.totals_are_true(pages, target)
   leaving = if target == span.line { span.end - span.start } else { 0 }
-  match destination.place {
+  match placement.place {
     :head => 0
     :tail => @pager.line(target).totals().cars - leaving
     :behind(car) => {

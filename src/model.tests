@@ -3,7 +3,7 @@ import ./cars { Car, plain_totals, plain_turn }
 import ./lines { Kind, Limits }
 import ./names { Name }
 import ./sorting { Order }
-import ./yard { Block, Change, Destination }
+import ./yard { Block, Change, Placement }
 
 pub data PlainLine { kind: Kind, limits: Limits, cars: List<Car> = [] }
 
@@ -36,32 +36,28 @@ pub fn Model.after(self, change: Change) -> Model? {
       next.lines[line].cars[at].weight = weight
     }
     :sort(order) => next = try @after_sort(order)
-    :shunt(block, destination) => next = try @after_shunt(block, destination)
+    :shunt(block, placement) => next = try @after_shunt(block, placement)
   }
 
   if next.is_allowed() { next } else { none }
 }
 
-fn Model.after_shunt(self, block: Block, destination: Destination) -> Model? {
-  if block == :whole(destination.line) { return none }
+fn Model.after_shunt(self, block: Block, placement: Placement) -> Model? {
+  if block == :whole(placement.line) { return none }
 
   (source, start, end) = try @span(block)
   moving = @lines[source].cars[start..end]
   var next = copy self
   next.lines[source].cars.remove_range(start, end)
 
-  edit target = next.lines.get(destination.line) else return none
-  at = match destination.place {
+  edit target = next.lines.get(placement.line) else return none
+  at = match placement.place {
     :head => 0
     :tail => target.cars.size
     :behind(name) => 1 + (try target.cars.find_where(car => car.name == name))
   }
 
-  target.cars.replace_range(
-    at,
-    at,
-    if destination.turns { plain_turn(moving) } else { copy moving },
-  )
+  target.cars.replace_range(at, at, if placement.turns { plain_turn(moving) } else { copy moving })
   next
 }
 

@@ -1,4 +1,4 @@
-// The names of cars, trains and tracks.
+// The names of cars, trains, tracks and destinations.
 
 pub const max_name_size = 20
 

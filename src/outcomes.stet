@@ -48,14 +48,14 @@ spec fn has_shunted(
   before: Contents,
   after: Contents,
   span: Span,
-  destination: Destination,
+  placement: Placement,
   target: PageId,
   at: Int,
 ) -> Bool {
   standing = span.replaced(before, target, [])
-  moving = faced(span.cars(before), destination.turns)
-  is_named(before, target, destination.line)
-    and destination.place.is_at(standing, at)
+  moving = faced(span.cars(before), placement.turns)
+  is_named(before, target, placement.line)
+    and placement.place.is_at(standing, at)
     and cars_on(after, target) == standing[..at] + moving + standing[at..]
     and (target == span.line or cars_on(after, span.line) == span.replaced(before, span.line, []))
     and is_same_but_for_cars(before, after, target)
@@ -65,22 +65,17 @@ spec fn has_shunted(
     }
 }
 
-spec fn is_shunted(
-  before: Contents,
-  after: Contents,
-  block: Block,
-  destination: Destination,
-) -> Bool {
+spec fn is_shunt(before: Contents, after: Contents, block: Block, placement: Placement) -> Bool {
   any span: Span {
     any target: PageId {
       any at: Int {
-        span.is_block(before, block) and has_shunted(before, after, span, destination, target, at)
+        span.is_block(before, block) and has_shunted(before, after, span, placement, target, at)
       }
     }
   }
 }
 
-spec fn is_reversed(before: Contents, after: Contents, block: Block) -> Bool {
+spec fn is_reversal(before: Contents, after: Contents, block: Block) -> Bool {
   any span: Span {
     span.is_block(before, block) and has_reversed(before, after, span)
   }
@@ -233,8 +228,8 @@ spec fn is_made(before: Contents, after: Contents, change: Change) -> Bool {
     :depart(name) => any id: PageId {
       has_removed(before, after, name, id) and line_at(before, id)?.kind == some(:train)
     }
-    :shunt(block, destination) => is_shunted(before, after, block, destination)
-    :reverse(block) => is_reversed(before, after, block)
+    :shunt(block, placement) => is_shunt(before, after, block, placement)
+    :reverse(block) => is_reversal(before, after, block)
     :bill(name, bound_for) => is_billed(before, after, name, bound_for)
     :weigh(name, weight) => is_weighed(before, after, name, weight)
     :sort(order) => is_sorted(before, after, order)
@@ -279,18 +274,18 @@ pub proof fn maneuvers_keep_each_car(
     }
   }
 
-  if change is :shunt(block, destination) {
+  if change is :shunt(block, placement) {
     prove every span: Span {
       every target: PageId {
         every at: Int {
           if span.is_block(before, block)
-              and has_shunted(before, after, span, destination, target, at) {
+              and has_shunted(before, after, span, placement, target, at) {
             is_car_kept(before, after, name, line)
           }
         }
       }
     } by {
-      shunt_keeps(before, after, span, destination, target, at, name, line)
+      shunt_keeps(before, after, span, placement, target, at, name, line)
     }
   }
 }
@@ -409,7 +404,7 @@ pub proof fn a_switch_list_can_be_run(
     if is_named(before, id, move.to) { sort.receivers.get(move.to)?.page == id }
   }
 
-  require is_made(pages, after, :shunt(:between(move.first, move.last), Destination {
+  require is_made(pages, after, :shunt(:between(move.first, move.last), Placement {
     line: move.to,
   }))
 
@@ -421,7 +416,7 @@ pub proof fn a_switch_list_can_be_run(
     every target: PageId {
       every at: Int {
         if span.is_block(pages, :between(move.first, move.last))
-            and has_shunted(pages, after, span, Destination { line: move.to }, target, at) {
+            and has_shunted(pages, after, span, Placement { line: move.to }, target, at) {
           has_made(before, after, sort, row + 1)
         }
       }

@@ -8,7 +8,7 @@ import ./names { Name, name }
 import ./pages { Fanout }
 import ./sorting { Order }
 import ./tree { Spot }
-import ./yard { Block, Change, Destination, Place, Refusal, Yard }
+import ./yard { Block, Change, Placement, Place, Refusal, Yard }
 import ./store
 
 with Fs, Disk, FileInfo, FileControl = FakeDisk.new()
@@ -47,7 +47,7 @@ fn some_block(edit rng: Rng, model: Model) -> Block {
   }
 }
 
-fn some_destination(edit rng: Rng, model: Model) -> Destination {
+fn some_placement(edit rng: Rng, model: Model) -> Placement {
   line = some_line(edit rng)
   place: Place = match rng.below(4) {
     0 => :head
@@ -55,7 +55,7 @@ fn some_destination(edit rng: Rng, model: Model) -> Destination {
     else => :behind(car_on(edit rng, model, line))
   }
 
-  Destination { line, place, turns: rng.below(2) == 0 }
+  Placement { line, place, turns: rng.below(2) == 0 }
 }
 
 fn some_cars(edit rng: Rng) -> List<Car> {
@@ -102,7 +102,7 @@ fn some_change(edit rng: Rng, model: Model) -> Change {
     25..=26 => :bill(some_car(edit rng), none)
     27..=30 => :sort(some_order(edit rng))
     31..=36 => some_weighing(edit rng, model)
-    else => :shunt(some_block(edit rng, model), some_destination(edit rng, model))
+    else => :shunt(some_block(edit rng, model), some_placement(edit rng, model))
   }
 }
 
@@ -217,7 +217,7 @@ test "a sort, its dry run, and that switch list made by hand all agree" (
       == blocks_between(model, next, order.line)
     expect sorted.apply(:sort(order)).switch_list == moves
     for move in moves {
-      _ = by_hand.apply(:shunt(:between(move.first, move.last), Destination { line: move.to }))
+      _ = by_hand.apply(:shunt(:between(move.first, move.last), Placement { line: move.to }))
     }
 
     model = next

@@ -25,7 +25,7 @@ pub type Change =
   | remove_line(line: Name)
   | arrive(line: Name, cars: List<Car>)
   | depart(train: Name)
-  | shunt(Block, Destination)
+  | shunt(Block, Placement)
   | reverse(Block)
   | bill(car: Name, bound_for: Name?)
   | weigh(car: Name, weight: Measure)
@@ -43,7 +43,7 @@ pub type Block =
 pub type Place = head | tail | behind(car: Name)
 
 // Where a block is coupled, and whether it's turned around on the way.
-pub data Destination { line: Name, place: Place = :tail, turns: Bool = false }
+pub data Placement { line: Name, place: Place = :tail, turns: Bool = false }
 
 // Why a change wasn't made, or a question has no answer. Passing a limit is a `lines.OverLimit`.
 pub type Refusal =
@@ -145,7 +145,7 @@ fn Yard.stage(edit self, change: Change) -> List<Move> {
     :remove_line(line) => @remove_line(line)
     :arrive(line, cars) => @arrive(line, cars)
     :depart(train) => @depart(train)
-    :shunt(block, destination) => @shunt(block, destination)
+    :shunt(block, placement) => @shunt(block, placement)
     :reverse(block) => @reverse(block)
     :bill(car, bound_for) => @bill(car, bound_for)
     :weigh(car, weight) => @weigh(car, weight)

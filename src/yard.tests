@@ -75,7 +75,7 @@ test "a line's cars can't be lost by replacing it, removing it or sending a trac
 
 fn between(one: Int, other: Int) -> Block { :between(name("C{one}"), name("C{other}")) }
 
-fn onto(line: Str, place: Place = :tail) -> Destination { Destination { line: name(line), place } }
+fn onto(line: Str, place: Place = :tail) -> Placement { Placement { line: name(line), place } }
 
 fn names_on(edit yard: Yard, line: Str) -> Text {
   consist(edit yard, line).map(car => "{car.name}").join(" ")

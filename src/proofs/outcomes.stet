@@ -31,17 +31,17 @@ proof fn shunt_keeps(
   before: Contents,
   after: Contents,
   span: Span,
-  destination: Destination,
+  placement: Placement,
   target: PageId,
   at: Int,
   name: Name,
   line: PageId,
 ) {
-  spec is_ready = span.is_in(before) and has_shunted(before, after, span, destination, target, at)
+  spec is_ready = span.is_in(before) and has_shunted(before, after, span, placement, target, at)
   claim if is_ready { is_car_kept(before, after, name, line) }
 
   if is_ready {
-    turning_keeps_copies(name, span.cars(before), destination.turns)
+    turning_keeps_copies(name, span.cars(before), placement.turns)
     moved = copies_of(name, span.cars(before))
     prove copies_of(name, span.replaced(before, span.line, [])) + moved
       == copies_of(name, cars_on(before, span.line))

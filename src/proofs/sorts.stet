@@ -172,7 +172,7 @@ proof fn moving_by_name(
   require is_only_on(before, move.first, sort.source) and is_only_on(before, move.last, sort.source)
   require sort.receivers.get(move.to)?.page == target
   require span.is_block(pages, :between(move.first, move.last))
-  require has_shunted(pages, after, span, Destination { line: move.to }, target, at)
+  require has_shunted(pages, after, span, Placement { line: move.to }, target, at)
 
   claim has_made(before, after, sort, row + 1)
 
