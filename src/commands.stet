@@ -3,7 +3,7 @@ import cli
 import ./cars { Measure }
 import ./lines { Limit, Limits }
 import ./names { Name }
-import ./sorting { Order }
+import ./routing { SortRequest }
 import ./yard { Block, Change, Placement, Place }
 
 pub type Command =
@@ -19,7 +19,7 @@ pub type Command =
   | bill(car: Name, destination: Name)  // set or replace a car's destination
   | unbill(car: Name)  // clear a car's destination
   | weigh(car: Name, kg: Weight)  // replace a car's weight with the scale's figure
-  | sort(line: Name, routes: Routes, Sorting)  // send cars down routes, such as CHI=T1,T2
+  | sort(line: Name, routes: Routes, SortOptions)  // send cars down routes, such as CHI=T1,T2
   | depart(train: Name)  // take a train and its cars out of the yard
   | remove(line: Name)  // remove an empty line
   | run  // make the changes on standard input, one to a row, until one is refused
@@ -92,15 +92,15 @@ type DistinctRoutes = List<Route>
 
 pub type Routes = DistinctRoutes where it.size > 0
 
-pub data Sorting {
+pub data SortOptions {
   rest: Name?,    // send the cars that have no route to this line
   dry_run: Bool,  // only print the switch list
 }
 
-Sorting is cli.Cli { rest as "--rest TO" }
+SortOptions is cli.Cli { rest as "--rest TO" }
 
-pub fn Sorting.order(self, line: Name, routes: Routes) -> Order {
-  Order {
+pub fn SortOptions.request(self, line: Name, routes: Routes) -> SortRequest {
+  SortRequest {
     line,
     routes: Map.of(routes, route => (route.destination, route.lines)),
     rest: if @rest is some(to) { [to] } else { [] },
@@ -131,7 +131,7 @@ pub type Question =
   | ahead(car: Name, nearest: Count?)
   | list(line: Name, Range)
   | tally(line: Name)
-  | dry_run(Order)
+  | dry_run(SortRequest)
   | lines
   | check
 
@@ -160,8 +160,8 @@ pub fn Command.action(self) -> Action {
     :depart(train) => :change(:depart(train))
     :remove(line) => :change(:remove_line(line))
     :sort(line, routes, options) => {
-      order = options.order(line, routes)
-      if options.dry_run { :question(:dry_run(order)) } else { :change(:sort(order)) }
+      request = options.request(line, routes)
+      if options.dry_run { :question(:dry_run(request)) } else { :change(:sort(request)) }
     }
     :locate(car) => :question(:locate(car))
     :ahead(car, nearest) => :question(:ahead(car, nearest.count))

@@ -2,7 +2,7 @@
 import ./cars { Car, plain_totals, plain_turn }
 import ./lines { Kind, Limits }
 import ./names { Name }
-import ./sorting { Order }
+import ./routing { SortRequest }
 import ./yard { Block, Change, Placement }
 
 pub data PlainLine { kind: Kind, limits: Limits, cars: List<Car> = [] }
@@ -35,7 +35,7 @@ pub fn Model.after(self, change: Change) -> Model? {
       (line, at) = try @position(car)
       next.lines[line].cars[at].weight = weight
     }
-    :sort(order) => next = try @after_sort(order)
+    :sort(request) => next = try @after_sort(request)
     :shunt(block, placement) => next = try @after_shunt(block, placement)
   }
 
@@ -62,17 +62,17 @@ fn Model.after_shunt(self, block: Block, placement: Placement) -> Model? {
 }
 
 // Takes one car at a time, and knows nothing of blocks.
-fn Model.after_sort(self, order: Order) -> Model? {
-  for route in order.routes.values() + [order.rest] {
-    if route.any(name => name == order.line or not @lines.has(name)) { return none }
+fn Model.after_sort(self, request: SortRequest) -> Model? {
+  for route in request.routes.values() + [request.rest] {
+    if route.any(name => name == request.line or not @lines.has(name)) { return none }
   }
 
-  inbound = (try @lines.get(order.line)).cars
+  inbound = (try @lines.get(request.line)).cars
   var next = copy self
-  next.lines[order.line].cars.clear()
+  next.lines[request.line].cars.clear()
   for car in inbound {
-    var route: List<Name> = if order.rest.is_empty() { [order.line] } else { order.rest }
-    for destination, lines in order.routes {
+    var route: List<Name> = if request.rest.is_empty() { [request.line] } else { request.rest }
+    for destination, lines in request.routes {
       if car.bound_for == destination { route = lines }
     }
 

@@ -142,13 +142,13 @@ spec fn is_weighed(before: Contents, after: Contents, name: Name, weight: Measur
 }
 
 // The sort is the one that was asked for, and was worked out from the lines as they are.
-spec fn Sort.is_for(self, pages: Contents, order: Order) -> Bool {
+spec fn RoutedSort.is_for(self, pages: Contents, request: SortRequest) -> Bool {
   cars = cars_on(pages, @source)
-  is_named(pages, @source, order.line)
+  is_named(pages, @source, request.line)
     and are_receivers(pages, @receivers)
-    and not @receivers.has(order.line)
-    and sorting.are_routed(cars, @targets, order, @receivers)
-    and sorting.is_switch_list(@moves, cars, @targets)
+    and not @receivers.has(request.line)
+    and routing.are_routed(cars, @targets, request, @receivers)
+    and routing.is_switch_list(@moves, cars, @targets)
 }
 
 spec fn are_receivers(pages: Contents, receivers: Receivers) -> Bool {
@@ -160,7 +160,7 @@ spec fn are_receivers(pages: Contents, receivers: Receivers) -> Bool {
 }
 
 // The cars that a line has once the sort has dealt with the first `count` of its source's.
-spec fn Sort.cars_after(self, before: Contents, id: PageId, count: Int) -> [Car] {
+spec fn RoutedSort.cars_after(self, before: Contents, id: PageId, count: Int) -> [Car] {
   inbound = cars_on(before, @source)
   if id == @source and 0 <= count <= inbound.size {
     sent_to(none, inbound, @targets, count) + inbound[count..]
@@ -185,27 +185,32 @@ spec fn has_sent(before: Contents, after: Contents, span: Span, target: PageId) 
   }
 }
 
-spec fn has_sorted(before: Contents, after: Contents, sort: Sort, count: Int) -> Bool {
+spec fn has_sorted(before: Contents, after: Contents, sort: RoutedSort, count: Int) -> Bool {
   every id: PageId {
     cars_on(after, id) == sort.cars_after(before, id, count) and is_line_kept(before, after, id)
   }
 }
 
 // The lines are as the first `rows` of the switch list have to leave them.
-spec fn has_made(before: Contents, after: Contents, sort: Sort, rows: Int) -> Bool {
-  has_sorted(before, after, sort, sorting.end_of(sort.moves, rows))
+spec fn has_made(before: Contents, after: Contents, sort: RoutedSort, rows: Int) -> Bool {
+  has_sorted(before, after, sort, routing.end_of(sort.moves, rows))
 }
 
-spec fn is_sorted(before: Contents, after: Contents, order: Order) -> Bool {
-  any sort: Sort {
-    sort.is_for(before, order) and has_sorted(before, after, sort, sort.targets.size)
+spec fn is_sorted(before: Contents, after: Contents, request: SortRequest) -> Bool {
+  any sort: RoutedSort {
+    sort.is_for(before, request) and has_sorted(before, after, sort, sort.targets.size)
   }
 }
 
 // The same, with this switch list.
-spec fn is_sorted_by(before: Contents, after: Contents, order: Order, moves: [Move]) -> Bool {
-  any sort: Sort {
-    sort.is_for(before, order)
+spec fn is_sorted_by(
+  before: Contents,
+  after: Contents,
+  request: SortRequest,
+  moves: [Move],
+) -> Bool {
+  any sort: RoutedSort {
+    sort.is_for(before, request)
       and has_sorted(before, after, sort, sort.targets.size)
       and sort.moves == moves
   }
@@ -232,7 +237,7 @@ spec fn is_made(before: Contents, after: Contents, change: Change) -> Bool {
     :reverse(block) => is_reversal(before, after, block)
     :bill(name, bound_for) => is_billed(before, after, name, bound_for)
     :weigh(name, weight) => is_weighed(before, after, name, weight)
-    :sort(order) => is_sorted(before, after, order)
+    :sort(request) => is_sorted(before, after, request)
   }
 }
 
@@ -332,23 +337,23 @@ pub proof fn a_weighing_disturbs_nothing(
 pub proof fn sorts_keep_each_car(
   before: Contents,
   after: Contents,
-  order: Order,
+  request: SortRequest,
   name: Name,
   line: PageId,
 ) {
-  require is_made(before, after, :sort(order))
+  require is_made(before, after, :sort(request))
   claim if is_only_on(before, name, line) {
     any id: PageId { is_only_on(after, name, id) }
   }
 
   claim if is_absent(before, name) { is_absent(after, name) }
 
-  prove every sort: Sort {
-    if sort.is_for(before, order) and has_sorted(before, after, sort, sort.targets.size) {
+  prove every sort: RoutedSort {
+    if sort.is_for(before, request) and has_sorted(before, after, sort, sort.targets.size) {
       is_car_kept(before, after, name, line)
     }
   } by {
-    sort_keeps(before, after, order, sort, sort.targets.size, name, line)
+    sort_keeps(before, after, request, sort, sort.targets.size, name, line)
   }
 }
 
@@ -356,28 +361,28 @@ pub proof fn sorts_keep_each_car(
 pub proof fn no_car_goes_astray(
   before: Contents,
   after: Contents,
-  order: Order,
+  request: SortRequest,
   car: Car,
   id: PageId,
 ) {
-  require is_made(before, after, :sort(order))
+  require is_made(before, after, :sort(request))
   claim if cars_on(after, id).has(car) and not cars_on(before, id).has(car) {
-    line_at(after, id) is some(line) and sorting.route_for(car, order).has(line.name)
+    line_at(after, id) is some(line) and routing.route_for(car, request).has(line.name)
   }
 
-  prove every sort: Sort {
-    if sort.is_for(before, order)
+  prove every sort: RoutedSort {
+    if sort.is_for(before, request)
         and has_sorted(before, after, sort, sort.targets.size)
         and cars_on(after, id).has(car)
         and not cars_on(before, id).has(car) {
-      line_at(after, id) is some(line) and sorting.route_for(car, order).has(line.name)
+      line_at(after, id) is some(line) and routing.route_for(car, request).has(line.name)
     }
   } by {
-    sorting.sent_by_route(
+    routing.sent_by_route(
       car,
       cars_on(before, sort.source),
       sort.targets,
-      order,
+      request,
       sort.receivers,
       sort.targets.size,
     )
@@ -390,11 +395,11 @@ pub proof fn a_switch_list_can_be_run(
   before: Contents,
   pages: Contents,
   after: Contents,
-  order: Order,
-  sort: Sort,
+  request: SortRequest,
+  sort: RoutedSort,
   row: Int,
 ) {
-  require sort.is_for(before, order) and 0 <= row < sort.moves.size
+  require sort.is_for(before, request) and 0 <= row < sort.moves.size
   require if row == 0 { identical(pages, before) } else { has_made(before, pages, sort, row) }
 
   spec move = sort.moves[row]
@@ -409,7 +414,7 @@ pub proof fn a_switch_list_can_be_run(
   }))
 
   claim has_made(before, after, sort, row + 1)
-  claim if row + 1 == sort.moves.size { is_sorted_by(before, after, order, sort.moves) }
+  claim if row + 1 == sort.moves.size { is_sorted_by(before, after, request, sort.moves) }
 
   prove has_made(before, pages, sort, row)
   prove every span: Span {
@@ -422,7 +427,7 @@ pub proof fn a_switch_list_can_be_run(
       }
     }
   } by {
-    moving_by_name(before, pages, after, order, sort, row, span, target, at)
+    moving_by_name(before, pages, after, request, sort, row, span, target, at)
   }
 
   finishing(before, after, sort)

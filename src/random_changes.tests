@@ -6,7 +6,7 @@ import ./lines { Limits, OverLimit }
 import ./model { Model }
 import ./names { Name, name }
 import ./pages { Fanout }
-import ./sorting { Order }
+import ./routing { SortRequest }
 import ./tree { Spot }
 import ./yard { Block, Change, Placement, Place, Refusal, Yard }
 import ./store
@@ -72,7 +72,7 @@ fn some_route(edit rng: Rng, line: Name, size: Int) -> List<Name> {
   })
 }
 
-fn some_order(edit rng: Rng) -> Order {
+fn some_order(edit rng: Rng) -> SortRequest {
   line = some_line(edit rng)
   var routes = Map<Name, List<Name>>()
   for _ in 0..=rng.below(4) {
@@ -81,7 +81,7 @@ fn some_order(edit rng: Rng) -> Order {
   }
 
   has_rest = rng.below(3) == 0
-  Order { line, routes, rest: some_route(edit rng, line, if has_rest { 1 } else { 0 }) }
+  SortRequest { line, routes, rest: some_route(edit rng, line, if has_rest { 1 } else { 0 }) }
 }
 
 // Mostly near a car's usual weight, and now and then more than T has room for.
@@ -201,10 +201,10 @@ test "a sort, its dry run, and that switch list made by hand all agree" (
   }
 
   for _ in 0..20 {
-    order = some_order(edit rng)
-    moves = by_hand.switch_list(order) catch Refusal(reason) {
-      expect model.after(:sort(order)) is none
-      _ = sorted.apply(:sort(order)) catch Refusal(other) {
+    request = some_order(edit rng)
+    moves = by_hand.switch_list(request) catch Refusal(reason) {
+      expect model.after(:sort(request)) is none
+      _ = sorted.apply(:sort(request)) catch Refusal(other) {
         expect other == reason
         continue
       }
@@ -212,10 +212,10 @@ test "a sort, its dry run, and that switch list made by hand all agree" (
       panic("only the dry run was refused")
     }
 
-    next = try model.after(:sort(order))
+    next = try model.after(:sort(request))
     expect moves.map(move => (move.first, move.last, move.to))
-      == blocks_between(model, next, order.line)
-    expect sorted.apply(:sort(order)).switch_list == moves
+      == blocks_between(model, next, request.line)
+    expect sorted.apply(:sort(request)).switch_list == moves
     for move in moves {
       _ = by_hand.apply(:shunt(:between(move.first, move.last), Placement { line: move.to }))
     }

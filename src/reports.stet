@@ -3,7 +3,7 @@ import ./cars { Car, Totals }
 import ./commands { Count, Question, Range }
 import ./lines { Limit, Line }
 import ./names { Name }
-import ./sorting { Move }
+import ./routing { Move }
 import ./yard { Yard }
 
 pub fn answer(edit yard: Yard, question: Question) -> Text {
@@ -12,7 +12,7 @@ pub fn answer(edit yard: Yard, question: Question) -> Text {
     :ahead(car, nearest) => cars_ahead(edit yard, car, nearest)
     :list(line, range) => car_list(edit yard, line, range)
     :tally(line) => tally(edit yard, line)
-    :dry_run(order) => switch_list(yard.switch_list(order))
+    :dry_run(request) => switch_list(yard.switch_list(request))
     :lines => line_list(edit yard)
     :check => audit(edit yard)
   }

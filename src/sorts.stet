@@ -1,8 +1,8 @@
-// Sorting a line. It's worked out in full first, and then each block is moved as in any maneuver.
+// Makes a sort. routing.stet works it out in full, and then each block is moved as in any maneuver.
 part of yard
 
 // A sort that has been worked out, for the line in page `source`.
-data Sort {
+data RoutedSort {
   source: PageId,
   receivers: Receivers,
   targets: List<Name?>,  // where each car goes
@@ -10,55 +10,58 @@ data Sort {
 }
 
 // Returns the moves that the sort would make, or is refused as it would be.
-pub fn Yard.switch_list(edit self, order: Order) -> List<Move> {
+pub fn Yard.switch_list(edit self, request: SortRequest) -> List<Move> {
   spec pages = old @pager.contents
   claim never uses files except [files.read]
   claim if succeeds { @pager.is_as(old @pager) }
   claim if succeeds and @pager.is_faithful and is_sound(pages) {
-    any sort: Sort { sort.is_for(pages, order) and sort.moves == result }
+    any sort: RoutedSort { sort.is_for(pages, request) and sort.moves == result }
   }
 
-  @work_out(order).moves
+  @work_out(request).moves
 }
 
-fn Yard.sort(edit self, order: Order) -> List<Move> {
+fn Yard.sort(edit self, request: SortRequest) -> List<Move> {
   spec before = old @pager.contents
   claim if succeeds and @pager.is_faithful and is_sound(before) {
-    is_sound(@pager.contents) and is_sorted_by(before, @pager.contents, order, result)
+    is_sound(@pager.contents) and is_sorted_by(before, @pager.contents, request, result)
   }
 
-  sort = @work_out(order)
+  sort = @work_out(request)
   @make_moves(sort)
   sort.moves
 }
 
-fn Yard.work_out(edit self, order: Order) -> Sort {
+fn Yard.work_out(edit self, request: SortRequest) -> RoutedSort {
   spec pages = old @pager.contents
   claim if succeeds { @pager.is_as(old @pager) }
-  claim if succeeds and @pager.is_faithful and is_sound(pages) { result.is_for(pages, order) }
+  claim if succeeds and @pager.is_faithful and is_sound(pages) { result.is_for(pages, request) }
 
-  source = @page_of(order.line)
-  receivers = @receivers_for(order)
+  source = @page_of(request.line)
+  receivers = @receivers_for(request)
   line = @pager.line(source)
   proof layouts.totals_are_true(pages, source)
   cars = tree.cars_in(edit @pager, line.root, 0, line.totals().cars)
-  targets = sorting.targets_of(cars, order, receivers) catch full { fail Refusal.no_room(full.car) }
-  moves = sorting.switch_list(cars, targets)
-  if moves.is_empty() { fail Refusal.nothing_to_sort(order.line) }
+  targets = routing.targets_of(cars, request, receivers) catch full {
+    fail Refusal.no_room(full.car)
+  }
 
-  Sort { source, receivers, targets, moves }
+  moves = routing.switch_list(cars, targets)
+  if moves.is_empty() { fail Refusal.nothing_to_sort(request.line) }
+
+  RoutedSort { source, receivers, targets, moves }
 }
 
-fn Yard.receivers_for(edit self, order: Order) -> Receivers {
+fn Yard.receivers_for(edit self, request: SortRequest) -> Receivers {
   spec pages = old @pager.contents
-  claim if succeeds { @pager.is_as(old @pager) and not result.has(order.line) }
+  claim if succeeds { @pager.is_as(old @pager) and not result.has(request.line) }
   claim if succeeds and @pager.is_faithful and is_sound(pages) { are_receivers(pages, result) }
 
   var receivers: Receivers = Map()
-  for name in order.receiving_lines() {
-    invariant @pager.is_as(old @pager) and not receivers.has(order.line)
+  for name in request.receiving_lines() {
+    invariant @pager.is_as(old @pager) and not receivers.has(request.line)
 
-    if name == order.line { fail Refusal.own_route(name) }
+    if name == request.line { fail Refusal.own_route(name) }
 
     page = @page_of(name)
     line = @pager.line(page)
@@ -69,7 +72,7 @@ fn Yard.receivers_for(edit self, order: Order) -> Receivers {
   receivers
 }
 
-fn Yard.make_moves(edit self, sort: Sort) {
+fn Yard.make_moves(edit self, sort: RoutedSort) {
   spec before = old @pager.contents
   spec is_ready = is_sound(before) and sort.can_be_made(before)
   claim if succeeds { @pager.follows(old @pager) }

@@ -16,7 +16,7 @@ import ./names { Name }
 import ./nodes { Branch, Entry }
 import ./pager { Pager, car_index, line_index }
 import ./pages { Fanout, Slot, max_fanout }
-import ./sorting { Move, Order, Receiver, Receivers, sent_to }
+import ./routing { Move, SortRequest, Receiver, Receivers, sent_to }
 import ./store { Access }
 import ./tree { Spot }
 
@@ -29,7 +29,7 @@ pub type Change =
   | reverse(Block)
   | bill(car: Name, bound_for: Name?)
   | weigh(car: Name, weight: Measure)
-  | sort(Order)
+  | sort(SortRequest)
 
 // What a change has done. Only a sort has a switch list.
 pub data Done { pages: Int, switch_list: List<Move> }
@@ -104,8 +104,8 @@ pub fn Yard.apply(edit self, change: Change) -> Done {
   claim if succeeds
       and @pager.is_faithful
       and is_sound(old @pager.contents)
-      and change is :sort(order) {
-    is_sorted_by(old @pager.contents, @pager.contents, order, result.switch_list)
+      and change is :sort(request) {
+    is_sorted_by(old @pager.contents, @pager.contents, request, result.switch_list)
   }
 
   // A refusal leaves every line as it was at the last commit.
@@ -136,8 +136,8 @@ fn Yard.stage(edit self, change: Change) -> List<Move> {
   claim if succeeds
       and @pager.is_faithful
       and is_sound(old @pager.contents)
-      and change is :sort(order) {
-    is_sorted_by(old @pager.contents, @pager.contents, order, result)
+      and change is :sort(request) {
+    is_sorted_by(old @pager.contents, @pager.contents, request, result)
   }
 
   match change {
@@ -149,7 +149,7 @@ fn Yard.stage(edit self, change: Change) -> List<Move> {
     :reverse(block) => @reverse(block)
     :bill(car, bound_for) => @bill(car, bound_for)
     :weigh(car, weight) => @weigh(car, weight)
-    :sort(order) => return @sort(order)
+    :sort(request) => return @sort(request)
   }
 
   []

@@ -179,7 +179,7 @@ test "the pages that a sort writes don't depend on how long its blocks are" {
 
   _ = yard.apply(:arrive(name("A"), inbound))
   routes: Map<Name, List<Name>> = Map.of(["B0", "B1", "C3"], to => (name(to), [name(to[..1])]))
-  done = yard.apply(:sort(Order { line: name("A"), routes }))
+  done = yard.apply(:sort(SortRequest { line: name("A"), routes }))
   expect done.switch_list.size == 3 and done.pages <= 3 * 30
   expect consist(edit yard, "A") == inbound[size..2 * size]
   expect consist(edit yard, "B") == inbound[..size] + inbound[2 * size..3 * size]

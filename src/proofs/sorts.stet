@@ -2,18 +2,18 @@
 part of yard
 
 // What `make_moves` needs of a sort.
-spec fn Sort.can_be_made(self, pages: Contents) -> Bool {
+spec fn RoutedSort.can_be_made(self, pages: Contents) -> Bool {
   cars = cars_on(pages, @source)
   line_at(pages, @source) is some(line)
     and not @receivers.has(line.name)
     and are_receivers(pages, @receivers)
     and @targets.size == cars.size
-    and sorting.is_switch_list(@moves, cars, @targets)
+    and routing.is_switch_list(@moves, cars, @targets)
 }
 
 // How many cars the first `rows` of the switch list take off the line.
-spec fn Sort.gone(self, before: Contents, rows: Int) -> Int {
-  done = sorting.end_of(@moves, rows)
+spec fn RoutedSort.gone(self, before: Contents, rows: Int) -> Int {
+  done = routing.end_of(@moves, rows)
   done - sent_to(none, cars_on(before, @source), @targets, done).size
 }
 
@@ -22,7 +22,7 @@ proof fn sending(
   before: Contents,
   pages: Contents,
   after: Contents,
-  sort: Sort,
+  sort: RoutedSort,
   row: Int,
   span: Span,
 ) {
@@ -49,10 +49,10 @@ proof fn sending(
   }
 
   if is_ready {
-    done = sorting.end_of(sort.moves, row)
+    done = routing.end_of(sort.moves, row)
     prove move.is_block(inbound, sort.targets)
-    sorting.sending_a_run(none, inbound, sort.targets, done, move.start)
-    sorting.sending_a_run(move.to, inbound, sort.targets, move.start, move.end)
+    routing.sending_a_run(none, inbound, sort.targets, done, move.start)
+    routing.sending_a_run(move.to, inbound, sort.targets, move.start, move.end)
     staying = sent_to(none, inbound, sort.targets, move.start)
     prove span.cars(pages) == inbound[move.start..move.end]
     prove span.replaced(pages, sort.source, []) == staying + inbound[move.end..]
@@ -64,13 +64,13 @@ proof fn sending(
 }
 
 // The cars behind the last block stay where they are.
-proof fn finishing(before: Contents, after: Contents, sort: Sort) {
+proof fn finishing(before: Contents, after: Contents, sort: RoutedSort) {
   spec is_ready = sort.can_be_made(before) and has_made(before, after, sort, sort.moves.size)
   claim if is_ready { has_sorted(before, after, sort, sort.targets.size) }
 
   if is_ready {
-    done = sorting.end_of(sort.moves, sort.moves.size)
-    sorting.sending_a_run(none, cars_on(before, sort.source), sort.targets, done, sort.targets.size)
+    done = routing.end_of(sort.moves, sort.moves.size)
+    routing.sending_a_run(none, cars_on(before, sort.source), sort.targets, done, sort.targets.size)
   }
 }
 
@@ -92,13 +92,13 @@ proof fn copies_sent(name: Name, cars: [Car], targets: [Name?], at: Int, count: 
 proof fn sort_keeps(
   before: Contents,
   after: Contents,
-  order: Order,
-  sort: Sort,
+  request: SortRequest,
+  sort: RoutedSort,
   count: Int,
   name: Name,
   line: PageId,
 ) {
-  require sort.is_for(before, order) and has_sorted(before, after, sort, count)
+  require sort.is_for(before, request) and has_sorted(before, after, sort, count)
   require 0 <= count <= sort.targets.size
   claim is_car_kept(before, after, name, line)
 
@@ -107,7 +107,7 @@ proof fn sort_keeps(
     if is_only_on(before, name, line) {
       prove line == sort.source and copies_of(name, inbound) == 1
       copies_sent(name, inbound, sort.targets, at, count)
-      sorting.sent_to_a_receiver(at, inbound, sort.targets, order, sort.receivers)
+      routing.sent_to_a_receiver(at, inbound, sort.targets, request, sort.receivers)
       home = if at < count and sort.targets[at] is some(to) {
         sort.receivers[to].page
       } else {
@@ -156,14 +156,14 @@ proof fn moving_by_name(
   before: Contents,
   pages: Contents,
   after: Contents,
-  order: Order,
-  sort: Sort,
+  request: SortRequest,
+  sort: RoutedSort,
   row: Int,
   span: Span,
   target: PageId,
   at: Int,
 ) {
-  require sort.is_for(before, order)
+  require sort.is_for(before, request)
     and 0 <= row < sort.moves.size
     and has_made(before, pages, sort, row)
 
@@ -177,12 +177,12 @@ proof fn moving_by_name(
   claim has_made(before, after, sort, row + 1)
 
   inbound = cars_on(before, sort.source)
-  done = sorting.end_of(sort.moves, row)
+  done = routing.end_of(sort.moves, row)
   gone = sort.gone(before, row)
   prove move.is_block(inbound, sort.targets) and 0 <= done <= move.start
   prove cars_on(pages, sort.source) == sent_to(none, inbound, sort.targets, done) + inbound[done..]
-  sort_keeps(before, pages, order, sort, done, move.first, sort.source)
-  sort_keeps(before, pages, order, sort, done, move.last, sort.source)
+  sort_keeps(before, pages, request, sort, done, move.first, sort.source)
+  sort_keeps(before, pages, request, sort, done, move.last, sort.source)
   one_place(pages, move.first, sort.source, move.start - gone, span.line, span.start)
   one_place(pages, move.last, sort.source, move.end - 1 - gone, span.line, span.start)
   one_place(pages, move.last, sort.source, move.end - 1 - gone, span.line, span.end - 1)

@@ -1,5 +1,5 @@
 // Works out where a sort sends each car, and the blocks that they move in. It touches no page.
-part routings, proofs/sorting
+part routing_rules, proofs/routing
 
 import ./cars { Car, Totals }
 import ./journal { PageId }
@@ -7,7 +7,7 @@ import ./lines { Limits }
 import ./names { Name }
 
 // What a clerk asks of a sort. A route is some lines, in order of preference.
-pub data Order {
+pub data SortRequest {
   line: Name,
   routes: Map<Name, List<Name>>,  // by destination
   rest: List<Name> = [],          // the route of any other car, which stays if this is empty
@@ -25,11 +25,11 @@ pub data Move { first: Name, last: Name, to: Name, start: Size, end: Size }
 pub data NoRoom { car: Name }
 
 // Every line of every route, even one that no car needs.
-pub fn Order.receiving_lines(self) -> List<Name> {
+pub fn SortRequest.receiving_lines(self) -> List<Name> {
   @routes.values().flat_map(route => route) + @rest
 }
 
-fn Order.route_of(self, car: Car) -> [Name] {
+fn SortRequest.route_of(self, car: Car) -> [Name] {
   if car.bound_for is some(destination) and @routes.get(destination) is some(route) {
     route
   } else {
@@ -45,17 +45,17 @@ fn Receiver.has_room_for(self, car: Car) -> Bool {
 
 // Returns the line that each car goes to, or none if it stays. Each line of a route needs a
 // receiver.
-pub fn targets_of(cars: [Car], order: Order, receivers: Receivers) -> List<Name?> {
-  claim if succeeds { are_routed(cars, result, order, receivers) }
+pub fn targets_of(cars: [Car], request: SortRequest, receivers: Receivers) -> List<Name?> {
+  claim if succeeds { are_routed(cars, result, request, receivers) }
 
   var targets = List<Name?>(), loaded = copy receivers
   for at, car in cars {
-    invariant targets.size == at and is_routed_so_far(cars, targets, order, receivers)
+    invariant targets.size == at and is_routed_so_far(cars, targets, request, receivers)
     invariant are_loaded(loaded, receivers, cars, targets)
 
-    route = order.route_of(car)
+    route = request.route_of(car)
     if route.is_empty() {
-      proof staying(cars, targets, order, receivers, loaded)
+      proof staying(cars, targets, request, receivers, loaded)
       targets.push(none)
       continue
     }
@@ -64,7 +64,7 @@ pub fn targets_of(cars: [Car], order: Order, receivers: Receivers) -> List<Name?
       else fail NoRoom { car: car.name }
     spec before = loaded
     loaded[line].totals = loaded[line].totals.plus(car.totals())
-    proof going(line, cars, targets, order, receivers, before, loaded)
+    proof going(line, cars, targets, request, receivers, before, loaded)
     targets.push(line)
   }
 

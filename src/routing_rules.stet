@@ -1,6 +1,6 @@
 // The rules for where a sort sends each car, and for its switch list. Claims use these terms, and
 // none of this runs.
-part of sorting
+part of routing
 
 // Of the first `count` cars, those whose target is `to`, in order and facing as they did.
 pub spec fn sent_to(to: Name?, cars: [Car], targets: [Name?], count: Int) -> [Car] {
@@ -11,9 +11,9 @@ pub spec fn sent_to(to: Name?, cars: [Car], targets: [Name?], count: Int) -> [Ca
   if targets[count - 1] == to { earlier + [cars[count - 1]] } else { earlier }
 }
 
-pub spec fn route_for(car: Car, order: Order) -> [Name] {
-  destination = car.bound_for else return order.rest
-  if order.routes.has(destination) { order.routes[destination] } else { order.rest }
+pub spec fn route_for(car: Car, request: SortRequest) -> [Name] {
+  destination = car.bound_for else return request.rest
+  if request.routes.has(destination) { request.routes[destination] } else { request.rest }
 }
 
 // The line would be within its limits with these cars added.
@@ -29,12 +29,12 @@ spec fn is_first_fit(
   at: Int,
   cars: [Car],
   targets: [Name?],
-  order: Order,
+  request: SortRequest,
   receivers: Receivers,
 ) -> Bool {
   if not 0 <= at < min(cars.size, targets.size) { return false }
 
-  route = route_for(cars[at], order)
+  route = route_for(cars[at], request)
   line = targets[at] else return route.is_empty()
   can_take(receivers, line, sent_to(line, cars, targets, at) + [cars[at]])
     and any choice in 0..route.size {
@@ -48,9 +48,14 @@ spec fn is_first_fit(
     }
 }
 
-pub spec fn are_routed(cars: [Car], targets: [Name?], order: Order, receivers: Receivers) -> Bool {
+pub spec fn are_routed(
+  cars: [Car],
+  targets: [Name?],
+  request: SortRequest,
+  receivers: Receivers,
+) -> Bool {
   targets.size == cars.size
-    and every at in 0..cars.size { is_first_fit(at, cars, targets, order, receivers) }
+    and every at in 0..cars.size { is_first_fit(at, cars, targets, request, receivers) }
 }
 
 pub spec fn all_go_to(to: Name?, targets: [Name?], start: Int, end: Int) -> Bool {

@@ -21,8 +21,8 @@ fn targets_for(rows: [(Int, Int, Str)], rest: [Name] = []) -> List<Name?> {
     totals: Totals { cars: 1, weight: 5, length: 7 },
   }
 
-  order = Order { line: name("IN"), routes, rest: copy rest }
-  targets_of(cars_of(rows), order, Map.of_pairs([(t, receiver), (u, receiver)]))
+  request = SortRequest { line: name("IN"), routes, rest: copy rest }
+  targets_of(cars_of(rows), request, Map.of_pairs([(t, receiver), (u, receiver)]))
 }
 
 test "a small car goes where an earlier one didn't fit, right up to either limit" {

@@ -1,13 +1,13 @@
 // The longer arguments behind the claims in sorting.stet.
-part of sorting
+part of routing
 
 spec fn is_routed_so_far(
   cars: [Car],
   targets: [Name?],
-  order: Order,
+  request: SortRequest,
   receivers: Receivers,
 ) -> Bool {
-  every at in 0..targets.size { is_first_fit(at, cars, targets, order, receivers) }
+  every at in 0..targets.size { is_first_fit(at, cars, targets, request, receivers) }
 }
 
 // Each line's totals count the cars that have been sent to it.
@@ -34,11 +34,17 @@ proof fn sent_before(to: Name?, cars: [Car], targets: [Name?], next: Name?, coun
   if count > 0 { sent_before(to, cars, targets, next, count - 1) }
 }
 
-proof fn one_more(next: Name?, cars: [Car], targets: [Name?], order: Order, receivers: Receivers) {
-  require targets.size < cars.size and is_routed_so_far(cars, targets, order, receivers)
+proof fn one_more(
+  next: Name?,
+  cars: [Car],
+  targets: [Name?],
+  request: SortRequest,
+  receivers: Receivers,
+) {
+  require targets.size < cars.size and is_routed_so_far(cars, targets, request, receivers)
 
   spec longer = targets + [next]
-  claim every at in 0..targets.size { is_first_fit(at, cars, longer, order, receivers) }
+  claim every at in 0..targets.size { is_first_fit(at, cars, longer, request, receivers) }
   claim every line: Name {
     sent = sent_to(line, cars, targets, targets.size)
     sent_to(line, cars, longer, targets.size) == sent
@@ -58,33 +64,33 @@ proof fn one_more(next: Name?, cars: [Car], targets: [Name?], order: Order, rece
 proof fn staying(
   cars: [Car],
   targets: [Name?],
-  order: Order,
+  request: SortRequest,
   receivers: Receivers,
   loaded: Receivers,
 ) {
-  require targets.size < cars.size and is_routed_so_far(cars, targets, order, receivers)
+  require targets.size < cars.size and is_routed_so_far(cars, targets, request, receivers)
   require are_loaded(loaded, receivers, cars, targets)
-    and route_for(cars[targets.size], order).is_empty()
-  claim is_routed_so_far(cars, targets + [none], order, receivers)
+    and route_for(cars[targets.size], request).is_empty()
+  claim is_routed_so_far(cars, targets + [none], request, receivers)
   claim are_loaded(loaded, receivers, cars, targets + [none])
 
-  one_more(none, cars, targets, order, receivers)
+  one_more(none, cars, targets, request, receivers)
 }
 
 proof fn going(
   line: Name,
   cars: [Car],
   targets: [Name?],
-  order: Order,
+  request: SortRequest,
   receivers: Receivers,
   before: Receivers,
   after: Receivers,
 ) {
-  require targets.size < cars.size and is_routed_so_far(cars, targets, order, receivers)
+  require targets.size < cars.size and is_routed_so_far(cars, targets, request, receivers)
   require are_loaded(before, receivers, cars, targets)
 
   spec car = cars[targets.size]
-  spec route = route_for(car, order)
+  spec route = route_for(car, request)
 
   require can_take(before, line, [car])
   require any choice in 0..route.size {
@@ -98,10 +104,10 @@ proof fn going(
     and now.totals.weight == before[line].totals.weight + car.weight
     and now.totals.length == before[line].totals.length + car.length
 
-  claim is_routed_so_far(cars, targets + [some(line)], order, receivers)
+  claim is_routed_so_far(cars, targets + [some(line)], request, receivers)
   claim are_loaded(after, receivers, cars, targets + [some(line)])
 
-  one_more(line, cars, targets, order, receivers)
+  one_more(line, cars, targets, request, receivers)
   prove every name: Name {
     can_take(before, name, [car]) == can_take(
       receivers,
@@ -110,7 +116,7 @@ proof fn going(
     )
   }
 
-  prove is_first_fit(targets.size, cars, targets + [some(line)], order, receivers)
+  prove is_first_fit(targets.size, cars, targets + [some(line)], request, receivers)
 }
 
 // A run of cars that have one target all go to it, and to no other.
@@ -131,20 +137,20 @@ pub proof fn sent_by_route(
   car: Car,
   cars: [Car],
   targets: [Name?],
-  order: Order,
+  request: SortRequest,
   receivers: Receivers,
   count: Int,
 ) {
-  require are_routed(cars, targets, order, receivers) and 0 <= count <= cars.size
+  require are_routed(cars, targets, request, receivers) and 0 <= count <= cars.size
   decreases count
   claim every to: Name? {
     if sent_to(to, cars, targets, count).has(car) {
-      cars.has(car) and if to is some(line) { route_for(car, order).has(line) } else { true }
+      cars.has(car) and if to is some(line) { route_for(car, request).has(line) } else { true }
     }
   }
 
   if count > 0 {
-    sent_by_route(car, cars, targets, order, receivers, count - 1)
+    sent_by_route(car, cars, targets, request, receivers, count - 1)
   }
 }
 
@@ -152,9 +158,9 @@ pub proof fn sent_to_a_receiver(
   at: Int,
   cars: [Car],
   targets: [Name?],
-  order: Order,
+  request: SortRequest,
   receivers: Receivers,
 ) {
-  require are_routed(cars, targets, order, receivers) and 0 <= at < cars.size
+  require are_routed(cars, targets, request, receivers) and 0 <= at < cars.size
   claim if targets[at] is some(line) { receivers.has(line) }
 }
