@@ -1,5 +1,5 @@
 // The engine: a yard of lines, the changes that can be made to it, and what a clerk can ask of it.
-part maneuvers, sorts, outcomes, proofs/maneuvers, proofs/outcomes, proofs/sorts
+part maneuvers, sorts, outcomes, guarantees, proofs/maneuvers, proofs/outcomes, proofs/sorts
 
 import io
 import ./audit { Census }
