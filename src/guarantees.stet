@@ -23,7 +23,7 @@ pub proof fn maneuvers_keep_each_car(
   name: Name,
   line: PageId,
 ) {
-  require change is :shunt(_, _) | :reverse(_) and is_made(before, after, change)
+  require change is :shunt(_, _) | :reverse(_) and is_made(before, after, change, [])
   claim if is_only_on(before, name, line) {
     any id: PageId { is_only_on(after, name, id) }
   }
@@ -84,7 +84,7 @@ pub proof fn a_weighing_disturbs_nothing(
   weight: Measure,
   id: PageId,
 ) {
-  require is_made(before, after, :weigh(name, weight))
+  require is_made(before, after, :weigh(name, weight), [])
 
   spec was = cars_on(before, id)
   spec now = cars_on(after, id)
@@ -99,10 +99,11 @@ pub proof fn sorts_keep_each_car(
   before: Contents,
   after: Contents,
   request: SortRequest,
+  switch_list: [Move],
   name: Name,
   line: PageId,
 ) {
-  require is_made(before, after, :sort(request))
+  require is_made(before, after, :sort(request), switch_list)
   claim if is_only_on(before, name, line) {
     any id: PageId { is_only_on(after, name, id) }
   }
@@ -123,10 +124,11 @@ pub proof fn no_car_goes_astray(
   before: Contents,
   after: Contents,
   request: SortRequest,
+  switch_list: [Move],
   car: Car,
   id: PageId,
 ) {
-  require is_made(before, after, :sort(request))
+  require is_made(before, after, :sort(request), switch_list)
   claim if cars_on(after, id).has(car) and not cars_on(before, id).has(car) {
     line_at(after, id) is some(line) and routing.route_for(car, request).has(line.name)
   }
@@ -170,9 +172,12 @@ pub proof fn a_switch_list_can_be_run(
     if is_named(before, id, move.to) { sort.receivers.get(move.to)?.page == id }
   }
 
-  require is_made(pages, after, :shunt(:between(move.first, move.last), Placement {
-    line: move.to,
-  }))
+  require is_made(
+    pages,
+    after,
+    :shunt(:between(move.first, move.last), Placement { line: move.to }),
+    [],
+  )
 
   claim has_made(before, after, sort, row + 1)
   claim if row + 1 == sort.moves.size { is_sorted_by(before, after, request, sort.moves) }

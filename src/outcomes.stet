@@ -196,13 +196,7 @@ spec fn has_made(before: Contents, after: Contents, sort: RoutedSort, rows: Int)
   has_sorted(before, after, sort, routing.end_of(sort.moves, rows))
 }
 
-spec fn is_sorted(before: Contents, after: Contents, request: SortRequest) -> Bool {
-  any sort: RoutedSort {
-    sort.is_for(before, request) and has_sorted(before, after, sort, sort.targets.size)
-  }
-}
-
-// The same, with this switch list.
+// The sort that was asked for has been made, and `moves` is its switch list.
 spec fn is_sorted_by(
   before: Contents,
   after: Contents,
@@ -220,8 +214,8 @@ spec fn are_others_same(before: Contents, after: Contents, line: PageId) -> Bool
   every id: PageId { id == line or is_same_line(before, after, id) }
 }
 
-// The lines are as the change has to leave them.
-spec fn is_made(before: Contents, after: Contents, change: Change) -> Bool {
+// The lines are as the change has to leave them. Only a sort's outcome includes the switch list.
+spec fn is_made(before: Contents, after: Contents, change: Change, switch_list: [Move]) -> Bool {
   match change {
     :add_line(name, kind, limits) => any id: PageId {
       has_added(before, after, Line.new(name, kind, limits), id)
@@ -237,6 +231,6 @@ spec fn is_made(before: Contents, after: Contents, change: Change) -> Bool {
     :reverse(block) => is_reversal(before, after, block)
     :bill(name, bound_for) => is_billed(before, after, name, bound_for)
     :weigh(name, weight) => is_weighed(before, after, name, weight)
-    :sort(request) => is_sorted(before, after, request)
+    :sort(request) => is_sorted_by(before, after, request, switch_list)
   }
 }

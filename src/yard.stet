@@ -98,14 +98,8 @@ pub fn Yard.apply(edit self, change: Change) -> Done {
 
   // A change does what it would to plain lists, and leaves a sound yard sound.
   claim if succeeds and @pager.is_faithful and is_sound(old @pager.contents) {
-    is_sound(@pager.contents) and is_made(old @pager.contents, @pager.contents, change)
-  }
-
-  claim if succeeds
-      and @pager.is_faithful
-      and is_sound(old @pager.contents)
-      and change is :sort(request) {
-    is_sorted_by(old @pager.contents, @pager.contents, request, result.switch_list)
+    is_sound(@pager.contents)
+      and is_made(old @pager.contents, @pager.contents, change, result.switch_list)
   }
 
   // A refusal leaves every line as it was at the last commit.
@@ -130,14 +124,7 @@ fn Yard.stage(edit self, change: Change) -> List<Move> {
   claim never uses files except [files.read]
   claim identical(@pager.stored, old @pager.stored)
   claim if succeeds and @pager.is_faithful and is_sound(old @pager.contents) {
-    is_sound(@pager.contents) and is_made(old @pager.contents, @pager.contents, change)
-  }
-
-  claim if succeeds
-      and @pager.is_faithful
-      and is_sound(old @pager.contents)
-      and change is :sort(request) {
-    is_sorted_by(old @pager.contents, @pager.contents, request, result)
+    is_sound(@pager.contents) and is_made(old @pager.contents, @pager.contents, change, result)
   }
 
   match change {
@@ -173,7 +160,7 @@ fn Yard.add_line(edit self, line: Line) {
 fn Yard.remove_line(edit self, name: Name) {
   spec before = old @pager.contents
   claim if succeeds and @pager.is_faithful and is_sound(before) {
-    is_sound(@pager.contents) and is_made(before, @pager.contents, :remove_line(name))
+    is_sound(@pager.contents) and is_made(before, @pager.contents, :remove_line(name), [])
   }
 
   page = @page_of(name)
@@ -228,7 +215,7 @@ fn Yard.refuse_twins(edit self, cars: [Car]) {
 fn Yard.depart(edit self, name: Name) {
   spec before = old @pager.contents
   claim if succeeds and @pager.is_faithful and is_sound(before) {
-    is_sound(@pager.contents) and is_made(before, @pager.contents, :depart(name))
+    is_sound(@pager.contents) and is_made(before, @pager.contents, :depart(name), [])
   }
 
   page = @page_of(name)
