@@ -66,7 +66,7 @@ pub proof fn a_weighing_is_counted(
   at: Int,
 ) {
   require is_sound(before) and is_sound(after)
-  require has_weighed(before, after, name, weight, line, at)
+  require has_amended(before, after, name, :weight(weight), line, at)
   claim cars_on(after, line).get(at) is some(car) and car.name == name and car.weight == weight
   claim line_at(before, line) is some(was)
     and line_at(after, line) is some(now)

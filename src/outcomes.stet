@@ -99,45 +99,34 @@ spec fn has_arrived(
   is_named(before, id, name) and has_only_set(before, after, id, cars_on(before, id) + cars)
 }
 
-// The car that has `at` ahead of it on the line has this name, and now has this destination.
-spec fn has_billed(
-  before: Contents,
-  after: Contents,
-  name: Name,
-  bound_for: Name?,
-  line: PageId,
-  at: Int,
-) -> Bool {
-  cars = cars_on(before, line)
-  cars.get(at) is some(car)
-    and car.name == name
-    and has_only_set(before, after, line, forests.with_car(cars, at, Car { ..car, bound_for }))
-}
+// What `bill`, `unbill` or `weigh` changes in a car's record.
+spec type Amendment = destination(Name?) | weight(Measure)
 
-spec fn is_billed(before: Contents, after: Contents, name: Name, bound_for: Name?) -> Bool {
-  any line: PageId {
-    any at: Int { has_billed(before, after, name, bound_for, line, at) }
+spec fn Amendment.applied_to(self, car: Car) -> Car {
+  match self {
+    :destination(bound_for) => Car { ..car, bound_for }
+    :weight(weight) => Car { ..car, weight }
   }
 }
 
-// The car that has `at` ahead of it on the line has this name, and now has this weight.
-spec fn has_weighed(
+// The car that has `at` ahead of it on the line has this name, and only its record has changed.
+spec fn has_amended(
   before: Contents,
   after: Contents,
   name: Name,
-  weight: Measure,
+  amendment: Amendment,
   line: PageId,
   at: Int,
 ) -> Bool {
   cars = cars_on(before, line)
   cars.get(at) is some(car)
     and car.name == name
-    and has_only_set(before, after, line, forests.with_car(cars, at, Car { ..car, weight }))
+    and has_only_set(before, after, line, forests.with_car(cars, at, amendment.applied_to(car)))
 }
 
-spec fn is_weighed(before: Contents, after: Contents, name: Name, weight: Measure) -> Bool {
+spec fn is_amendment(before: Contents, after: Contents, name: Name, amendment: Amendment) -> Bool {
   any line: PageId {
-    any at: Int { has_weighed(before, after, name, weight, line, at) }
+    any at: Int { has_amended(before, after, name, amendment, line, at) }
   }
 }
 
@@ -229,8 +218,8 @@ spec fn is_made(before: Contents, after: Contents, change: Change, switch_list: 
     }
     :shunt(block, placement) => is_shunt(before, after, block, placement)
     :reverse(block) => is_reversal(before, after, block)
-    :bill(name, bound_for) => is_billed(before, after, name, bound_for)
-    :weigh(name, weight) => is_weighed(before, after, name, weight)
+    :bill(name, bound_for) => is_amendment(before, after, name, :destination(bound_for))
+    :weigh(name, weight) => is_amendment(before, after, name, :weight(weight))
     :sort(request) => is_sorted_by(before, after, request, switch_list)
   }
 }

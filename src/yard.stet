@@ -239,7 +239,8 @@ fn Yard.depart(edit self, name: Name) {
 fn Yard.bill(edit self, name: Name, bound_for: Name?) {
   spec before = old @pager.contents
   claim if succeeds and @pager.is_faithful and is_sound(before) {
-    is_sound(@pager.contents) and is_billed(before, @pager.contents, name, bound_for)
+    is_sound(@pager.contents)
+      and is_amendment(before, @pager.contents, name, :destination(bound_for))
   }
 
   (line, spot) = @spot_of(name)
@@ -249,7 +250,7 @@ fn Yard.bill(edit self, name: Name, bound_for: Name?) {
 fn Yard.weigh(edit self, name: Name, weight: Measure) {
   spec before = old @pager.contents
   claim if succeeds and @pager.is_faithful and is_sound(before) {
-    is_sound(@pager.contents) and is_weighed(before, @pager.contents, name, weight)
+    is_sound(@pager.contents) and is_amendment(before, @pager.contents, name, :weight(weight))
   }
 
   (line, spot) = @spot_of(name)
