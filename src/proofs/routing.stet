@@ -1,4 +1,4 @@
-// The longer arguments behind the claims in sorting.stet.
+// The longer arguments behind the claims in routing.stet.
 part of routing
 
 spec fn is_routed_so_far(
