@@ -3,8 +3,9 @@
 import io
 import server/scenarios { check_all_or_nothing, check_concurrent, run_command }
 import ./journal { Damaged, Images, page_size }
-import ./replacements { Replacement, check_one_yard, files_in }
+import ./replacements { Replacement, check_one_yard }
 import ./store
+import ./yard_files { files_in }
 
 // Every page holds the number of changes so far, and each change adds ten pages.
 fn pages_after(changes: u8) -> Images {

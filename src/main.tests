@@ -1,7 +1,8 @@
 // These tests run the real main on a simulated machine.
 import io
 import server/scenarios { CommandResult, check_all_or_nothing, check_concurrent, run_command }
-import ./replacements { Files, Replacement, check_one_yard, files_in }
+import ./replacements { Replacement, check_one_yard }
+import ./yard_files { Files, expect_no_change, files_in, put_files, put_journal, put_pages }
 
 const manifest = "# name kg cm\nA 10 1\nB 20 2 backward\n\nC 30 3\nD 40 4\nE 50 5\n"
 
@@ -287,12 +288,13 @@ test "inbound cars are tallied, tried in a dry run, billed and sorted in a plan"
     expect output("run", lines) == "done: 3 pages written\n".repeat(4)
     make("arrive IN", inbound)
 
-    before = scenarios.read_file_bytes("y/journal")
-    expect output("sort IN CHI=T1,T2 KC=T2 DEN=Q1 --dry-run")
-      == "move A1 A2 T1\nmove A3 K1 T2\nmove D1 D1 Q1\nmove D2 D2 Q1\nmove A4 A4 T1\n"
-    expect run_command("y sort IN CHI=T2 KC=Q1 DEN=Q1 --rest T1")
-      == stopped(1, "there's no room for D2 on any line of its route")
-    expect scenarios.read_file_bytes("y/journal") == before
+    expect_no_change(() => {
+      expect output("sort IN CHI=T1,T2 KC=T2 DEN=Q1 --dry-run")
+        == "move A1 A2 T1\nmove A3 K1 T2\nmove D1 D1 Q1\nmove D2 D2 Q1\nmove A4 A4 T1\n"
+      expect run_command("y sort IN CHI=T2 KC=Q1 DEN=Q1 --rest T1")
+        == stopped(1, "there's no room for D2 on any line of its route")
+    })
+
     expect output("tally IN").lines() == [
       "CHI: 4 cars, 250000 kg, 7000 cm",
       "DEN: 2 cars, 150000 kg, 3400 cm",
@@ -320,22 +322,21 @@ test "a sort and its dry run are refused alike, with no switch list and no chang
   flag = each("", " --dry-run")
   with_yard(() => {
     make("run", "bill A CHI\nbill C CHI\n")
-    before = scenarios.read_file_bytes("y/journal")
-    for (words, message) in [
-      ("Z CHI=Q", "there's no train or track Z"),
-      ("IN CHI=Q,Z", "there's no train or track Z"),
-      ("IN CHI=Q KC=Z", "there's no train or track Z"),
-      ("IN CHI=Q --rest Z", "there's no train or track Z"),
-      ("IN CHI=Q KC=Q,IN", "IN can't be sorted onto itself"),
-      ("IN CHI=Q --rest IN", "IN can't be sorted onto itself"),
-      ("IN chi=Q", "no car on IN would move"),
-      ("Q CHI=IN --rest IN", "no car on Q would move"),
-      ("IN CHI=Q,Q --rest Q", "there's no room for E on any line of its route"),
-    ] {
-      expect run_command("y sort {words}{flag}") == stopped(1, message)
-    }
-
-    expect scenarios.read_file_bytes("y/journal") == before
+    expect_no_change(() => {
+      for (words, message) in [
+        ("Z CHI=Q", "there's no train or track Z"),
+        ("IN CHI=Q,Z", "there's no train or track Z"),
+        ("IN CHI=Q KC=Z", "there's no train or track Z"),
+        ("IN CHI=Q --rest Z", "there's no train or track Z"),
+        ("IN CHI=Q KC=Q,IN", "IN can't be sorted onto itself"),
+        ("IN CHI=Q --rest IN", "IN can't be sorted onto itself"),
+        ("IN chi=Q", "no car on IN would move"),
+        ("Q CHI=IN --rest IN", "no car on Q would move"),
+        ("IN CHI=Q,Q --rest Q", "there's no room for E on any line of its route"),
+      ] {
+        expect run_command("y sort {words}{flag}") == stopped(1, message)
+      }
+    })
   })
 }
 
@@ -361,33 +362,33 @@ test "no route, a malformed one, or two for one destination is a mistake" with s
 test "a refusal exits with 1, and changes nothing" with scenarios {
   with_yard(() => {
     make("track X --max-length 8")
-    before = scenarios.read_file_bytes("y/journal")
-    for (command, message) in [
-      ("y couple IN Q", "Q would be 150 kg, over its weight limit of 120 kg"),
-      ("y cut D X", "X would be 9 cm, over its length limit of 8 cm"),
-      ("y cut Z Q", "there's no car Z"),
-      ("y cut A Z", "there's no train or track Z"),
-      ("y bill Z CHI", "there's no car Z"),
-      ("y unbill Z", "there's no car Z"),
-      ("y weigh Z 10", "there's no car Z"),
-      ("y tally Z", "there's no train or track Z"),
-      ("y couple IN IN", "IN can't be coupled to itself"),
-      ("y couple Q IN", "Q has no cars"),
-      ("y move A B Q --behind C", "C isn't on Q"),
-      ("y move A C IN --behind C", "C is one of the cars that would move"),
-      ("y track Q", "there's already a train or track Q"),
-      ("y remove IN", "IN still has cars"),
-      ("y depart IN", "IN is a track, and only a train can depart"),
-      ("y init", "there's already a yard in that folder"),
-      ("z lines", "there's no yard in that folder"),
-    ] {
-      expect run_command(command) == stopped(1, message)
-    }
+    expect_no_change(() => {
+      for (command, message) in [
+        ("y couple IN Q", "Q would be 150 kg, over its weight limit of 120 kg"),
+        ("y cut D X", "X would be 9 cm, over its length limit of 8 cm"),
+        ("y cut Z Q", "there's no car Z"),
+        ("y cut A Z", "there's no train or track Z"),
+        ("y bill Z CHI", "there's no car Z"),
+        ("y unbill Z", "there's no car Z"),
+        ("y weigh Z 10", "there's no car Z"),
+        ("y tally Z", "there's no train or track Z"),
+        ("y couple IN IN", "IN can't be coupled to itself"),
+        ("y couple Q IN", "Q has no cars"),
+        ("y move A B Q --behind C", "C isn't on Q"),
+        ("y move A C IN --behind C", "C is one of the cars that would move"),
+        ("y track Q", "there's already a train or track Q"),
+        ("y remove IN", "IN still has cars"),
+        ("y depart IN", "IN is a track, and only a train can depart"),
+        ("y init", "there's already a yard in that folder"),
+        ("z lines", "there's no yard in that folder"),
+      ] {
+        expect run_command(command) == stopped(1, message)
+      }
 
-    expect run_command("y arrive Q", input: "F 1 1\nA 1 1\n")
-      == stopped(1, "A is already in the yard")
-    expect run_command("y arrive Q", input: "F 1 1\nF 1 1\n") == stopped(1, "F is listed twice")
-    expect scenarios.read_file_bytes("y/journal") == before
+      expect run_command("y arrive Q", input: "F 1 1\nA 1 1\n")
+        == stopped(1, "A is already in the yard")
+      expect run_command("y arrive Q", input: "F 1 1\nF 1 1\n") == stopped(1, "F is listed twice")
+    })
   })
 }
 
@@ -513,7 +514,7 @@ test "so do two who find that a power cut has lost the receipt" with scenarios {
   second = each("y where C20", "y cut C30 Q")
   with_yard(() => {
     fill_yard()
-    scenarios.write_file("y/pages", "")
+    put_pages("y", "")
     check_concurrent("y list IN", second, reads: reads)
   })
 }
@@ -537,24 +538,26 @@ test "a crash doesn't stop the yard because of a train's limits" with scenarios 
 
 test "damage to the journal is reported, and the journal is left as it was" with scenarios {
   with_yard(() => {
-    var bytes = scenarios.read_file_bytes("y/journal") else panic("a yard has a journal")
+    var bytes = files_in("y").journal
     bytes[2000] ^= 1
-    scenarios.write_file("y/journal", bytes)
-    expect run_command(each("y lines", "y track X"))
-      == stopped(3, "the yard is damaged: change 2 in the journal can't be read")
-    expect scenarios.read_file_bytes("y/journal") == bytes
+    put_journal("y", bytes)
+    expect_no_change(() => {
+      expect run_command(each("y lines", "y track X"))
+        == stopped(3, "the yard is damaged: change 2 in the journal can't be read")
+    })
   })
 }
 
 test "changes that were done aren't dropped with the end of the journal" with scenarios {
   with_yard(() => {
     for number in 1..=8 { make("track X{number}") }
-    var bytes = scenarios.read_file_bytes("y/journal") else panic("a yard has a journal")
+    var bytes = files_in("y").journal
     bytes[bytes.size - 4096..].fill(0)
-    scenarios.write_file("y/journal", bytes)
-    expect run_command(each("y check", "y lines", "y track X"))
-      == stopped(3, "the yard is damaged: change 10 in the journal can't be read")
-    expect scenarios.read_file_bytes("y/journal") == bytes
+    put_journal("y", bytes)
+    expect_no_change(() => {
+      expect run_command(each("y check", "y lines", "y track X"))
+        == stopped(3, "the yard is damaged: change 10 in the journal can't be read")
+    })
   })
 }
 
@@ -578,9 +581,9 @@ test "a change stands if the disk fills up in the checkpoint after it" with scen
 test "a damaged page is reported by each command that needs it" with scenarios {
   with_yard(() => {
     make("arrive IN", long_manifest())
-    var bytes = scenarios.read_file_bytes("y/pages") else panic("a yard has a page file")
+    var bytes = files_in("y").pages
     bytes[6 * 512 + 40] ^= 1  // Page 5 is the leaf that has A to E.
-    scenarios.write_file("y/pages", bytes)
+    put_pages("y", bytes)
     for command in ["where B", "list IN", "cut C Q", "check"] {
       expect run_command("y {command}")
         == stopped(3, "the yard is damaged: page 5 fails its checksum")
@@ -655,9 +658,9 @@ test "whenever its folder is replaced, a command works on one yard" with scenari
   // Even a question copies a journal that has a record with no receipt.
   has_receipt = each(true, false)
   with_yard(() => {
-    earlier = Files { pages: files_in("y").pages, journal: none }
+    earlier = files_in("y")
     make("track OUT")
-    if not has_receipt { replacements.put_files("y", earlier) }
+    if not has_receipt { put_pages("y", earlier.pages) }
     check_one_yard(command, input, ["y lines", "y list IN", "y check"], other_yard(), how)
   })
 }
@@ -700,13 +703,15 @@ test "wherever input is cut, it's taken only if it ends between rows" with scena
     before = files_in("y")
     for size in 4..=input.text.size {
       kept = input.text.bytes[..size]
-      result = run_command(input.command, input: kept)
       if kept.ends_with("\n") {
-        expect result.exit_code == 0 and files_in("y") != before
-        replacements.put_files("y", before)
+        expect run_command(input.command, input: kept).exit_code == 0
+        expect files_in("y") != before
+        put_files("y", before)
       } else {
-        expect result == cut_off(kept.count(byte => byte == '\n') + 1)
-        expect files_in("y") == before
+        last_row = kept.count(byte => byte == '\n') + 1
+        expect_no_change(() => {
+          expect run_command(input.command, input: kept) == cut_off(last_row)
+        })
       }
     }
   })
@@ -723,13 +728,13 @@ test "input with no rows is an empty plan, and a manifest with no cars" with sce
 test "an option that's given twice is a mistake, by hand or in a plan" with scenarios {
   with_yard(() => {
     make("run", "track T1\ntrack T2\n")
-    before = files_in("y")
-    expect run_command("y sort IN CHI=T1 --rest NOPE --rest T2")
-      == stopped(2, "--rest was given twice (see --help)")
+    expect_no_change(() => {
+      expect run_command("y sort IN CHI=T1 --rest NOPE --rest T2")
+        == stopped(2, "--rest was given twice (see --help)")
 
-    plan = "cut B T1\ntrain R --max-weight=5 --max-length 9000 --max-weight 900000\n"
-    expect run_command("y run", input: plan) == stopped(2, "row 2: --max-weight was given twice")
-    expect files_in("y") == before
+      plan = "cut B T1\ntrain R --max-weight=5 --max-length 9000 --max-weight 900000\n"
+      expect run_command("y run", input: plan) == stopped(2, "row 2: --max-weight was given twice")
+    })
   })
 }
 
@@ -780,15 +785,16 @@ test "no option of any command can be repeated, in either spelling" with scenari
         tried.add("{words.cut(' ').0} {name}")
         others = options.filter(other => other != option).join(" ")
         expect run_command("y {words} {option} {others}").exit_code == 0
-        replacements.put_files("y", before)
+        put_files("y", before)
 
         for first in spellings(option) {
           for second in spellings(option) {
             command = "{words} {first} {others} {second}"
-            expect run_command("y {command}") == stopped(2, "{name} was given twice (see --help)")
-            expect run_command("y run", input: "reverse IN\n{command}\n")
-              == stopped(2, "row 2: {name} was given twice")
-            expect files_in("y") == before
+            expect_no_change(() => {
+              expect run_command("y {command}") == stopped(2, "{name} was given twice (see --help)")
+              expect run_command("y run", input: "reverse IN\n{command}\n")
+                == stopped(2, "row 2: {name} was given twice")
+            })
           }
         }
       }
@@ -816,7 +822,7 @@ test "another yard's page file is refused, though it has as many pages and chang
       }
     }
 
-    replacements.put_files("west", Files { pages: files_in("east").pages, journal: none })
+    put_pages("west", files_in("east").pages)
     for words in ["lines", "check"] { expect run_command("west {words}") == mixed_up() }
   })
 }
@@ -835,15 +841,15 @@ test "every command refuses the files of two yards, even if one is old, and chan
       Files { ..own, journal: copy old_journal },
     )
 
-    replacements.put_files("y", mixed)
-    for write in Write.all {
-      expect run_command(write.command, input: write.input.bytes) == mixed_up()
-    }
+    put_files("y", mixed)
+    expect_no_change(() => {
+      for write in Write.all {
+        expect run_command(write.command, input: write.input.bytes) == mixed_up()
+      }
 
-    for command in reads + ["y init", "y tally IN", "y ahead B", "y sort IN CHI=Q --dry-run"] {
-      expect run_command(command) == mixed_up()
-    }
-
-    expect files_in("y") == mixed
+      for command in reads + ["y init", "y tally IN", "y ahead B", "y sort IN CHI=Q --dry-run"] {
+        expect run_command(command) == mixed_up()
+      }
+    })
   })
 }

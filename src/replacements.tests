@@ -3,22 +3,9 @@ import file_details
 import io
 import sim
 import server/scenarios { main_host, run_command }
+import ./yard_files { Files, files_in, has_yard, put_files }
 
 pub type Replacement = moved_aside | removed | link_repointed
-
-pub data Files { pages: List<u8>?, journal: List<u8>? }
-
-pub fn files_in(folder: Str) -> Files {
-  Files {
-    pages: scenarios.read_file_bytes("{folder}/pages"),
-    journal: scenarios.read_file_bytes("{folder}/journal"),
-  }
-}
-
-pub fn put_files(folder: Str, files: Files) {
-  if files.pages is some(bytes) { scenarios.write_file("{folder}/pages", bytes) }
-  if files.journal is some(bytes) { scenarios.write_file("{folder}/journal", bytes) }
-}
 
 // The command works on the folder y, and `other` is the yard that takes its place. The command has
 // to leave that alone, and do to its own just what it does undisturbed, which `reads` show. Only if
@@ -34,7 +21,7 @@ pub fn check_one_yard(
   how: Replacement,
   opening: Int = 1,
 ) {
-  own = files_in("y")
+  own: Files? = if has_yard("y") { files_in("y") } else { none }
   undisturbed = run_command(command, input: input.bytes)
   shown = reads.map(words => run_command(words))
   expect undisturbed.exit_code == 0
@@ -71,7 +58,8 @@ pub fn check_one_yard(
   expect operation > opening + 5
 }
 
-fn set_up(own: Files, other: Files, how: Replacement) {
+// `own` is none for a command that starts with an empty folder.
+fn set_up(own: Files?, other: Files, how: Replacement) {
   main_host().run_function(() => {
     io.remove_tree("y")
     io.remove_tree("own")
@@ -84,7 +72,10 @@ fn set_up(own: Files, other: Files, how: Replacement) {
     }
   })
 
-  put_files(if how is :link_repointed { "own" } else { "y" }, own)
+  if own is some(files) {
+    put_files(if how is :link_repointed { "own" } else { "y" }, files)
+  }
+
   put_files("other", other)
 }
 
