@@ -45,7 +45,7 @@ data Options { folder: cli.File, command: Command }
 
 Options is cli.Cli { folder as "FOLDER", command as "COMMAND" }
 
-fn main() -> u8 {
+pub fn main() -> u8 {
   commands.refuse_repeats(Env.args().map(word => word[..])) catch repeated {
     return cli.report(cli.invalid("yard", system.unquoted_line(repeated.message)))
   }

@@ -1,45 +1,12 @@
 // These tests run the real main on a simulated machine.
 import io
 import server/scenarios { CommandResult, check_all_or_nothing, check_concurrent, run_command }
+import ./clerk {
+  Write, consist, fill_yard, long_manifest, make, new_yard, output, reads, stopped, with_empty_yard,
+  with_no_yard, with_yard,
+}
 import ./replacements { Replacement, check_one_yard }
 import ./yard_files { Files, expect_no_change, files_in, put_files, put_journal, put_pages }
-
-const manifest = "# name kg cm\nA 10 1\nB 20 2 backward\n\nC 30 3\nD 40 4\nE 50 5\n"
-
-// Runs a command that has to succeed, and returns what it prints.
-fn output(command: Str, input: Str = "") -> Text {
-  result = run_command("y {command}", input: input.bytes)
-  expect result.exit_code == 0 and result.stderr == ""
-  result.stdout
-}
-
-fn make(command: Str, input: Str = "") { expect output(command, input).starts_with("done: ") }
-
-fn stopped(exit_code: Int, message: Str) -> CommandResult {
-  CommandResult { exit_code, stderr: "yard: {message}\n" }
-}
-
-// Track IN has cars A to E. Train Q is empty.
-fn with_yard(scene: fn()) {
-  scenarios.run(main, autostart: false, () => {
-    expect output("init") == ""
-    make("track IN")
-    make("train Q --max-weight 120 --max-length 100")
-    make("arrive IN", manifest)
-    scene()
-  })
-}
-
-// A line's cars, with a quote after each one that faces backward.
-fn consist(line: Str) -> Text {
-  output("list {line}")
-    .lines()
-    .map(row => {
-      words = row.words().list()
-      if words[4] == "backward" { "{words[1]}'" } else { "{words[1]}" }
-    })
-    .join(" ")
-}
 
 test "each maneuver" with scenarios {
   with_yard(() => {
@@ -63,8 +30,7 @@ test "each maneuver" with scenarios {
 }
 
 test "a plan takes every maneuver, and can fill a train right up to both limits" with scenarios {
-  scenarios.run(main, autostart: false, () => {
-    expect output("init") == ""
+  with_empty_yard(() => {
     lines = """
       track IN
       track T1 --max-length 3000
@@ -166,8 +132,7 @@ test "bill sets or replaces a destination, and unbill clears it, by hand or in a
 }
 
 test "weigh replaces a car's weight and nothing else, by hand or in a plan" with scenarios {
-  scenarios.run(main, autostart: false, () => {
-    expect output("init") == ""
+  with_empty_yard(() => {
     expect output("run", "track IN\ntrain Q1 --max-weight 900000 --max-length 9000\n")
       == "done: 3 pages written\n".repeat(2)
     arriving = """
@@ -276,8 +241,7 @@ const inbound = """
   """
 
 test "inbound cars are tallied, tried in a dry run, billed and sorted in a plan" with scenarios {
-  scenarios.run(main, autostart: false, () => {
-    expect output("init") == ""
+  with_empty_yard(() => {
     lines = """
       track IN
       track T1 --max-length 5000
@@ -444,33 +408,6 @@ test "a plan with a mistake in any row changes nothing" with scenarios {
   })
 }
 
-// Gives IN a tree of several pages, puts cars in Q, and bills some for a sort to Q and OUT.
-fn fill_yard() {
-  make("arrive IN", List.filled_by(40, at => "C{at} 1 1\n").join(""))
-  make("move C3 C22 Q")
-  make("run", "track OUT\nbill B CHI\nbill D CHI\nbill E CHI\nbill C0 KC\n")
-}
-
-const reads: List<Text> = [
-  "y lines", "y list IN", "y list Q", "y list OUT", "y where C20", "y check",
-]
-
-// Each kind of change, with its input.
-table Write | command: Str | input: Str = "" {
-  cut       | "y cut C30 Q --head"
-  couple    | "y couple Q IN --behind B --turn"
-  move      | "y move C5 C20 IN --behind C25"
-  reverse   | "y reverse Q"
-  turn      | "y turn B C33"
-  bill      | "y bill C30 CHI"
-  weigh     | "y weigh C10 70"
-  sort      | "y sort IN CHI=Q,OUT KC=Q"
-  depart    | "y depart Q"
-  arrive    | "y arrive Q" | "F 1 1\nG 2 2\n"
-  track     | "y track X"
-  plan      | "y run"      | "cut C21 IN\n"
-}
-
 // Until the first checkpoint, the page file has only the receipt, which a fault may leave behind.
 const unsynced: List<Text> = ["y/pages"]
 
@@ -489,7 +426,7 @@ test "through a kill, a power cut or a failing disk, a change is whole or absent
 }
 
 test "whatever fails, init makes a whole yard or none" with scenarios {
-  scenarios.run(main, autostart: false, () => check_all_or_nothing("y init", reads: ["y check"]))
+  with_no_yard(() => check_all_or_nothing("y init", reads: ["y check"]))
 }
 
 test "two clerks at once act as if one went after the other" with scenarios {
@@ -510,7 +447,7 @@ test "two clerks at once act as if one went after the other" with scenarios {
   })
 }
 
-test "so do two who find that a power cut has lost the receipt" with scenarios {
+test "two clerks who both find the receipt lost act as if one went after the other" with scenarios {
   second = each("y where C20", "y cut C30 Q")
   with_yard(() => {
     fill_yard()
@@ -520,9 +457,7 @@ test "so do two who find that a power cut has lost the receipt" with scenarios {
 }
 
 test "two inits at once make one yard" with scenarios {
-  scenarios.run(main, autostart: false, () => check_concurrent("y init", "y init", reads: [
-    "y check",
-  ]))
+  with_no_yard(() => check_concurrent("y init", "y init", reads: ["y check"]))
 }
 
 // In its page, this train's limits and the zeros after them are the bytes of a journal record.
@@ -561,9 +496,6 @@ test "changes that were done aren't dropped with the end of the journal" with sc
   })
 }
 
-// Enough cars to fill the journal, so that a checkpoint follows their arrival.
-fn long_manifest() -> Text { List.filled_by(12_000, at => "C{at} 1 1\n").join("") }
-
 test "a change stands if the disk fills up in the checkpoint after it" with scenarios {
   with_yard(() => {
     scenarios.main_host().edit_disk(disk => disk.free_bytes = 1_600_000)
@@ -596,10 +528,7 @@ test "a damaged page is reported by each command that needs it" with scenarios {
 test "a command keeps to its yard if a backup is restored while its input comes" with scenarios {
   (command, input) = each(("y arrive IN", "F 1 1\n"), ("y run", "weigh A 11\n"))
   with_yard(() => {
-    for words in ["z init", "z track IN", "z arrive IN"] {
-      expect run_command(words, input: "A 7 7\n").exit_code == 0
-    }
-
+    new_yard("z", "A 7 7\n")
     process = scenarios.start_command(command)
     scenarios.wait(1s)
     scenarios.main_host().run_function(() => {
@@ -617,7 +546,7 @@ test "a command keeps to its yard if a backup is restored while its input comes"
 
 test "input that's begun before there's a yard goes to the one that's made meanwhile"
     with scenarios {
-  scenarios.run(main, autostart: false, () => {
+  with_no_yard(() => {
     expect run_command("y run", input: "fly\n").exit_code == 2
     expect run_command("y run", input: "track A\n") == stopped(1, "there's no yard in that folder")
 
@@ -633,14 +562,7 @@ test "input that's begun before there's a yard goes to the one that's made meanw
 
 // Makes a yard z with the lines and cars that `with_yard` gives y, but with other weights.
 fn other_yard() -> Files {
-  for (words, input) in [
-    ("init", ""),
-    ("run", "track IN\ntrain Q --max-weight 120 --max-length 100\n"),
-    ("arrive IN", "A 1 1\nB 2 2 backward\nC 3 3\nD 4 4\nE 5 5\n"),
-  ] {
-    expect run_command("z {words}", input: input.bytes).exit_code == 0
-  }
-
+  new_yard("z", "A 1 1\nB 2 2 backward\nC 3 3\nD 4 4\nE 5 5\n")
   files_in("z")
 }
 
@@ -665,9 +587,10 @@ test "whenever its folder is replaced, a command works on one yard" with scenari
   })
 }
 
-test "so does init" with scenarios {
+test "whenever its folder is replaced, init makes one yard and leaves the other alone"
+    with scenarios {
   how = each(Replacement.all)
-  scenarios.run(main, autostart: false, () => {
+  with_no_yard(() => {
     // It has to see that the folder exists, and is durable, before it can open it.
     check_one_yard("y init", "", ["y check"], other_yard(), how, opening: 6)
   })
@@ -678,8 +601,7 @@ fn cut_off(row: Int) -> CommandResult {
 }
 
 test "a plan or a manifest that's cut off in its last row changes nothing" with scenarios {
-  scenarios.run(main, autostart: false, () => {
-    expect output("init") == ""
+  with_empty_yard(() => {
     expect output("run", "track IN\r\ntrack T1\ntrack T2\n# end\n")
       == "done: 3 pages written\n".repeat(3)
     expect output("arrive IN", "C1 40000 1800 to CHI\r\nC2 50000 1700\r\n")
@@ -814,14 +736,9 @@ fn mixed_up() -> CommandResult {
 }
 
 test "another yard's page file is refused, though it has as many pages and changes" with scenarios {
-  scenarios.run(main, autostart: false, () => {
-    for (folder, kg) in [("east", 1), ("west", 2)] {
-      cars = List.filled_by(12_000, at => "C{at} {kg} 1\n").join("")
-      for words in ["init", "track IN", "arrive IN"] {
-        expect run_command("{folder} {words}", input: cars.bytes).exit_code == 0
-      }
-    }
-
+  with_no_yard(() => {
+    new_yard("east", long_manifest(kg: 1))
+    new_yard("west", long_manifest(kg: 2))
     put_pages("west", files_in("east").pages)
     for words in ["lines", "check"] { expect run_command("west {words}") == mixed_up() }
   })
