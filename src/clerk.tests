@@ -2,6 +2,7 @@
 // another folder, its yard is in y.
 import server/scenarios { CommandResult, run_command }
 import ./main as program
+import ./yard_files { Files, files_in }
 
 pub fn with_no_yard(scene: fn()) { scenarios.run(program.main, autostart: false, scene) }
 
@@ -26,6 +27,12 @@ pub fn new_yard(folder: Str, manifest: Str) {
   make("track IN", folder: folder)
   make("train Q --max-weight 120 --max-length 100", folder: folder)
   make("arrive IN", manifest, folder)
+}
+
+// Makes a yard z with the lines and cars that `with_yard` gives y, but with other weights.
+pub fn other_yard() -> Files {
+  new_yard("z", "A 1 1\nB 2 2 backward\nC 3 3\nD 4 4\nE 5 5\n")
+  files_in("z")
 }
 
 // Enough cars to fill the journal, so that a checkpoint follows their arrival.

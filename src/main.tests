@@ -1,12 +1,61 @@
 // These tests run the real main on a simulated machine.
-import io
-import server/scenarios { CommandResult, check_all_or_nothing, check_concurrent, run_command }
-import ./clerk {
-  Write, consist, fill_yard, long_manifest, make, new_yard, output, reads, stopped, with_empty_yard,
-  with_no_yard, with_yard,
+import server/scenarios { CommandResult, run_command }
+import ./clerk { consist, make, output, stopped, with_empty_yard, with_yard }
+import ./yard_files { expect_no_change, files_in, put_files }
+
+const bad_weight = "KG has to be a whole number of kilograms, from 1 to 10000000 (see --help)"
+
+const inbound = """
+  A1 80000 1800 to CHI
+  A2 70000 1800 forward to CHI
+  A3 60000 2000 backward to CHI
+  K1 50000 1500 to KC
+  D1 90000 1700 to DEN
+  X1 30000 1500
+  D2 60000 1700 backward to DEN
+  A4 40000 1400 to CHI
+  S1 20000 1600 to SEA
+
+  """
+
+fn cut_off(row: Int) -> CommandResult {
+  stopped(2, "row {row}: it has no newline and may be cut off")
 }
-import ./replacements { Replacement, check_one_yard }
-import ./yard_files { Files, expect_no_change, files_in, put_files, put_journal, put_pages }
+
+// Each input has every kind of row and ending, and a byte-order mark.
+table Input | command: Str  | text: Str {
+  plan      | "y run"       | "\u{feff}weigh A 95\r\n# é\r\n\n \t\nmove B C Q --turn\n\r\nbill A CHI\n"
+  manifest  | "y arrive IN" | "\u{feff}F 82 18 to CHI\r\n# é\r\n\n \t\nG 1 10 backward\n\r\nH 1 10\n"
+}
+
+// Commands, each with options that it can take all at once.
+const commands_with_options: List<(Text, List<Text>)> = [
+  ("train R", ["--max-weight 5", "--max-length 5"]),
+  ("track R", ["--max-length 5"]),
+  ("cut E Q", ["--head", "--turn"]),
+  ("cut E IN", ["--behind A"]),
+  ("couple Q IN", ["--head", "--turn"]),
+  ("couple Q IN", ["--behind A"]),
+  ("move C D Q", ["--head", "--turn"]),
+  ("move C D IN", ["--behind A"]),
+  ("sort IN CHI=Q", ["--rest OUT"]),
+  ("sort IN CHI=Q", ["--rest OUT", "--dry-run"]),
+  ("ahead E", ["-n 2"]),
+  ("list IN", ["--from 2", "-n 2"]),
+]
+
+fn spellings(option: Str) -> List<Text> {
+  (name, some(value)) = option.cut(' ') else return [option]
+  [option, if name.starts_with("--") { "{name}={value}" } else { "{name}{value}" }]
+}
+
+// The first word of each indented row of a help text.
+fn listed_in_help(words: Str) -> List<Text> {
+  rows = output("{words} --help")
+  rows.lines()
+    .filter(row => row.starts_with("  ") and not row.contains("--help"))
+    .map(row => "{row.trim().cut(' ').0}")
+}
 
 test "each maneuver" with scenarios {
   with_yard(() => {
@@ -164,8 +213,6 @@ test "weigh replaces a car's weight and nothing else, by hand or in a plan" with
   })
 }
 
-const bad_weight = "KG has to be a whole number of kilograms, from 1 to 10000000 (see --help)"
-
 test "weigh takes just the weights that a manifest does" with scenarios {
   with_yard(() => {
     for kg in ["0", "-1", "+5", "1.5", "1e3", "1,000", "5kg", "10000001", "9".repeat(20)] {
@@ -226,19 +273,6 @@ test "a tally has each destination in ASCII order, and then the cars with none" 
     expect output("tally Q") == "{billed}no destination: 2 cars, 30 kg, 3 cm\n"
   })
 }
-
-const inbound = """
-  A1 80000 1800 to CHI
-  A2 70000 1800 forward to CHI
-  A3 60000 2000 backward to CHI
-  K1 50000 1500 to KC
-  D1 90000 1700 to DEN
-  X1 30000 1500
-  D2 60000 1700 backward to DEN
-  A4 40000 1400 to CHI
-  S1 20000 1600 to SEA
-
-  """
 
 test "inbound cars are tallied, tried in a dry run, billed and sorted in a plan" with scenarios {
   with_empty_yard(() => {
@@ -408,198 +442,6 @@ test "a plan with a mistake in any row changes nothing" with scenarios {
   })
 }
 
-// Until the first checkpoint, the page file has only the receipt, which a fault may leave behind.
-const unsynced: List<Text> = ["y/pages"]
-
-test "through a kill, a power cut or a failing disk, a change is whole or absent" with scenarios {
-  set_time_limit(300s)
-  write = each(Write.all)
-  with_yard(() => {
-    fill_yard()
-    check_all_or_nothing(
-      write.command,
-      input: write.input.bytes,
-      reads: reads,
-      ignored_files: unsynced,
-    )
-  })
-}
-
-test "whatever fails, init makes a whole yard or none" with scenarios {
-  with_no_yard(() => check_all_or_nothing("y init", reads: ["y check"]))
-}
-
-test "two clerks at once act as if one went after the other" with scenarios {
-  (first, second) = each(
-    ("y cut C30 Q", "y move C5 C20 IN"),
-    ("y move D E Q", "y move A B Q"),  // Either fits in Q, but not both.
-    ("y couple Q IN", "y list IN"),
-    ("y sort IN CHI=Q,OUT", "y move E E Q"),  // The move takes some of the sort's room.
-    ("y sort IN CHI=Q,OUT", "y sort IN CHI=OUT KC=Q"),
-    ("y sort IN CHI=Q,OUT --dry-run", "y bill C CHI"),
-    ("y weigh C5 60", "y weigh C20 60"),  // Q has room for either weight, but not both.
-    ("y weigh E 101", "y move E E Q"),    // E only fits in Q at its old weight.
-    ("y where C20", "y depart Q"),
-  )
-  with_yard(() => {
-    fill_yard()
-    check_concurrent(first, second, reads: reads)
-  })
-}
-
-test "two clerks who both find the receipt lost act as if one went after the other" with scenarios {
-  second = each("y where C20", "y cut C30 Q")
-  with_yard(() => {
-    fill_yard()
-    put_pages("y", "")
-    check_concurrent("y list IN", second, reads: reads)
-  })
-}
-
-test "two inits at once make one yard" with scenarios {
-  with_no_yard(() => check_concurrent("y init", "y init", reads: ["y check"]))
-}
-
-// In its page, this train's limits and the zeros after them are the bytes of a journal record.
-test "a crash doesn't stop the yard because of a train's limits" with scenarios {
-  with_yard(() => {
-    check_all_or_nothing(
-      "y train T --max-weight 2270665487570698176 --max-length 32",
-      reads: ["y lines", "y check"],
-      ignored_files: unsynced,
-    )
-  })
-}
-
-test "damage to the journal is reported, and the journal is left as it was" with scenarios {
-  with_yard(() => {
-    var bytes = files_in("y").journal
-    bytes[2000] ^= 1
-    put_journal("y", bytes)
-    expect_no_change(() => {
-      expect run_command(each("y lines", "y track X"))
-        == stopped(3, "the yard is damaged: change 2 in the journal can't be read")
-    })
-  })
-}
-
-test "changes that were done aren't dropped with the end of the journal" with scenarios {
-  with_yard(() => {
-    for number in 1..=8 { make("track X{number}") }
-    var bytes = files_in("y").journal
-    bytes[bytes.size - 4096..].fill(0)
-    put_journal("y", bytes)
-    expect_no_change(() => {
-      expect run_command(each("y check", "y lines", "y track X"))
-        == stopped(3, "the yard is damaged: change 10 in the journal can't be read")
-    })
-  })
-}
-
-test "a change stands if the disk fills up in the checkpoint after it" with scenarios {
-  with_yard(() => {
-    scenarios.main_host().edit_disk(disk => disk.free_bytes = 1_600_000)
-    arrival = run_command("y arrive IN", input: long_manifest().bytes)
-    expect arrival.exit_code == 0 and arrival.stdout.starts_with("done: ")
-    expect arrival.stderr.starts_with("yard: the journal couldn't be emptied, but nothing is lost")
-    expect run_command("y reverse IN").exit_code == 3
-
-    scenarios.main_host().edit_disk(disk => disk.free_bytes = 100_000_000)
-    make("reverse IN")
-    expect output("list IN -n 1") == "1 C11999 1 1 backward\n"
-  })
-}
-
-test "a damaged page is reported by each command that needs it" with scenarios {
-  with_yard(() => {
-    make("arrive IN", long_manifest())
-    var bytes = files_in("y").pages
-    bytes[6 * 512 + 40] ^= 1  // Page 5 is the leaf that has A to E.
-    put_pages("y", bytes)
-    for command in ["where B", "list IN", "cut C Q", "check"] {
-      expect run_command("y {command}")
-        == stopped(3, "the yard is damaged: page 5 fails its checksum")
-    }
-
-    expect output("where C9000").starts_with("C9000 is car 9006 of 12005")
-  })
-}
-
-test "a command keeps to its yard if a backup is restored while its input comes" with scenarios {
-  (command, input) = each(("y arrive IN", "F 1 1\n"), ("y run", "weigh A 11\n"))
-  with_yard(() => {
-    new_yard("z", "A 7 7\n")
-    process = scenarios.start_command(command)
-    scenarios.wait(1s)
-    scenarios.main_host().run_function(() => {
-      io.rename("y", "old")
-      io.rename("z", "y")
-    })
-
-    process.type_text(input)
-    process.close_input()
-    expect process.wait_for_exit(1m) == 0
-    expect output("list IN") == "1 A 7 7 forward\n"
-    expect run_command("old lines").stdout.contains(" 151 kg")
-  })
-}
-
-test "input that's begun before there's a yard goes to the one that's made meanwhile"
-    with scenarios {
-  with_no_yard(() => {
-    expect run_command("y run", input: "fly\n").exit_code == 2
-    expect run_command("y run", input: "track A\n") == stopped(1, "there's no yard in that folder")
-
-    process = scenarios.start_command("y run")
-    scenarios.wait(1s)
-    expect output("init") == ""
-    process.type_text("track A\n")
-    process.close_input()
-    expect process.wait_for_exit(1m) == 0
-    expect output("lines") == "track A: 0 cars, 0 kg, 0 cm\n"
-  })
-}
-
-// Makes a yard z with the lines and cars that `with_yard` gives y, but with other weights.
-fn other_yard() -> Files {
-  new_yard("z", "A 1 1\nB 2 2 backward\nC 3 3\nD 4 4\nE 5 5\n")
-  files_in("z")
-}
-
-test "whenever its folder is replaced, a command works on one yard" with scenarios {
-  set_time_limit(300s)
-  how = each(Replacement.all)
-  (command, input) = each(
-    ("y weigh A 7", ""),
-    ("y arrive Q", "F 1 1\n"),
-    ("y run", "cut E Q\nreverse IN\n"),
-    ("y list IN", ""),
-    ("y sort IN CHI=Q --rest OUT --dry-run", ""),
-  )
-
-  // Even a question copies a journal that has a record with no receipt.
-  has_receipt = each(true, false)
-  with_yard(() => {
-    earlier = files_in("y")
-    make("track OUT")
-    if not has_receipt { put_pages("y", earlier.pages) }
-    check_one_yard(command, input, ["y lines", "y list IN", "y check"], other_yard(), how)
-  })
-}
-
-test "whenever its folder is replaced, init makes one yard and leaves the other alone"
-    with scenarios {
-  how = each(Replacement.all)
-  with_no_yard(() => {
-    // It has to see that the folder exists, and is durable, before it can open it.
-    check_one_yard("y init", "", ["y check"], other_yard(), how, opening: 6)
-  })
-}
-
-fn cut_off(row: Int) -> CommandResult {
-  stopped(2, "row {row}: it has no newline and may be cut off")
-}
-
 test "a plan or a manifest that's cut off in its last row changes nothing" with scenarios {
   with_empty_yard(() => {
     expect output("run", "track IN\r\ntrack T1\ntrack T2\n# end\n")
@@ -611,12 +453,6 @@ test "a plan or a manifest that's cut off in its last row changes nothing" with 
     expect run_command("y arrive IN", input: "N0 70000 1500\n\nN1 82000 18") == cut_off(3)
     expect output("list IN") == "1 C1 40000 1800 forward to CHI\n2 C2 50000 1700 forward\n"
   })
-}
-
-// Each input has every kind of row and ending, and a byte-order mark.
-table Input | command: Str  | text: Str {
-  plan      | "y run"       | "\u{feff}weigh A 95\r\n# é\r\n\n \t\nmove B C Q --turn\n\r\nbill A CHI\n"
-  manifest  | "y arrive IN" | "\u{feff}F 82 18 to CHI\r\n# é\r\n\n \t\nG 1 10 backward\n\r\nH 1 10\n"
 }
 
 test "wherever input is cut, it's taken only if it ends between rows" with scenarios {
@@ -667,35 +503,6 @@ test "a negative number that's given twice isn't taken for an option" with scena
   })
 }
 
-// Commands, each with options that it can take all at once.
-const commands_with_options: List<(Text, List<Text>)> = [
-  ("train R", ["--max-weight 5", "--max-length 5"]),
-  ("track R", ["--max-length 5"]),
-  ("cut E Q", ["--head", "--turn"]),
-  ("cut E IN", ["--behind A"]),
-  ("couple Q IN", ["--head", "--turn"]),
-  ("couple Q IN", ["--behind A"]),
-  ("move C D Q", ["--head", "--turn"]),
-  ("move C D IN", ["--behind A"]),
-  ("sort IN CHI=Q", ["--rest OUT"]),
-  ("sort IN CHI=Q", ["--rest OUT", "--dry-run"]),
-  ("ahead E", ["-n 2"]),
-  ("list IN", ["--from 2", "-n 2"]),
-]
-
-fn spellings(option: Str) -> List<Text> {
-  (name, some(value)) = option.cut(' ') else return [option]
-  [option, if name.starts_with("--") { "{name}={value}" } else { "{name}{value}" }]
-}
-
-// The first word of each indented row of a help text.
-fn listed_in_help(words: Str) -> List<Text> {
-  rows = output("{words} --help")
-  rows.lines()
-    .filter(row => row.starts_with("  ") and not row.contains("--help"))
-    .map(row => "{row.trim().cut(' ').0}")
-}
-
 test "no option of any command can be repeated, in either spelling" with scenarios {
   with_yard(() => {
     make("run", "track OUT\ncut E Q\n")
@@ -728,45 +535,5 @@ test "no option of any command can be repeated, in either spelling" with scenari
         expect tried.has("{command} {name}")
       }
     }
-  })
-}
-
-fn mixed_up() -> CommandResult {
-  stopped(3, "the yard is damaged: the page file and the journal don't belong together")
-}
-
-test "another yard's page file is refused, though it has as many pages and changes" with scenarios {
-  with_no_yard(() => {
-    new_yard("east", long_manifest(kg: 1))
-    new_yard("west", long_manifest(kg: 2))
-    put_pages("west", files_in("east").pages)
-    for words in ["lines", "check"] { expect run_command("west {words}") == mixed_up() }
-  })
-}
-
-// A yard that a build from before ids wrote.
-const old_pages: [u8] = embed "../test/old_yard/pages"
-const old_journal: [u8] = embed "../test/old_yard/journal"
-
-test "every command refuses the files of two yards, even if one is old, and changes neither"
-    with scenarios {
-  with_yard(() => {
-    own = files_in("y")
-    mixed = each(
-      Files { ..own, pages: other_yard().pages },
-      Files { ..own, pages: copy old_pages },
-      Files { ..own, journal: copy old_journal },
-    )
-
-    put_files("y", mixed)
-    expect_no_change(() => {
-      for write in Write.all {
-        expect run_command(write.command, input: write.input.bytes) == mixed_up()
-      }
-
-      for command in reads + ["y init", "y tally IN", "y ahead B", "y sort IN CHI=Q --dry-run"] {
-        expect run_command(command) == mixed_up()
-      }
-    })
   })
 }
