@@ -56,6 +56,8 @@ pub fn stopped(exit_code: Int, message: Str) -> CommandResult {
   CommandResult { exit_code, stderr: "yard: {message}\n" }
 }
 
+pub const bad_weight = "KG has to be a whole number of kilograms, from 1 to 10000000 (see --help)"
+
 // A line's cars, with a quote after each one that faces backward.
 pub fn consist(line: Str) -> Text {
   output("list {line}")

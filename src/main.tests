@@ -1,9 +1,7 @@
-// These tests run the real main on a simulated machine.
+// What each change and question does and prints, and when it's refused.
 import server/scenarios { CommandResult, run_command }
-import ./clerk { consist, make, output, stopped, with_empty_yard, with_yard }
-import ./yard_files { expect_no_change, files_in, put_files }
-
-const bad_weight = "KG has to be a whole number of kilograms, from 1 to 10000000 (see --help)"
+import ./clerk { bad_weight, consist, make, output, stopped, with_empty_yard, with_yard }
+import ./yard_files { expect_no_change }
 
 const inbound = """
   A1 80000 1800 to CHI
@@ -17,45 +15,6 @@ const inbound = """
   S1 20000 1600 to SEA
 
   """
-
-fn cut_off(row: Int) -> CommandResult {
-  stopped(2, "row {row}: it has no newline and may be cut off")
-}
-
-// Each input has every kind of row and ending, and a byte-order mark.
-table Input | command: Str  | text: Str {
-  plan      | "y run"       | "\u{feff}weigh A 95\r\n# é\r\n\n \t\nmove B C Q --turn\n\r\nbill A CHI\n"
-  manifest  | "y arrive IN" | "\u{feff}F 82 18 to CHI\r\n# é\r\n\n \t\nG 1 10 backward\n\r\nH 1 10\n"
-}
-
-// Commands, each with options that it can take all at once.
-const commands_with_options: List<(Text, List<Text>)> = [
-  ("train R", ["--max-weight 5", "--max-length 5"]),
-  ("track R", ["--max-length 5"]),
-  ("cut E Q", ["--head", "--turn"]),
-  ("cut E IN", ["--behind A"]),
-  ("couple Q IN", ["--head", "--turn"]),
-  ("couple Q IN", ["--behind A"]),
-  ("move C D Q", ["--head", "--turn"]),
-  ("move C D IN", ["--behind A"]),
-  ("sort IN CHI=Q", ["--rest OUT"]),
-  ("sort IN CHI=Q", ["--rest OUT", "--dry-run"]),
-  ("ahead E", ["-n 2"]),
-  ("list IN", ["--from 2", "-n 2"]),
-]
-
-fn spellings(option: Str) -> List<Text> {
-  (name, some(value)) = option.cut(' ') else return [option]
-  [option, if name.starts_with("--") { "{name}={value}" } else { "{name}{value}" }]
-}
-
-// The first word of each indented row of a help text.
-fn listed_in_help(words: Str) -> List<Text> {
-  rows = output("{words} --help")
-  rows.lines()
-    .filter(row => row.starts_with("  ") and not row.contains("--help"))
-    .map(row => "{row.trim().cut(' ').0}")
-}
 
 test "each maneuver" with scenarios {
   with_yard(() => {
@@ -213,22 +172,6 @@ test "weigh replaces a car's weight and nothing else, by hand or in a plan" with
   })
 }
 
-test "weigh takes just the weights that a manifest does" with scenarios {
-  with_yard(() => {
-    for kg in ["0", "-1", "+5", "1.5", "1e3", "1,000", "5kg", "10000001", "9".repeat(20)] {
-      expect run_command("y arrive IN", input: "F {kg} 1\n").exit_code == 2
-      expect run_command("y weigh A {kg}") == stopped(2, bad_weight)
-      expect run_command("y run", input: "weigh A 7\nweigh A {kg}\n").exit_code == 2
-    }
-
-    for words in ["", "A", "A 5 5"] { expect run_command("y weigh {words}").exit_code == 2 }
-    expect output("ahead B") == "1 A 10 1 forward\n"
-
-    make("run", "weigh A 1\nweigh B 10000000\nweigh C 007\n")
-    expect output("ahead D") == "1 A 1 1 forward\n2 B 10000000 2 backward\n3 C 7 3 forward\n"
-  })
-}
-
 test "totals, couplings and sorts go by a car's new weight" with scenarios {
   with_yard(() => {
     make("run", "track X\nbill A CHI\nbill B CHI\nweigh A 101\n")
@@ -338,25 +281,6 @@ test "a sort and its dry run are refused alike, with no switch list and no chang
   })
 }
 
-test "no route, a malformed one, or two for one destination is a mistake" with scenarios {
-  with_yard(() => {
-    for routes in [
-      "--rest Q", "CHI", "CHI=", "=Q", "CHI=Q,", "CHI=,Q", "CHI=Q,,Q", "CHI=Q=Q", "CHI,KC=Q",
-      "CHI=-Q", "CHI=Q KC=Q CHI=Q", "CHI=Z CHI=Q", "CHI=Q --rest", "CHI=Q --rest Q,Q",
-    ] {
-      for result in [
-        run_command("y sort IN {routes}"),
-        run_command("y sort IN --dry-run {routes}"),
-        run_command("y run", input: "cut E Q\nsort IN {routes}\n"),
-      ] {
-        expect result.exit_code == 2 and result.stdout == ""
-      }
-    }
-
-    expect consist("Q") == ""
-  })
-}
-
 test "a refusal exits with 1, and changes nothing" with scenarios {
   with_yard(() => {
     make("track X --max-length 8")
@@ -390,23 +314,6 @@ test "a refusal exits with 1, and changes nothing" with scenarios {
   })
 }
 
-test "a mistake in the command or its input exits with 2" with scenarios {
-  with_yard(() => {
-    expect run_command("y arrive Q", input: "F 1 1\n\nG 0 1\n")
-      == stopped(2, "row 3: a weight is a whole number of kilograms, from 1 to 10000000")
-    expect run_command("y arrive Q") == stopped(2, "the input has no cars")
-    for command in ["train R", "track R --max-length 0", "where a/b", "cut A Q --head --behind B"] {
-      expect run_command("y {command}").exit_code == 2
-    }
-
-    for command in ["bill A", "bill A a/b", "unbill A CHI"] {
-      expect run_command("y {command}").exit_code == 2
-    }
-
-    expect consist("Q") == ""
-  })
-}
-
 test "a plan runs until a step is refused" with scenarios {
   with_yard(() => {
     plan = "cut E Q\n# Now turn it.\nreverse Q\ncouple IN Q\nreverse IN\n"
@@ -417,123 +324,5 @@ test "a plan runs until a step is refused" with scenarios {
     }
 
     expect consist("IN") == "A B' C D" and consist("Q") == "E'"
-  })
-}
-
-test "a plan with a mistake in any row changes nothing" with scenarios {
-  with_yard(() => {
-    for row in [
-      "cut E",
-      "fly Q",
-      "lines",
-      "tally IN",
-      "sort IN CHI=Q --rest Q --dry-run",
-      "arrive Q",
-      "run",
-      "cut --help",
-      "--help",
-    ] {
-      result = run_command("y run", input: "cut E Q\n{row}\n")
-      expect result.exit_code == 2 and result.stdout == ""
-      expect result.stderr.starts_with("yard: row 2: ")
-    }
-
-    expect consist("Q") == ""
-  })
-}
-
-test "a plan or a manifest that's cut off in its last row changes nothing" with scenarios {
-  with_empty_yard(() => {
-    expect output("run", "track IN\r\ntrack T1\ntrack T2\n# end\n")
-      == "done: 3 pages written\n".repeat(3)
-    expect output("arrive IN", "C1 40000 1800 to CHI\r\nC2 50000 1700\r\n")
-      == "done: 4 pages written\n"
-
-    expect run_command("y run", input: "reverse IN\nweigh C2 95") == cut_off(2)
-    expect run_command("y arrive IN", input: "N0 70000 1500\n\nN1 82000 18") == cut_off(3)
-    expect output("list IN") == "1 C1 40000 1800 forward to CHI\n2 C2 50000 1700 forward\n"
-  })
-}
-
-test "wherever input is cut, it's taken only if it ends between rows" with scenarios {
-  input = each(Input.all)
-  with_yard(() => {
-    before = files_in("y")
-    for size in 4..=input.text.size {
-      kept = input.text.bytes[..size]
-      if kept.ends_with("\n") {
-        expect run_command(input.command, input: kept).exit_code == 0
-        expect files_in("y") != before
-        put_files("y", before)
-      } else {
-        last_row = kept.count(byte => byte == '\n') + 1
-        expect_no_change(() => {
-          expect run_command(input.command, input: kept) == cut_off(last_row)
-        })
-      }
-    }
-  })
-}
-
-test "input with no rows is an empty plan, and a manifest with no cars" with scenarios {
-  input = each("", "\u{feff}", "\n", "\u{feff}# none\r\n")
-  with_yard(() => {
-    expect output("run", input) == ""
-    expect run_command("y arrive IN", input: input.bytes) == stopped(2, "the input has no cars")
-  })
-}
-
-test "an option that's given twice is a mistake, by hand or in a plan" with scenarios {
-  with_yard(() => {
-    make("run", "track T1\ntrack T2\n")
-    expect_no_change(() => {
-      expect run_command("y sort IN CHI=T1 --rest NOPE --rest T2")
-        == stopped(2, "--rest was given twice (see --help)")
-
-      plan = "cut B T1\ntrain R --max-weight=5 --max-length 9000 --max-weight 900000\n"
-      expect run_command("y run", input: plan) == stopped(2, "row 2: --max-weight was given twice")
-    })
-  })
-}
-
-test "a negative number that's given twice isn't taken for an option" with scenarios {
-  with_yard(() => {
-    expect run_command("y train R --max-weight -5 --max-length -5")
-      == stopped(2, "--max-weight must be at least 1 (see --help)")
-  })
-}
-
-test "no option of any command can be repeated, in either spelling" with scenarios {
-  with_yard(() => {
-    make("run", "track OUT\ncut E Q\n")
-    before = files_in("y")
-    var tried = Set<Text>()
-    for (words, options) in commands_with_options {
-      for option in options {
-        name = option.cut(' ').0
-        tried.add("{words.cut(' ').0} {name}")
-        others = options.filter(other => other != option).join(" ")
-        expect run_command("y {words} {option} {others}").exit_code == 0
-        put_files("y", before)
-
-        for first in spellings(option) {
-          for second in spellings(option) {
-            command = "{words} {first} {others} {second}"
-            expect_no_change(() => {
-              expect run_command("y {command}") == stopped(2, "{name} was given twice (see --help)")
-              expect run_command("y run", input: "reverse IN\n{command}\n")
-                == stopped(2, "row 2: {name} was given twice")
-            })
-          }
-        }
-      }
-    }
-
-    // So a new option can't be left out above.
-    for command in listed_in_help("") {
-      for name in listed_in_help(command).filter(word => word.starts_with("-")) {
-        expect tried.has("{command} {name}")
-      }
-    }
   })
 }
