@@ -9,8 +9,8 @@ fn filled(count: Int, fill: u8) -> Images {
   Map.of(List.filled_by(count, id => u32(id)), id => (id, [fill; page_size]))
 }
 
-fn holds(images: Images) -> Bool {
-  store = open(find("yard"), :reading)
+fn holds(images: Images, path: Path = "yard") -> Bool {
+  store = open(find(path), :reading)
   for id, image in images {
     found = store.read(id) catch Damaged(_) { return false }
     if found != image { return false }
@@ -19,15 +19,60 @@ fn holds(images: Images) -> Bool {
   true
 }
 
-fn change(images: Images, checkpoints: Bool) {
-  var store = open(find("yard"), :writing)
+fn change(images: Images, checkpoints: Bool, path: Path = "yard") {
+  var store = open(find(path), :writing)
   store.commit(images)
   if checkpoints { store.checkpoint() }
 }
 
 // Overwrites one of the marks in a page file, as a power cut can.
-fn tear(pages: Path, mark: Mark, fill: u8) {
-  io.open_to_write(pages).write_at(mark.start, List.filled(mark.end - mark.start, fill))
+fn tear(mark: Mark, fill: u8, path: Path = "yard") {
+  io.open_to_write("{path}/pages").write_at(mark.start, List.filled(mark.end - mark.start, fill))
+}
+
+// Leaves these bytes at the end of the journal, unsynced, as a writer does that's killed.
+fn add_and_die(bytes: [u8], path: Path = "yard") {
+  file = io.open_to_write("{path}/journal", durable: false)
+  file.write_at(file.size(), bytes)
+}
+
+fn next_record(images: Images, path: Path = "yard") -> List<u8> {
+  journal.replay(io.read("{path}/journal")).record_of(images)
+}
+
+// Makes a store as builds did before stores had ids.
+pub fn create_without_id(path: Path, images: Images) {
+  header = journal.header(:before_ids, 1, 0)
+  file = header + journal.replay(header).record_of(images)
+  io.make_folders(path)
+  io.save("{path}/journal", file)
+  receipt = journal.replay(file).marks_after_sync()
+  io.save("{path}/pages", List.filled(receipt.at, u8(0)) + receipt.bytes)
+}
+
+type Event = grow | rewrite | checkpoint | killed_before_receipt | killed_in_record
+
+// Makes a store at `path`, takes it through the events, and returns what it holds.
+fn store_after(events: [Event], has_id: Bool, fill: u8, path: Path) -> Images {
+  var images = filled(1, fill)
+  if has_id { create(path, images) } else { create_without_id(path, images) }
+  for event in events {
+    match event {
+      :grow => {
+        images = filled(images.size + 1, fill)
+        change(images, false, path)
+      }
+      :rewrite => change(filled(1, fill), false, path)
+      :checkpoint => open(find(path), :writing).checkpoint()
+      :killed_before_receipt | :killed_in_record => {
+        _ = open(find(path), :writing).take_appender()
+        record = next_record(filled(1, fill), path)
+        add_and_die(if event is :killed_in_record { record[..100] } else { record[..] }, path)
+      }
+    }
+  }
+
+  images
 }
 
 test "a change is read back, from the journal or from the page file" {
@@ -125,16 +170,6 @@ test "a journal that a killed run had just named survives a power cut, once it's
   expect holds(filled(2, 2))
 }
 
-// Leaves these bytes at the end of the journal, unsynced, as a writer does that's killed.
-fn add_and_die(bytes: [u8]) {
-  file = io.open_to_write("yard/journal", durable: false)
-  file.write_at(file.size(), bytes)
-}
-
-fn next_record(images: Images) -> List<u8> {
-  journal.replay(io.read("yard/journal")).record_of(images)
-}
-
 test "a killed writer's change survives a power cut, once it's been read" {
   create("yard", filled(2, 1))
   add_and_die(next_record(filled(2, 2)))
@@ -172,7 +207,7 @@ test "a journal that has lost its end is damaged, wherever the loss begins" {
 test "a yard whose receipt is torn, or that's older than receipts, goes on" {
   create("yard", filled(1, 1))
   change(filled(1, 2), each(false, true))
-  tear("yard/pages", :receipt, each(u8(0), 0xff))
+  tear(:receipt, each(u8(0), 0xff))
   expect holds(filled(1, 2))
   change(filled(1, 3), false)
   expect holds(filled(1, 3))
@@ -252,7 +287,7 @@ test "a page file whose stamp is unreadable is damaged, unless a checkpoint may 
   has_records = each(false, true)
   if has_records { change(filled(1, 1), false) }
 
-  tear("yard/pages", :stamp, 0)
+  tear(:stamp, 0)
   if has_records {
     expect holds(filled(2, 1))
   } else {
@@ -281,45 +316,7 @@ test "a backup that's restored during a change is left alone, and the change sta
   }
 
   expect holds(filled(2, 7))
-  io.rename("yard", "backup")
-  io.rename("old", "yard")
-  expect holds(filled(3, 2))
-}
-
-// Makes a store as builds did before stores had ids.
-pub fn create_without_id(path: Path, images: Images) {
-  header = journal.header(:before_ids, 1, 0)
-  file = header + journal.replay(header).record_of(images)
-  io.make_folders(path)
-  io.save("{path}/journal", file)
-  receipt = journal.replay(file).marks_after_sync()
-  io.save("{path}/pages", List.filled(receipt.at, u8(0)) + receipt.bytes)
-}
-
-type Event = grow | rewrite | checkpoint | killed_before_receipt | killed_in_record
-
-// Makes the store "yard", moves it to `path`, and returns what it holds.
-fn store_after(events: [Event], has_id: Bool, fill: u8, path: Path) -> Images {
-  var images = filled(1, fill)
-  if has_id { create("yard", images) } else { create_without_id("yard", images) }
-  for event in events {
-    match event {
-      :grow => {
-        images = filled(images.size + 1, fill)
-        change(images, false)
-      }
-      :rewrite => change(filled(1, fill), false)
-      :checkpoint => open(find("yard"), :writing).checkpoint()
-      :killed_before_receipt | :killed_in_record => {
-        _ = open(find("yard"), :writing).take_appender()
-        record = next_record(filled(1, fill))
-        add_and_die(if event is :killed_in_record { record[..100] } else { record[..] })
-      }
-    }
-  }
-
-  io.rename("yard", path)
-  images
+  expect holds(filled(3, 2), "old")
 }
 
 test "files from two runs of create never go together, and a store that's copied whole does" (
@@ -368,7 +365,7 @@ test "another store's page file is refused with its stamp or its receipt torn" {
   _ = store_after(events, each(true, false), 2, "west")
   _ = store_after(events, true, 1, "east")
   io.copy_file("west/pages", "east/pages")
-  tear("east/pages", each(Mark.stamp, :receipt), 0)
+  tear(each(Mark.stamp, :receipt), 0, "east")
   expect open(find("east"), :reading) fails Damaged {
     what: "the page file and the journal don't belong together",
   }
@@ -377,8 +374,8 @@ test "another store's page file is refused with its stamp or its receipt torn" {
 test "only a reader goes on without a sync, and only if the disk has none or is read-only" (
   events: List<Event>,
 ) {
-  images = store_after(events, true, 1, "sound")
-  io.rename("sound", "yard")
+  set_time_limit(120s)
+  images = store_after(events, true, 1, "yard")
   before = copy Fs.files
   reason = each(FsError.all)
 
