@@ -5,10 +5,11 @@ import random
 import subprocess
 import time
 
-from plain_yard import COMMAND, listing, maneuver, new_yard, yard
+from plain_yard import COMMAND, Fleet, maneuver, new_yard, shuffled_tracks, yard
 
 rng = random.Random(2)
-tracks = new_yard(rng, 3000)
+fleet, tracks = Fleet(), shuffled_tracks(rng, 3000)
+new_yard(fleet, tracks)
 for _ in range(40):
     plan, states = [], [{track: list(cars) for track, cars in tracks.items()}]
     for _ in range(200):
@@ -27,7 +28,7 @@ for _ in range(40):
     matches = [
         state
         for state in states[reported : reported + 2]
-        if found == {track: listing(cars) for track, cars in state.items()}
+        if found == {track: fleet.listing(cars) for track, cars in state.items()}
     ]
     assert matches, f"the yard isn't as step {reported} or the next left it"
     assert yard("check")[0].startswith("sound: 2 lines, 3000 cars")

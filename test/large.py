@@ -3,10 +3,11 @@
 import os
 import random
 
-from plain_yard import length, listing, maneuver, name, new_yard, weighed, weight, yard
+from plain_yard import Fleet, length, maneuver, name, new_yard, shuffled_tracks, yard
 
 rng = random.Random(1)
-tracks = new_yard(rng, 1_000_000)
+fleet, tracks = Fleet(), shuffled_tracks(rng, 1_000_000)
+new_yard(fleet, tracks)
 reports = yard("run", rows=[maneuver(rng, tracks) for _ in range(200)])
 
 # A move has three cuts and three joins. Its block averages over 100,000 cars, or 15,000 pages.
@@ -15,22 +16,24 @@ print(f"pages written: {sum(pages) // len(pages)} on average, and {max(pages)} a
 assert len(pages) == 200 and max(pages) <= 150
 assert os.path.getsize("depot/journal") <= 1 << 20
 
-for cars in tracks.values():
-    for car in [cars[0], cars[-1], *rng.sample(cars, 100)]:
-        weighed[name(car)] = rng.randint(1, 10_000_000)
-reports = yard("run", rows=[f"weigh {car} {kg}" for car, kg in weighed.items()])
-assert len(reports) == len(weighed) and max(int(report.split()[1]) for report in reports) <= 8
+weighings = [
+    fleet.weigh(car, rng.randint(1, 10_000_000))
+    for cars in tracks.values()
+    for car in [cars[0], cars[-1], *rng.sample(cars, 100)]
+]
+reports = yard("run", rows=weighings)
+assert len(reports) == len(weighings) and max(int(report.split()[1]) for report in reports) <= 8
 
 for track, cars in tracks.items():
-    assert yard("list", track) == listing(cars)
+    assert yard("list", track) == fleet.listing(cars)
     for at in rng.sample(range(len(cars)), 5):
         car, ahead = cars[at], cars[:at]
         facing = "forward" if car > 0 else "backward"
         assert yard("where", name(car))[:2] == [
             f"{name(car)} is car {at + 1} of {len(cars)} on track {track}, facing {facing}",
-            f"ahead: {at} cars, {sum(map(weight, ahead))} kg, {sum(map(length, ahead))} cm",
+            f"ahead: {at} cars, {sum(map(fleet.weight, ahead))} kg, {sum(map(length, ahead))} cm",
         ]
-    assert yard("ahead", name(cars[-1])) == listing(cars[:-1])
+    assert yard("ahead", name(cars[-1])) == fleet.listing(cars[:-1])
 
 assert yard("reverse", "A") == ["done: 1 page written"]
 assert yard("check")[0].startswith("sound: 2 lines, 1000000 cars")

@@ -1,5 +1,6 @@
 """What the scripts share: the built program, and a yard as plain lists."""
 import os
+import shutil
 import subprocess
 
 COMMAND = [os.environ["PROGRAM"], "depot"]
@@ -18,36 +19,49 @@ def name(car):
     return f"C{abs(car)}"
 
 
-# The scale's figures, by the names of the cars that have been weighed.
-weighed = {}
-
-
-def weight(car):
-    return weighed.get(name(car), 10_000_000 - abs(car) % 9973)
-
-
 def length(car):
     return 1200 + abs(car) % 1601
 
 
-def row(car):
-    return f"{name(car)} {weight(car)} {length(car)} {'forward' if car > 0 else 'backward'}"
+class Fleet:
+    """What's on record for each car. `destination_of` gives a car's destination, if they're billed."""
+
+    def __init__(self, destination_of=None):
+        self._destination_of = destination_of
+        self._weighed = {}
+
+    def weight(self, car):
+        return self._weighed.get(abs(car), 10_000_000 - abs(car) % 9973)
+
+    def weigh(self, car, kg):
+        """Records the scale's figure, and returns the command for it."""
+        self._weighed[abs(car)] = kg
+        return f"weigh {name(car)} {kg}"
+
+    def row(self, car):
+        facing = "forward" if car > 0 else "backward"
+        billing = f" to {self._destination_of(car)}" if self._destination_of else ""
+        return f"{name(car)} {self.weight(car)} {length(car)} {facing}{billing}"
+
+    def listing(self, cars):
+        return [f"{at + 1} {self.row(car)}" for at, car in enumerate(cars)]
 
 
-def listing(cars):
-    return [f"{at + 1} {row(car)}" for at, car in enumerate(cars)]
-
-
-def new_yard(rng, count):
-    """Makes tracks A and B with half of the cars each, and returns them."""
+def shuffled_tracks(rng, count):
+    """Returns tracks A and B, with half of the cars each."""
     cars = list(range(1, count + 1))
     rng.shuffle(cars)
-    tracks = {"A": cars[: count // 2], "B": cars[count // 2 :]}
+    return {"A": cars[: count // 2], "B": cars[count // 2 :]}
+
+
+def new_yard(fleet, tracks):
+    """Makes a yard with these tracks and their cars, in place of any that's there."""
+    shutil.rmtree("depot", ignore_errors=True)
     yard("init")
-    for track in tracks:
-        yard("track", track)
-        yard("arrive", track, rows=map(row, tracks[track]))
-    return tracks
+    yard("run", rows=[f"track {track}" for track in tracks])
+    for track, cars in tracks.items():
+        if cars:
+            yard("arrive", track, rows=map(fleet.row, cars))
 
 
 def maneuver(rng, tracks):
